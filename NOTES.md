@@ -1,0 +1,15 @@
+# Notes
+
+## Open questions for the owner
+- **Does weather that expires after both have signed undo the release?** SPEC.md only says that nobody can sign then, so today the release stands, and stays off the supervisor's list.
+- **Must the weather last until the flight leaves or lands?** Today it only has to be unexpired at the moment of signing.
+- **Which airports are "on the release"?** Today they are the origin, the destination and the alternate. The waypoints in between need no weather.
+- **What is "upcoming"?** The desk isn't told when a flight really leaves, so it goes by the scheduled time. An unsigned flight whose time has passed is only listed if the supervisor asks for an earlier start.
+
+## Rules that must always hold
+1. The fuel components on a release add up exactly to its stated total.
+2. Nobody signs while the weather for any airport on the release is missing or expired.
+3. A signature never counts for a route or an alternate that its signer didn't sign. A change makes a new version and voids both signatures, even if someone is signing at that instant.
+4. An old version, and who signed it, stays on record unchanged.
+5. A flight is released only when a dispatcher and its own captain have both signed. A captain signs for no other flight.
+6. The supervisor is shown every upcoming flight that isn't released, with all that's blocking it.
