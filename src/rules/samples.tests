@@ -1,6 +1,7 @@
 // A release for the rules' tests, from Seattle to San Francisco with Oakland as its alternate.
 import ./fuel { Fuel }
 import ./release { Release, Route, Seat, Signature, Terms }
+import ./weather { Expiries }
 
 pub const captain_id = 7
 pub const noon = Moment.from_seconds(43_200)
@@ -18,4 +19,9 @@ pub fn terms() -> Terms {
 pub fn signed_by(seats: [Seat]) -> Release {
   signatures = seats.map(seat => Signature { seat, signer_id: captain_id, signed_at: noon })
   Release { version: 3, terms: terms(), signatures }
+}
+
+// Every airport's report expires an hour after noon.
+pub fn good_weather() -> Expiries {
+  Map.of_pairs([("KSEA", noon + 1h), ("KSFO", noon + 1h), ("KOAK", noon + 1h)])
 }
