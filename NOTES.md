@@ -13,3 +13,7 @@
 4. An old version, and who signed it, stays on record unchanged.
 5. A flight is released only when a dispatcher and its own captain have both signed. A captain signs for no other flight.
 6. The supervisor is shown every upcoming flight that isn't released, with all that's blocking it.
+
+## Other rules
+- The report that was entered last for an airport is its weather, even if an earlier one would have lasted longer. So entering one that has already expired withdraws the weather.
+- A report has expired from the very instant of its expiry time.

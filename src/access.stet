@@ -1,12 +1,15 @@
 // Who is calling, and which rows they may reach. A statement takes each table from one of these
 // functions, so a handler can't forget whose rows it may use.
 
+import error
 import json { Json }
 import keys
 import sql { Row }
 import server/auth
-import server/http { Staff }
+import server/http { SignedIn, Staff }
+import server/row_ids
 import server/tables
+import server/verbs { NoDatabase }
 
 // ## Callers
 
@@ -39,6 +42,40 @@ pub fn sign_in(request: http.SignInRequest, admin_token: keys.Key) -> auth.SignI
 
 pub type Admin = Staff<Text>
 
+// Anyone who works on flights, which an admin doesn't.
+pub check User { pub readonly id: Int, pub readonly role: Role }
+
+const user_roles: List<Role> = [:captain, :dispatcher, :supervisor]
+
+pub User is verbs.Caller<Text> {
+  checks = all_except(user_roles)
+  fn admit(take by: SignedIn<Text>, _given: (), edit _tx: NoDatabase) -> User {
+    user_among(by, user_roles)
+  }
+}
+
+pub check Dispatcher { pub readonly user: User }
+
+pub Dispatcher is verbs.Caller<Text> {
+  checks = all_except([:dispatcher])
+  fn admit(take by: SignedIn<Text>, _given: (), edit _tx: NoDatabase) -> Dispatcher {
+    Dispatcher { user: user_among(by, [:dispatcher]) }
+  }
+}
+
+fn user_among(by: SignedIn<Text>, allowed: [Role]) -> User {
+  role = Role.all[by.role]
+  if not allowed.has(role) {
+    fail error.forbidden("a {role} can't do that", code: "wrong_role")
+  }
+
+  User { id: by.id.to_int() else panic("sign_in only gives an account's id"), role }
+}
+
+fn all_except(allowed: [Role]) -> List<Str> {
+  Role.all.filter(role => not allowed.has(role)).map(role => role.name)
+}
+
 // ## Tables
 
 // A role is fixed, so one account can never sign a release both as dispatcher and as captain.
@@ -50,3 +87,15 @@ Accounts is tables.Shared {
 }
 
 pub fn accounts_to_manage(_: Admin) -> sql.Writable<Accounts, sql.Everyone> { Accounts.rows() }
+
+pub type Reports {}
+Reports is tables.Shared { name = "weather_report" }
+
+pub Reports is row_ids.Table {
+  Key = Int
+  fn column() -> row_ids.Column { Reports.whole().ids_in("id") }
+}
+
+pub fn reports(_: User) -> sql.Rows<Reports> { Reports.rows().read_only() }
+
+pub fn reports_to_enter(_: Dispatcher) -> sql.Writable<Reports, sql.Everyone> { Reports.rows() }

@@ -1,5 +1,6 @@
 // The tables, and the rules that the database keeps whichever program writes to it.
 import server/db
+import server/db_rules
 import server/idempotency_sql
 
 pub type Migrations {}
@@ -22,5 +23,20 @@ pub Migrations is db.Schema {
         insert into account (name, role) values ('admin', 'admin')
         """,
     ),
+    db.step(
+      "create_weather_report",
+      """
+        create table weather_report (
+          id bigserial primary key,
+          airport text not null,
+          report text not null,
+          expires_at timestamptz not null,
+          entered_by bigint not null references account,
+          entered_at timestamptz not null);
+        create index weather_report_by_airport on weather_report (airport, id)
+        """,
+    ),
+    db_rules.on_update("weather_report_is_final", "weather_report", "false"),
+    db_rules.on_delete("weather_report_is_kept", "weather_report", "false"),
   ]
 }

@@ -3,7 +3,7 @@
 import json
 import keys { FakeKeys }
 import server/db { Schema }
-import server/scenarios { TestClient, as_user }
+import server/scenarios { Reply, TestClient, as_user }
 import server/test_db
 import ./database
 import ./main
@@ -28,4 +28,13 @@ pub data Person { id: Int, client: TestClient }
 pub fn hire(name: Str, role: Str) -> Person {
   added = admin().post("/accounts", json.object().put("name", name).put("role", role).finish())
   Person { id: added.int_at("id"), client: with_token(name, added.text_at("token")) }
+}
+
+// The clock starts on this day, so `at("10:00")` is about an hour away.
+pub fn at(time_of_day: Str) -> Text { "2027-03-01T{time_of_day}:00.000Z" }
+
+pub fn Person.enter_weather(self, airport: Str, until: Str) -> Reply {
+  body =
+    json.object().put("airport", airport).put("report", "27008KT 10SM FEW040 by {@client.name}")
+  @client.post("/weather", body.put("expires_at", at(until)).finish())
 }

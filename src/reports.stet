@@ -1,0 +1,46 @@
+// Dispatchers enter weather reports. The last that was entered for an airport is its weather.
+import error
+import json { Json }
+import sql { Row }
+import server/db { Tx }
+import server/http { Created }
+import server/row
+import server/row_ids { Id }
+import server/verbs { Verbs }
+import ./access { Dispatcher, Reports, User }
+import ./rules/weather { Airport }
+
+pub fn add_routes(edit router: http.Router<Text>) {
+  router.change("POST /weather", enter_report)
+  router.query("GET /weather/:airport", show_latest)
+}
+
+type ReportText = Text where not it.is_blank() and it.size <= 10_000, "must be 1 to 10,000 bytes"
+
+data NewReport is Json { airport: Airport, report: ReportText, expires_at: Moment }
+
+data Report is Json, Row {
+  id: Id<Reports>,
+  airport: Text,
+  report: Text,
+  expires_at: Moment,
+  entered_by: Int,
+  entered_at: Moment,
+}
+
+fn enter_report(dispatcher: Dispatcher, edit tx: Tx, new: NewReport) -> Created<Report> {
+  Created(row.required(tx.execute_one<Report>("""
+    insert into {access.reports_to_enter(dispatcher)}
+      (airport, report, expires_at, entered_by, entered_at)
+    values ({new.airport}, {new.report}, {new.expires_at}, {dispatcher.user.id}, {Clock.now()})
+    returning *
+    """)))
+}
+
+fn show_latest(user: User, edit tx: Tx, airport: Airport) -> Report {
+  error.found(
+    tx.one<Report>(
+      "select * from {access.reports(user)} where airport = {airport} order by id desc limit 1"
+    )
+  )
+}
