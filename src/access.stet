@@ -88,6 +88,12 @@ Accounts is tables.Shared {
 
 pub fn accounts_to_manage(_: Admin) -> sql.Writable<Accounts, sql.Everyone> { Accounts.rows() }
 
+// Dispatchers and supervisors see everyone, and a captain only themselves.
+pub fn accounts(user: User) -> sql.Rows<Accounts> {
+  everyone = Accounts.rows().read_only()
+  if user.role == :captain { everyone.where("id = {user.id}") } else { everyone }
+}
+
 pub type Reports {}
 Reports is tables.Shared { name = "weather_report" }
 

@@ -19,3 +19,24 @@ test "only an admin adds accounts" {
     expect admin().post("/accounts", `{"name":"eve","role":"pilot"}`).status() == 400
   })
 }
+
+test "only an admin replaces a token, and that ends the last one" {
+  with_server(() => {
+    cal = hire("cal", "captain")
+    expect cal.client.post("/accounts/{cal.id}/token", "").status() == 403
+    expect admin().post("/accounts/99/token", "").status() == 404
+
+    token = admin().post("/accounts/{cal.id}/token", "").text_at("token")
+    expect cal.client.get("/accounts").status() == 401
+    expect with_token("cal", token).get("/accounts").status() == 200
+  })
+}
+
+test "a dispatcher sees every account, and a captain only their own" {
+  with_server(() => {
+    (dee, cal) = (hire("dee", "dispatcher"), hire("cal", "captain"))
+    expect dee.client.get("/accounts").int_at("items.size") == 3
+    expect cal.client.get("/accounts").json_at("items")
+      == `[{"id":3,"name":"cal","role":"captain"}]`
+  })
+}
