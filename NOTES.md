@@ -17,3 +17,4 @@
 ## Other rules
 - The report that was entered last for an airport is its weather, even if an earlier one would have lasted longer. So entering one that has already expired withdraws the weather.
 - A report has expired from the very instant of its expiry time.
+- A flight can only be scheduled for the future. Its number needn't be unique.

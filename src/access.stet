@@ -105,3 +105,26 @@ pub Reports is row_ids.Table {
 pub fn reports(_: User) -> sql.Rows<Reports> { Reports.rows().read_only() }
 
 pub fn reports_to_enter(_: Dispatcher) -> sql.Writable<Reports, sql.Everyone> { Reports.rows() }
+
+pub type Flights {}
+Flights is tables.Shared { name = "flight" }
+
+pub Flights is row_ids.Table {
+  Key = Int
+  fn column() -> row_ids.Column { Flights.whole().ids_in("id") }
+}
+
+// A captain reaches only their own flights. Any other gets 404, as if it didn't exist.
+fn flights_of(user: User) -> sql.Writable<Flights, sql.Everyone> {
+  if user.role == :captain {
+    Flights.rows().where("captain_id = {user.id}")
+  } else {
+    Flights.rows()
+  }
+}
+
+pub fn flights(user: User) -> sql.Rows<Flights> { flights_of(user).read_only() }
+
+pub fn flights_to_plan(dispatcher: Dispatcher) -> sql.Writable<Flights, sql.Everyone> {
+  flights_of(dispatcher.user)
+}

@@ -38,5 +38,17 @@ pub Migrations is db.Schema {
     ),
     db_rules.on_update("weather_report_is_final", "weather_report", "false"),
     db_rules.on_delete("weather_report_is_kept", "weather_report", "false"),
+    db.step(
+      "create_flight",
+      """
+        create table flight (
+          id bigserial primary key,
+          number text not null,
+          captain_id bigint not null references account,
+          departs_at timestamptz not null);
+        create index flight_by_departure on flight (departs_at, id);
+        create index flight_by_captain on flight (captain_id, departs_at, id)
+        """,
+    ),
   ]
 }

@@ -38,3 +38,15 @@ pub fn Person.enter_weather(self, airport: Str, until: Str) -> Reply {
     json.object().put("airport", airport).put("report", "27008KT 10SM FEW040 by {@client.name}")
   @client.post("/weather", body.put("expires_at", at(until)).finish())
 }
+
+pub fn Person.post_flight(self, captain: Person, departs: Str) -> Reply {
+  body = json.object().put("number", "ST1 {captain.client.name}").put("captain_id", captain.id)
+  @client.post("/flights", body.put("departs_at", at(departs)).finish())
+}
+
+pub fn Person.add_flight(self, captain: Person, departs: Str = "12:00") -> Int {
+  @post_flight(captain, departs).int_at("id")
+}
+
+// The status and the code of a reply that's an error, as in "409 superseded".
+pub fn refusal(reply: Reply) -> Text { "{reply.status()} {reply.text_at("code")}" }

@@ -11,11 +11,13 @@ import server/http
 import ./access { Role }
 import ./accounts
 import ./database
+import ./flights
 import ./reports
 
 fn add_routes(edit router: http.Router<Text>) {
   accounts.add_routes(edit router)
   reports.add_routes(edit router)
+  flights.add_routes(edit router)
   router.health("/healthz", () => true)
 }
 

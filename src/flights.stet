@@ -1,0 +1,49 @@
+// Dispatchers schedule flights, and give each a captain.
+import error
+import json { Json }
+import sql { Row }
+import server/db { Page, Tx }
+import server/http { Created }
+import server/owned
+import server/row
+import server/row_ids { Id }
+import server/verbs { Verbs }
+import ./access { Dispatcher, Flights, Role, User }
+
+pub fn add_routes(edit router: http.Router<Text>) {
+  router.change("POST /flights", add_flight)
+  router.read("GET /flights", list_flights)
+}
+
+pub data Flight is Json, Row { id: Id<Flights>, number: Text, captain_id: Int, departs_at: Moment }
+
+type FlightNumber = Text
+  where not it.is_blank() and it.char_count() <= 40, "must be 1 to 40 characters"
+
+data NewFlight is Json { number: FlightNumber, captain_id: Int, departs_at: Moment }
+
+fn add_flight(dispatcher: Dispatcher, edit tx: Tx, new: NewFlight) -> Created<Flight> {
+  check_schedule(edit tx, dispatcher, new.captain_id, new.departs_at)
+  Created(row.required(tx.execute_one<Flight>("""
+    insert into {access.flights_to_plan(dispatcher)} (number, captain_id, departs_at)
+    values ({new.number}, {new.captain_id}, {new.departs_at}) returning *
+    """)))
+}
+
+fn check_schedule(edit tx: Tx, dispatcher: Dispatcher, captain_id: Int, departs_at: Moment) {
+  role = tx.one<Role>("select role from {access.accounts(dispatcher.user)} where id = {captain_id}")
+  error.check(role == :captain, "account {captain_id} isn't a captain's", code: "not_a_captain")
+  error.check(departs_at > Clock.now(), "departs_at has to be in the future", code: "in_the_past")
+}
+
+// Picks the flights that leave after `from`, which is now unless it's given, and by `until`.
+pub data Window is http.Query { from: Moment? = none, until: Moment? = none }
+
+pub fn leaving(user: User, window: Window, now: Moment) -> sql.Rows<Flights> {
+  later = access.flights(user).where("departs_at > {window.from else now}")
+  if window.until is some(until) { later.where("departs_at <= {until}") } else { later }
+}
+
+fn list_flights(user: User, window: Window, paging: owned.Wanted<100>) -> Page<Flight> {
+  db.page<Flight>(leaving(user, window, Clock.now()), "departs_at, id", paging.page())
+}

@@ -1,0 +1,35 @@
+import keys
+import server/scenarios { wait }
+import ./desk { at, hire, refusal, with_server }
+
+with scenarios
+with Keys, keys.KeyChecks = desk.fake_keys()
+
+test "a dispatcher schedules a flight for a captain, in the future" {
+  with_server(() => {
+    (dee, cal, sue) = (hire("dee", "dispatcher"), hire("cal", "captain"), hire("sue", "supervisor"))
+    expect dee.post_flight(cal, "12:00").status() == 201
+    expect refusal(dee.post_flight(dee, "12:00")) == "400 not_a_captain"
+    expect refusal(dee.post_flight(desk.Person { ..cal, id: 99 }, "12:00")) == "400 not_a_captain"
+    expect refusal(dee.post_flight(cal, "08:00")) == "400 in_the_past"
+    expect refusal(cal.post_flight(cal, "12:00")) == "403 wrong_role"
+    expect refusal(sue.post_flight(cal, "12:00")) == "403 wrong_role"
+  })
+}
+
+test "upcoming flights are listed soonest first, and a captain sees only their own" {
+  with_server(() => {
+    (dee, cal, kim) = (hire("dee", "dispatcher"), hire("cal", "captain"), hire("kim", "captain"))
+    (late, early) = (dee.add_flight(cal, "12:00"), dee.add_flight(kim, "09:30"))
+    all = dee.client.get("/flights")
+    expect all.int_at("items.0.id") == early and all.int_at("items.1.id") == late
+
+    own = cal.client.get("/flights")
+    expect own.int_at("items.size") == 1 and own.int_at("items.0.id") == late
+    expect dee.client.get("/flights?until={at("09:30")}").int_at("items.size") == 1
+
+    wait(1h)
+    expect dee.client.get("/flights").int_at("items.size") == 1
+    expect dee.client.get("/flights?from={at("09:00")}").int_at("items.size") == 2
+  })
+}
