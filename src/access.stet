@@ -7,7 +7,7 @@ import keys
 import sql { Row }
 import server/auth
 import server/http { SignedIn, Staff }
-import server/row_ids
+import server/row_ids { Id }
 import server/tables
 import server/verbs { NoDatabase }
 
@@ -127,4 +127,46 @@ pub fn flights(user: User) -> sql.Rows<Flights> { flights_of(user).read_only() }
 
 pub fn flights_to_plan(dispatcher: Dispatcher) -> sql.Writable<Flights, sql.Everyone> {
   flights_of(dispatcher.user)
+}
+
+// Whoever reaches a flight reaches its releases, and their fuel.
+pub type Releases {}
+
+Releases is tables.OfParent {
+  Parent = Flights
+  name = "release"
+  parent_column = "flight_id"
+}
+
+pub Releases is row_ids.Table {
+  Key = Int
+  fn column() -> row_ids.Column { Releases.whole(Flights.whole()).ids_in("id") }
+}
+
+fn releases_of(user: User) -> tables.Under<Releases> {
+  Releases.under(flights_of(user).as_parents())
+}
+
+pub fn releases(user: User) -> sql.Rows<Releases> { releases_of(user).readable() }
+
+pub fn releases_to_draft(dispatcher: Dispatcher, flight_id: Id<Flights>) -> sql.Writable<Releases> {
+  releases_of(dispatcher.user).writable().under_parent(flight_id)
+}
+
+pub type FuelComponents {}
+
+FuelComponents is tables.OfParent {
+  Parent = Releases
+  name = "fuel_component"
+  parent_column = "release_id"
+}
+
+pub fn fuel(user: User) -> sql.Rows<FuelComponents> {
+  FuelComponents.under(releases_of(user).as_parents()).readable()
+}
+
+pub fn fuel_to_draft(dispatcher: Dispatcher, release_id: Int) -> sql.Writable<FuelComponents> {
+  FuelComponents.under(releases_of(dispatcher.user).as_parents())
+    .writable()
+    .under_parent(release_id)
 }

@@ -50,5 +50,45 @@ pub Migrations is db.Schema {
         create index flight_by_captain on flight (captain_id, departs_at, id)
         """,
     ),
+    db.step(
+      "create_release",
+      """
+        -- The latest version of the flight's release, or 0 before the first.
+        alter table flight add version bigint not null default 0;
+        create table release (
+          id bigserial primary key,
+          flight_id bigint not null references flight,
+          version bigint not null check (version >= 1),
+          captain_id bigint not null references account,
+          departs_at timestamptz not null,
+          origin text not null,
+          via text[] not null,
+          destination text not null,
+          alternate text not null,
+          total_fuel_kg bigint not null,
+          drafted_by bigint not null references account,
+          drafted_at timestamptz not null,
+          unique (flight_id, version));
+        create table fuel_component (
+          release_id bigint not null references release,
+          name text not null,
+          kg bigint not null check (kg >= 0),
+          primary key (release_id, name))
+        """,
+    ),
+    db_rules.always(
+      "fuel_adds_up",
+      "release",
+      "total_fuel_kg = (select sum(kg) from fuel_component where release_id = release.id)",
+    ),
+    db_rules.always(
+      "flight_has_latest_version",
+      "flight",
+      "version = (select coalesce(max(version), 0) from release where flight_id = flight.id)",
+    ),
+    db_rules.on_update("release_is_final", "release", "false"),
+    db_rules.on_delete("release_is_kept", "release", "false"),
+    db_rules.on_update("fuel_component_is_final", "fuel_component", "false"),
+    db_rules.on_delete("fuel_component_is_kept", "fuel_component", "false"),
   ]
 }

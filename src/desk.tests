@@ -50,3 +50,27 @@ pub fn Person.add_flight(self, captain: Person, departs: Str = "12:00") -> Int {
 
 // The status and the code of a reply that's an error, as in "409 superseded".
 pub fn refusal(reply: Reply) -> Text { "{reply.status()} {reply.text_at("code")}" }
+
+// A draft from Seattle to San Francisco, which a test can vary with `replace`.
+pub fn draft(based_on: Int) -> Text {
+  `{"based_on":`
+    + "{based_on},"
+    + `"route":{"origin":"KSEA","via":["OED","BDEGA4"],"destination":"KSFO"},"alternate":"KOAK",`
+    + `"fuel":{"total_kg":6500,"components":{"taxi":200,"trip":5000,"reserve":1300}}}`
+}
+
+pub fn Person.post_draft(self, flight: Int, body: Str) -> Reply {
+  @client.post("/flights/{flight}/releases", body)
+}
+
+pub fn Person.release(self, flight: Int, version: Int) -> Reply {
+  @client.get("/flights/{flight}/releases/{version}")
+}
+
+// A dispatcher, a captain, and their flight at 12:00, whose release is at version 1.
+pub fn drafted_flight() -> (Person, Person, Int) {
+  (dee, cal) = (hire("dee", "dispatcher"), hire("cal", "captain"))
+  flight = dee.add_flight(cal)
+  expect dee.post_draft(flight, draft(0)).status() == 201
+  (dee, cal, flight)
+}

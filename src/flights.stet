@@ -15,7 +15,23 @@ pub fn add_routes(edit router: http.Router<Text>) {
   router.read("GET /flights", list_flights)
 }
 
-pub data Flight is Json, Row { id: Id<Flights>, number: Text, captain_id: Int, departs_at: Moment }
+pub data Flight is Json, Row {
+  id: Id<Flights>,
+  number: Text,
+  captain_id: Int,
+  departs_at: Moment,
+  version: Int,  // its latest release's, or 0 if it has none
+}
+
+// A flight that nobody else can change or sign until this transaction ends.
+pub check Locked { pub readonly flight: Flight }
+
+// Serializable transactions alone would keep the rows right, but could accept a signature after the
+// change that voids it had been answered. With the lock, the two are answered in the order that
+// they took effect.
+pub fn lock(edit tx: Tx, among: sql.Writable<Flights, sql.Everyone>, id: Int) -> Locked {
+  Locked { flight: error.found(tx.find_for_update<Flight>(among, id)) }
+}
 
 type FlightNumber = Text
   where not it.is_blank() and it.char_count() <= 40, "must be 1 to 40 characters"

@@ -1,0 +1,128 @@
+// Dispatchers draft a flight's release, and whoever sees the flight can read all of its versions.
+import error
+import json { Json }
+import server/db { Page, Tx }
+import server/http { Created }
+import server/owned
+import server/row
+import server/row_ids { Id }
+import server/verbs { Verbs }
+import ./access { Dispatcher, Releases, User }
+import ./flights { Flight }
+import ./rules/fuel { Components, Fuel, TotalKg }
+import ./rules/release { Route, Terms }
+import ./rules/weather { Airport }
+import ./versions { Stored }
+
+pub fn add_routes(edit router: http.Router<Text>) {
+  router.change("POST /flights/:id/releases", draft_version)
+  router.query("GET /flights/:id/releases", list_versions)
+  router.query("GET /flights/:id/releases/:version", show_version)
+}
+
+type Status = awaiting_signatures | released | superseded
+
+data Version is Json {
+  id: Id<Releases>,
+  flight_id: Int,
+  version: Int,
+  status: Status,
+  captain_id: Int,
+  departs_at: Moment,
+  route: Route,
+  alternate: Text,
+  fuel: Fuel,
+  drafted_by: Int,
+  drafted_at: Moment,
+}
+
+// These two are part of the row that `id` names.
+Version is row_ids.Searchable {
+  skip route
+  skip fuel
+}
+
+fn view(stored: Stored, latest_version: Int) -> Version {
+  Stored { id, flight_id, drafted_by, drafted_at, release: shown } = stored
+  Terms { captain_id, departs_at, route, alternate, fuel } = shown.terms
+  status: Status = if shown.version != latest_version {
+    :superseded
+  } else if shown.is_fully_signed() {
+    :released
+  } else {
+    :awaiting_signatures
+  }
+
+  Version {
+    id,
+    flight_id,
+    version: shown.version,
+    status,
+    captain_id,
+    departs_at,
+    route,
+    alternate,
+    fuel,
+    drafted_by,
+    drafted_at,
+  }
+}
+
+data StatedFuel { total_kg: TotalKg, components: Components }
+
+// `based_on` is the version that the dispatcher started from, or 0 for the first. It keeps them
+// from undoing a change that they haven't seen.
+data Draft is Json { based_on: Int, route: Route, alternate: Airport, fuel: StatedFuel }
+
+fn Draft.terms_for(self, flight: Flight) -> Terms {
+  fuel = Fuel(@fuel.total_kg, @fuel.components) catch mismatch {
+    fail error.bad_request(
+      "the fuel components add up to {mismatch.sum_kg} kg, but the total is {@fuel.total_kg} kg",
+      code: "fuel_mismatch",
+    )
+  }
+
+  if @alternate == @route.destination {
+    fail error.bad_request("the alternate can't be the destination", code: "bad_alternate")
+  }
+
+  Terms {
+    captain_id: flight.captain_id,
+    departs_at: flight.departs_at,
+    route: @route,
+    alternate: @alternate,
+    fuel,
+  }
+}
+
+fn draft_version(dispatcher: Dispatcher, edit tx: Tx, id: Int, draft: Draft) -> Created<Version> {
+  locked = flights.lock(edit tx, access.flights_to_plan(dispatcher), id)
+  flight = locked.flight
+  terms = draft.terms_for(flight)
+  if draft.based_on != flight.version {
+    fail error.conflict("the latest version is {flight.version}", code: "superseded")
+  }
+
+  if Clock.now() >= flight.departs_at {
+    fail error.conflict("the flight's departure time has passed", code: "departure_passed")
+  }
+
+  current = versions.latest(edit tx, dispatcher.user, flight)
+  next = release.next_version(current?.release, terms)
+    else fail error.conflict("version {flight.version} says the same", code: "unchanged")
+  versions.add(edit tx, dispatcher, locked, next)
+
+  saved = row.required(versions.find(edit tx, dispatcher.user, flight, next.version))
+  Created(view(saved, next.version))
+}
+
+fn list_versions(user: User, edit tx: Tx, id: Int, paging: owned.Wanted<100>) -> Page<Version> {
+  flight = error.found(tx.find<Flight>(access.flights(user), id))
+  page = versions.history(edit tx, user, flight, paging.page())
+  Page { items: page.items.map(stored => view(stored, flight.version)), next: page.next }
+}
+
+fn show_version(user: User, edit tx: Tx, id: Int, version: Int) -> Version {
+  flight = error.found(tx.find<Flight>(access.flights(user), id))
+  view(error.found(versions.find(edit tx, user, flight, version)), flight.version)
+}

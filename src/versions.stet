@@ -1,0 +1,104 @@
+// Loads and saves the versions of a release. They're only ever added.
+import sql { Row }
+import server/db { Page, Tx }
+import server/row
+import server/row_ids { Id }
+import ./access { Dispatcher, Releases, User }
+import ./flights { Flight, Locked }
+import ./rules/fuel { ComponentName, Components, Fuel, Kg, TotalKg }
+import ./rules/release { Release, Route, Terms, Waypoints }
+import ./rules/weather { Airport }
+
+pub data Stored {
+  id: Id<Releases>,
+  flight_id: Int,
+  drafted_by: Int,
+  drafted_at: Moment,
+  release: Release,
+}
+
+data ReleaseRow is Row {
+  id: Id<Releases>,
+  flight_id: Int,
+  version: Int,
+  captain_id: Int,
+  departs_at: Moment,
+  origin: Airport,
+  via: Waypoints,
+  destination: Airport,
+  alternate: Airport,
+  total_fuel_kg: TotalKg,
+  drafted_by: Int,
+  drafted_at: Moment,
+}
+
+data Component is Row { name: ComponentName, kg: Kg }
+data ComponentRow is Row { release_id: Int, component: Component }
+
+pub fn find(edit tx: Tx, user: User, flight: Flight, version: Int) -> Stored? {
+  rows = tx.all<ReleaseRow>(
+    "select * from {access.releases(user)} where flight_id = {flight.id} and version = {version}"
+  )
+  with_parts(edit tx, user, rows).pop()
+}
+
+pub fn latest(edit tx: Tx, user: User, flight: Flight) -> Stored? {
+  find(edit tx, user, flight, flight.version)
+}
+
+// Newest first.
+pub fn history(edit tx: Tx, user: User, flight: Flight, wanted: db.PageRequest) -> Page<Stored> {
+  rows = access.releases(user).where("flight_id = {flight.id}")
+  page = tx.page<ReleaseRow>(rows, "version desc", wanted)
+  Page { items: with_parts(edit tx, user, page.items), next: page.next }
+}
+
+fn with_parts(edit tx: Tx, user: User, rows: [ReleaseRow]) -> List<Stored> {
+  ids = rows.map(found => found.id.value)
+  components = tx.all<ComponentRow>(
+    "select * from {access.fuel(user)} where release_id = any({ids}) order by name"
+  ).group_by(part => part.release_id)
+
+  rows.map(found => assemble(found, components.get(found.id.value) else []))
+}
+
+fn assemble(found: ReleaseRow, components: [ComponentRow]) -> Stored {
+  amounts: Components = Map.of(components, part => (part.component.name, part.component.kg))
+  terms = Terms {
+    captain_id: found.captain_id,
+    departs_at: found.departs_at,
+    route: Route { origin: found.origin, via: found.via, destination: found.destination },
+    alternate: found.alternate,
+    fuel: Fuel(found.total_fuel_kg, amounts) catch _ {
+      panic("the database checks that fuel adds up")
+    },
+  }
+
+  Stored {
+    id: found.id,
+    flight_id: found.flight_id,
+    drafted_by: found.drafted_by,
+    drafted_at: found.drafted_at,
+    release: Release { version: found.version, terms, signatures: [] },
+  }
+}
+
+// Saves `next` as the flight's latest version, which voids the signatures on the one before.
+pub fn add(edit tx: Tx, dispatcher: Dispatcher, locked: Locked, next: Release) {
+  Terms { captain_id, departs_at, route, alternate, fuel } = next.terms
+  id = row.required(tx.execute_one<Int>("""
+    insert into {access.releases_to_draft(dispatcher, locked.flight.id)}
+      (version, captain_id, departs_at, origin, via, destination, alternate, total_fuel_kg,
+        drafted_by, drafted_at)
+    values ({next.version}, {captain_id}, {departs_at}, {route.origin}, {route.via}::text[],
+      {route.destination}, {alternate}, {fuel.total_kg}, {dispatcher.user.id}, {Clock.now()})
+    returning id
+    """))
+
+  components = fuel.components.map((name, kg) => Component { name, kg })
+  _ = tx.insert_all(access.fuel_to_draft(dispatcher, id), components)
+  tx.must_change("""
+    update {access.flights_to_plan(dispatcher)} set version = {next.version}
+    where id = {locked.flight.id}
+    """)
+}
