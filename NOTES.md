@@ -18,6 +18,6 @@
 - The report that was entered last for an airport is its weather, even if an earlier one would have lasted longer. So entering one that has already expired withdraws the weather.
 - A report has expired from the very instant of its expiry time.
 - A flight can only be scheduled for the future. Its number needn't be unique.
-- Any dispatcher may plan any flight.
+- Any dispatcher may plan or sign any flight, including one that another drafted. The two may sign in either order, and a signature can't be withdrawn.
 - The alternate can't be the destination, but it may be the origin.
 - A fuel component may have any name and may be 0 kg. None is compulsory, but the total can't be 0.

@@ -10,6 +10,7 @@ import server/http { SignedIn, Staff }
 import server/row_ids { Id }
 import server/tables
 import server/verbs { NoDatabase }
+import ./rules/release { Seat }
 
 // ## Callers
 
@@ -60,6 +61,18 @@ pub Dispatcher is verbs.Caller<Text> {
   checks = all_except([:dispatcher])
   fn admit(take by: SignedIn<Text>, _given: (), edit _tx: NoDatabase) -> Dispatcher {
     Dispatcher { user: user_among(by, [:dispatcher]) }
+  }
+}
+
+// A dispatcher or a captain, who signs in the seat of that name.
+pub check Cosigner { pub readonly user: User, pub readonly seat: Seat }
+
+pub Cosigner is verbs.Caller<Text> {
+  checks = all_except([:dispatcher, :captain])
+  fn admit(take by: SignedIn<Text>, _given: (), edit _tx: NoDatabase) -> Cosigner {
+    user = user_among(by, [:dispatcher, :captain])
+    seat: Seat = if user.role == :captain { :captain } else { :dispatcher }
+    Cosigner { user, seat }
   }
 }
 
@@ -129,7 +142,11 @@ pub fn flights_to_plan(dispatcher: Dispatcher) -> sql.Writable<Flights, sql.Ever
   flights_of(dispatcher.user)
 }
 
-// Whoever reaches a flight reaches its releases, and their fuel.
+pub fn flights_to_sign(cosigner: Cosigner) -> sql.Writable<Flights, sql.Everyone> {
+  flights_of(cosigner.user)
+}
+
+// Whoever reaches a flight reaches its releases, with their fuel and signatures.
 pub type Releases {}
 
 Releases is tables.OfParent {
@@ -169,4 +186,20 @@ pub fn fuel_to_draft(dispatcher: Dispatcher, release_id: Int) -> sql.Writable<Fu
   FuelComponents.under(releases_of(dispatcher.user).as_parents())
     .writable()
     .under_parent(release_id)
+}
+
+pub type Signatures {}
+
+Signatures is tables.OfParent {
+  Parent = Releases
+  name = "signature"
+  parent_column = "release_id"
+}
+
+pub fn signatures(user: User) -> sql.Rows<Signatures> {
+  Signatures.under(releases_of(user).as_parents()).readable()
+}
+
+pub fn signatures_to_add(cosigner: Cosigner, release_id: Id<Releases>) -> sql.Writable<Signatures> {
+  Signatures.under(releases_of(cosigner.user).as_parents()).writable().under_parent(release_id)
 }

@@ -90,5 +90,36 @@ pub Migrations is db.Schema {
     db_rules.on_delete("release_is_kept", "release", "false"),
     db_rules.on_update("fuel_component_is_final", "fuel_component", "false"),
     db_rules.on_delete("fuel_component_is_kept", "fuel_component", "false"),
+    db.step(
+      "create_signature",
+      """
+        create table signature (
+          release_id bigint not null references release,
+          seat text not null check (seat in ('dispatcher', 'captain')),
+          signer_id bigint not null references account,
+          signed_at timestamptz not null,
+          primary key (release_id, seat))
+        """,
+    ),
+    db_rules.on_insert(
+      "signed_version_is_latest",
+      "signature",
+      """
+        exists (
+          select 1 from release join flight on flight.id = release.flight_id
+          where release.id = new.release_id and release.version = flight.version)
+        """,
+    ),
+    db_rules.on_insert(
+      "signer_has_the_seat",
+      "signature",
+      """
+        new.seat = (select role from account where id = new.signer_id)
+        and (new.seat = 'dispatcher'
+          or new.signer_id = (select captain_id from release where id = new.release_id))
+        """,
+    ),
+    db_rules.on_update("signature_is_final", "signature", "false"),
+    db_rules.on_delete("signature_is_kept", "signature", "false"),
   ]
 }

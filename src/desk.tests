@@ -74,3 +74,11 @@ pub fn drafted_flight() -> (Person, Person, Int) {
   expect dee.post_draft(flight, draft(0)).status() == 201
   (dee, cal, flight)
 }
+
+pub fn Person.enter_all_weather(self, until: Str = "13:00") {
+  for airport in ["KSEA", "KSFO", "KOAK"] { expect @enter_weather(airport, until).status() == 201 }
+}
+
+pub fn Person.sign(self, flight: Int, version: Int) -> Reply {
+  @client.post("/flights/{flight}/releases/{version}/signatures", "")
+}

@@ -33,6 +33,10 @@ pub fn lock(edit tx: Tx, among: sql.Writable<Flights, sql.Everyone>, id: Int) ->
   Locked { flight: error.found(tx.find_for_update<Flight>(among, id)) }
 }
 
+pub fn departure_passed() -> error.Error {
+  error.conflict("the flight's departure time has passed", code: "departure_passed")
+}
+
 type FlightNumber = Text
   where not it.is_blank() and it.char_count() <= 40, "must be 1 to 40 characters"
 

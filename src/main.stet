@@ -11,6 +11,7 @@ import server/http
 import ./access { Role }
 import ./accounts
 import ./database
+import ./signatures
 import ./releases
 import ./flights
 import ./reports
@@ -20,6 +21,7 @@ fn add_routes(edit router: http.Router<Text>) {
   reports.add_routes(edit router)
   flights.add_routes(edit router)
   releases.add_routes(edit router)
+  signatures.add_routes(edit router)
   router.health("/healthz", () => true)
 }
 

@@ -10,7 +10,7 @@ import server/verbs { Verbs }
 import ./access { Dispatcher, Releases, User }
 import ./flights { Flight }
 import ./rules/fuel { Components, Fuel, TotalKg }
-import ./rules/release { Route, Terms }
+import ./rules/release { Route, Seat, Terms }
 import ./rules/weather { Airport }
 import ./versions { Stored }
 
@@ -21,6 +21,8 @@ pub fn add_routes(edit router: http.Router<Text>) {
 }
 
 type Status = awaiting_signatures | released | superseded
+
+data ShownSignature { seat: Seat, signer_id: Int, signed_at: Moment, is_void: Bool }
 
 data Version is Json {
   id: Id<Releases>,
@@ -34,6 +36,7 @@ data Version is Json {
   fuel: Fuel,
   drafted_by: Int,
   drafted_at: Moment,
+  signatures: List<ShownSignature>,
 }
 
 // These two are part of the row that `id` names.
@@ -65,6 +68,12 @@ fn view(stored: Stored, latest_version: Int) -> Version {
     fuel,
     drafted_by,
     drafted_at,
+    signatures: shown.signatures.map(signature => ShownSignature {
+      seat: signature.seat,
+      signer_id: signature.signer_id,
+      signed_at: signature.signed_at,
+      is_void: status == :superseded,
+    }),
   }
 }
 
@@ -103,9 +112,7 @@ fn draft_version(dispatcher: Dispatcher, edit tx: Tx, id: Int, draft: Draft) -> 
     fail error.conflict("the latest version is {flight.version}", code: "superseded")
   }
 
-  if Clock.now() >= flight.departs_at {
-    fail error.conflict("the flight's departure time has passed", code: "departure_passed")
-  }
+  if Clock.now() >= flight.departs_at { fail flights.departure_passed() }
 
   current = versions.latest(edit tx, dispatcher.user, flight)
   next = release.next_version(current?.release, terms)

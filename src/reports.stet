@@ -8,7 +8,7 @@ import server/row
 import server/row_ids { Id }
 import server/verbs { Verbs }
 import ./access { Dispatcher, Reports, User }
-import ./rules/weather { Airport }
+import ./rules/weather { Airport, Expiries }
 
 pub fn add_routes(edit router: http.Router<Text>) {
   router.change("POST /weather", enter_report)
@@ -43,4 +43,18 @@ fn show_latest(user: User, edit tx: Tx, airport: Airport) -> Report {
       "select * from {access.reports(user)} where airport = {airport} order by id desc limit 1"
     )
   )
+}
+
+data Expiry is Row { airport: Airport, expires_at: Moment }
+
+// Returns when the latest report for each of these airports expires.
+pub fn expiries(edit tx: Tx, user: User, airports: [Airport]) -> Expiries {
+  latest = tx.all<Expiry>("""
+    select wanted.airport, latest.expires_at
+    from unnest({airports}::text[]) as wanted (airport), lateral (
+      select expires_at from {access.reports(user)}
+      where weather_report.airport = wanted.airport order by id desc limit 1) as latest
+    """)
+
+  Map.of(latest, found => (found.airport, found.expires_at))
 }

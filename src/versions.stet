@@ -1,12 +1,12 @@
-// Loads and saves the versions of a release. They're only ever added.
+// Loads and saves the versions of a release, and their signatures. Both are only ever added.
 import sql { Row }
 import server/db { Page, Tx }
 import server/row
 import server/row_ids { Id }
-import ./access { Dispatcher, Releases, User }
+import ./access { Cosigner, Dispatcher, Releases, User }
 import ./flights { Flight, Locked }
 import ./rules/fuel { ComponentName, Components, Fuel, Kg, TotalKg }
-import ./rules/release { Release, Route, Terms, Waypoints }
+import ./rules/release { Release, Route, Signature, Terms, Waypoints }
 import ./rules/weather { Airport }
 
 pub data Stored {
@@ -34,6 +34,7 @@ data ReleaseRow is Row {
 
 data Component is Row { name: ComponentName, kg: Kg }
 data ComponentRow is Row { release_id: Int, component: Component }
+data SignatureRow is Row { release_id: Int, signature: Signature }
 
 pub fn find(edit tx: Tx, user: User, flight: Flight, version: Int) -> Stored? {
   rows = tx.all<ReleaseRow>(
@@ -59,10 +60,17 @@ fn with_parts(edit tx: Tx, user: User, rows: [ReleaseRow]) -> List<Stored> {
     "select * from {access.fuel(user)} where release_id = any({ids}) order by name"
   ).group_by(part => part.release_id)
 
-  rows.map(found => assemble(found, components.get(found.id.value) else []))
+  signatures = tx.all<SignatureRow>(
+    "select * from {access.signatures(user)} where release_id = any({ids}) order by signed_at, seat"
+  ).group_by(part => part.release_id)
+
+  rows.map(found => {
+    id = found.id.value
+    assemble(found, components.get(id) else [], signatures.get(id) else [])
+  })
 }
 
-fn assemble(found: ReleaseRow, components: [ComponentRow]) -> Stored {
+fn assemble(found: ReleaseRow, components: [ComponentRow], signed: [SignatureRow]) -> Stored {
   amounts: Components = Map.of(components, part => (part.component.name, part.component.kg))
   terms = Terms {
     captain_id: found.captain_id,
@@ -79,7 +87,11 @@ fn assemble(found: ReleaseRow, components: [ComponentRow]) -> Stored {
     flight_id: found.flight_id,
     drafted_by: found.drafted_by,
     drafted_at: found.drafted_at,
-    release: Release { version: found.version, terms, signatures: [] },
+    release: Release {
+      version: found.version,
+      terms,
+      signatures: signed.map(part => part.signature),
+    },
   }
 }
 
@@ -101,4 +113,8 @@ pub fn add(edit tx: Tx, dispatcher: Dispatcher, locked: Locked, next: Release) {
     update {access.flights_to_plan(dispatcher)} set version = {next.version}
     where id = {locked.flight.id}
     """)
+}
+
+pub fn add_signature(edit tx: Tx, cosigner: Cosigner, stored: Stored, signature: Signature) {
+  tx.insert(access.signatures_to_add(cosigner, stored.id), signature)
 }

@@ -1,0 +1,55 @@
+// A dispatcher and the flight's captain each sign a version of its release.
+import error
+import json { Json }
+import server/db { Tx }
+import server/http { Created }
+import server/verbs { Verbs }
+import ./access { Cosigner }
+import ./flights
+import ./reports
+import ./rules/release { Seat }
+import ./rules/signing { Refusal, Signer }
+import ./versions
+
+pub fn add_routes(edit router: http.Router<Text>) {
+  router.change("POST /flights/:id/releases/:version/signatures", sign)
+}
+
+// This doesn't say whether the flight is released, since a retry is sent the same reply later.
+data Signed is Json { flight_id: Int, version: Int, seat: Seat, signer_id: Int, signed_at: Moment }
+
+fn sign(cosigner: Cosigner, edit tx: Tx, id: Int, version: Int) -> Created<Signed> {
+  flight = flights.lock(edit tx, access.flights_to_sign(cosigner), id).flight
+  if not 1 <= version <= flight.version { fail error.not_found() }
+
+  latest = error.found(versions.latest(edit tx, cosigner.user, flight))
+  expiries = reports.expiries(edit tx, cosigner.user, latest.release.terms.airports())
+
+  // The clock is read last, because weather can expire during the wait for the lock.
+  signer = Signer { id: cosigner.user.id, seat: cosigner.seat }
+  signature = signing.sign(latest.release, version, signer, expiries, Clock.now()) catch refusal {
+    fail to_error(refusal)
+  }
+
+  versions.add_signature(edit tx, cosigner, latest, signature)
+  Created(Signed {
+    flight_id: id,
+    version,
+    seat: signature.seat,
+    signer_id: signature.signer_id,
+    signed_at: signature.signed_at,
+  })
+}
+
+fn to_error(refusal: Refusal) -> error.Error {
+  match refusal {
+    :not_their_flight => error.not_found()
+    :superseded => error.conflict("a later version has replaced that one", code: "superseded")
+    :departure_passed => flights.departure_passed()
+    :already_signed => error.conflict("that seat has signed already", code: "already_signed")
+    :weather_missing(airport) =>
+      error.with_field(error.conflict("weather is missing", code: "weather_missing"), airport)
+    :weather_expired(airport) =>
+      error.with_field(error.conflict("weather has expired", code: "weather_expired"), airport)
+  }
+}
