@@ -121,5 +121,22 @@ pub Migrations is db.Schema {
     ),
     db_rules.on_update("signature_is_final", "signature", "false"),
     db_rules.on_delete("signature_is_kept", "signature", "false"),
+    db_rules.on_insert(
+      "signed_on_valid_weather",
+      "signature",
+      """
+        exists (
+          select 1 from release where release.id = new.release_id
+            and new.signed_at < (
+              select expires_at from weather_report
+              where airport = release.origin order by id desc limit 1)
+            and new.signed_at < (
+              select expires_at from weather_report
+              where airport = release.destination order by id desc limit 1)
+            and new.signed_at < (
+              select expires_at from weather_report
+              where airport = release.alternate order by id desc limit 1))
+        """,
+    ),
   ]
 }

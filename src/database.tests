@@ -1,0 +1,66 @@
+// The database refuses these writes by itself, so a mistake in a route couldn't save them.
+import keys
+import sql
+import server/db { Db, Tx }
+import server/scenarios
+import server/test_db
+import ./desk { draft, drafted_flight, hire, with_server }
+
+with scenarios
+with Keys, keys.KeyChecks = desk.fake_keys()
+
+// Returns why the database refused the statement, or "saved".
+fn outcome(statement: sql.Statement) -> Text {
+  with db.Pool = db.new_pool(), Db = test_db.of_scene() {
+    db.transaction(tx => tx.execute(statement)) catch e { return e.operator_message() }
+  }
+
+  "saved"
+}
+
+test "what's on record can't be changed or deleted" {
+  with_server(() => {
+    (dee, cal, flight) = drafted_flight()
+    dee.enter_all_weather()
+    expect cal.sign(flight, 1).status() == 201
+
+    expect outcome("update release set alternate = 'KSJC'").contains("release_is_final")
+    expect outcome("update fuel_component set name = name || '_2'").contains("component_is_final")
+    expect outcome("update signature set signed_at = now()").contains("signature_is_final")
+    expect outcome("delete from signature").contains("signature_is_kept")
+    expect outcome("update weather_report set report = ''").contains("weather_report_is_final")
+    expect outcome("delete from weather_report").contains("weather_report_is_kept")
+    expect outcome("insert into fuel_component values (1, 'extra', 1)").contains("fuel_adds_up")
+    expect outcome("update flight set version = 0").contains("flight_has_latest_version")
+
+    // Only an empty component can be deleted without breaking the sum.
+    expect outcome("insert into fuel_component values (1, 'extra', 0)") == "saved"
+    expect outcome("delete from fuel_component where kg = 0").contains("fuel_component_is_kept")
+  })
+}
+
+fn sign_directly(version: Int, seat: Str, signer_id: Int) -> Text {
+  outcome("""
+    insert into signature (release_id, seat, signer_id, signed_at)
+    select id, {seat}, {signer_id}, now() from release where version = {version}
+    """)
+}
+
+test "a signature needs the latest version, the right signer and valid weather" {
+  with_server(() => {
+    (dee, cal, flight) = drafted_flight()
+    _ = dee.post_draft(flight, draft(1).replace("OED", "LMT"))
+    expect sign_directly(2, "captain", cal.id).contains("signed_on_valid_weather")
+    for airport in ["KSEA", "KSFO", "KOAK"] {
+      dee.enter_all_weather()
+      _ = dee.enter_weather(airport, "08:00")
+      expect sign_directly(2, "captain", cal.id).contains("signed_on_valid_weather")
+    }
+
+    dee.enter_all_weather()
+    expect sign_directly(1, "captain", cal.id).contains("signed_version_is_latest")
+    expect sign_directly(2, "captain", hire("kim", "captain").id).contains("signer_has_the_seat")
+    expect sign_directly(2, "dispatcher", cal.id).contains("signer_has_the_seat")
+    expect sign_directly(2, "captain", cal.id) == "saved"
+  })
+}
