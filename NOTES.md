@@ -17,7 +17,9 @@
 ## Other rules
 - The report that was entered last for an airport is its weather, even if an earlier one would have lasted longer. So entering one that has already expired withdraws the weather.
 - A report has expired from the very instant of its expiry time.
-- A flight can only be scheduled for the future. Its number needn't be unique.
+- A flight can only be scheduled for the future. Its number needn't be unique, and it can't be canceled or renamed.
+- Once its departure time has passed, a flight can't be drafted, signed or given another captain until it's moved to a future time.
+- A captain who is taken off a flight can no longer see it.
 - Any dispatcher may plan or sign any flight, including one that another drafted. The two may sign in either order, and a signature can't be withdrawn.
 - The alternate can't be the destination, but it may be the origin.
 - A fuel component may have any name and may be 0 kg. None is compulsory, but the total can't be 0.

@@ -138,5 +138,15 @@ pub Migrations is db.Schema {
               where airport = release.alternate order by id desc limit 1))
         """,
     ),
+    db_rules.always(
+      "release_matches_flight",
+      "flight",
+      """
+        version = 0 or exists (
+          select 1 from release
+          where release.flight_id = flight.id and release.version = flight.version
+            and release.captain_id = flight.captain_id and release.departs_at = flight.departs_at)
+        """,
+    ),
   ]
 }

@@ -32,6 +32,7 @@ test "what's on record can't be changed or deleted" {
     expect outcome("delete from weather_report").contains("weather_report_is_kept")
     expect outcome("insert into fuel_component values (1, 'extra', 1)").contains("fuel_adds_up")
     expect outcome("update flight set version = 0").contains("flight_has_latest_version")
+    expect outcome("update flight set captain_id = 1").contains("release_matches_flight")
 
     // Only an empty component can be deleted without breaking the sum.
     expect outcome("insert into fuel_component values (1, 'extra', 0)") == "saved"

@@ -50,7 +50,7 @@ fn add_flight(dispatcher: Dispatcher, edit tx: Tx, new: NewFlight) -> Created<Fl
     """)))
 }
 
-fn check_schedule(edit tx: Tx, dispatcher: Dispatcher, captain_id: Int, departs_at: Moment) {
+pub fn check_schedule(edit tx: Tx, dispatcher: Dispatcher, captain_id: Int, departs_at: Moment) {
   role = tx.one<Role>("select role from {access.accounts(dispatcher.user)} where id = {captain_id}")
   error.check(role == :captain, "account {captain_id} isn't a captain's", code: "not_a_captain")
   error.check(departs_at > Clock.now(), "departs_at has to be in the future", code: "in_the_past")

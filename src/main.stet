@@ -11,6 +11,7 @@ import server/http
 import ./access { Role }
 import ./accounts
 import ./database
+import ./rescheduling
 import ./signatures
 import ./releases
 import ./flights
@@ -22,6 +23,7 @@ fn add_routes(edit router: http.Router<Text>) {
   flights.add_routes(edit router)
   releases.add_routes(edit router)
   signatures.add_routes(edit router)
+  rescheduling.add_routes(edit router)
   router.health("/healthz", () => true)
 }
 

@@ -1,0 +1,37 @@
+// A dispatcher gives a flight another captain or departure time. Both are among the terms of its
+// release, so that gets a new version too.
+import json { Json }
+import server/db { Tx }
+import server/http
+import server/row
+import server/verbs { Verbs }
+import ./access { Dispatcher }
+import ./flights { Flight }
+import ./rules/release { Terms }
+import ./versions
+
+pub fn add_routes(edit router: http.Router<Text>) {
+  router.change("PATCH /flights/:id", reschedule)
+}
+
+data Schedule is Json { captain_id: Int, departs_at: Moment }
+
+fn reschedule(dispatcher: Dispatcher, edit tx: Tx, id: Int, patch: http.Patch<Schedule>) -> Flight {
+  locked = flights.lock(edit tx, access.flights_to_plan(dispatcher), id)
+  flight = locked.flight
+  Schedule { captain_id, departs_at } =
+    patch.applied_to(Schedule { captain_id: flight.captain_id, departs_at: flight.departs_at })
+  flights.check_schedule(edit tx, dispatcher, captain_id, departs_at)
+
+  if versions.latest(edit tx, dispatcher.user, flight) is some(latest) {
+    terms = Terms { ..latest.release.terms, captain_id, departs_at }
+    if release.next_version(latest.release, terms) is some(next) {
+      versions.add(edit tx, dispatcher, locked, next)
+    }
+  }
+
+  row.required(tx.execute_one<Flight>("""
+    update {access.flights_to_plan(dispatcher)}
+    set captain_id = {captain_id}, departs_at = {departs_at} where id = {id} returning *
+    """))
+}

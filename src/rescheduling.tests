@@ -1,0 +1,75 @@
+import json
+import keys
+import tasks
+import server/scenarios { Reply, wait }
+import ./desk { Person, at, drafted_flight, hire, refusal, with_server }
+
+with scenarios
+with Keys, keys.KeyChecks = desk.fake_keys()
+
+fn Person.assign(self, flight: Int, captain: Person) -> Reply {
+  @client.patch("/flights/{flight}", json.object().put("captain_id", captain.id).finish())
+}
+
+fn Person.move(self, flight: Int, departs: Str) -> Reply {
+  @client.patch("/flights/{flight}", json.object().put("departs_at", at(departs)).finish())
+}
+
+test "another captain means a new version, which only they can sign as captain" {
+  with_server(() => {
+    (dee, cal, flight) = drafted_flight()
+    kim = hire("kim", "captain")
+    dee.enter_all_weather()
+    for signer in [dee, cal] { expect signer.sign(flight, 1).status() == 201 }
+
+    expect dee.assign(flight, kim).int_at("version") == 2
+    second = kim.release(flight, 2)
+    expect second.int_at("captain_id") == kim.id and second.int_at("signatures.size") == 0
+    expect second.json_at("fuel") == kim.release(flight, 1).json_at("fuel")
+    expect cal.sign(flight, 2).status() == 404 and kim.sign(flight, 2).status() == 201
+  })
+}
+
+test "a late flight can be signed again once it has a new time" {
+  with_server(() => {
+    (dee, cal, flight) = drafted_flight()
+    dee.enter_all_weather()
+    expect dee.sign(flight, 1).status() == 201
+    wait(3h)
+    expect refusal(dee.assign(flight, hire("kim", "captain"))) == "400 in_the_past"
+
+    expect dee.move(flight, "12:45").text_at("departs_at") == at("12:45")
+    expect cal.release(flight, 1).text_at("departs_at") == at("12:00")
+    for signer in [dee, cal] { expect signer.sign(flight, 2).status() == 201 }
+  })
+}
+
+test "no version is made if nothing changes, or if there's no release yet" {
+  with_server(() => {
+    (dee, cal, flight) = drafted_flight()
+    expect dee.assign(flight, cal).int_at("version") == 1
+    expect dee.move(dee.add_flight(cal), "14:00").int_at("version") == 0
+    expect refusal(dee.assign(flight, dee)) == "400 not_a_captain"
+    expect refusal(cal.move(flight, "14:00")) == "403 wrong_role"
+  })
+}
+
+test "a captain who signs as they're being replaced doesn't release the flight" {
+  set_time_limit(120s)
+  signer = each(0, 1)
+  with_server(() => {
+    (dee, cal, flight) = drafted_flight()
+    kim = hire("kim", "captain")
+    dee.enter_all_weather()
+    expect dee.sign(flight, 1).status() == 201
+    statuses = simulate(only: [], () => tasks.map_index(2, i => {
+      if i == signer { cal.sign(flight, 1).status() } else { dee.assign(flight, kim).status() }
+    }))
+
+    expect statuses[1 - signer] == 200 and statuses[signer] is 201 | 404
+    expect kim.release(flight, 1).int_at("signatures.size")
+      == if statuses[signer] == 201 { 2 } else { 1 }
+    expect kim.release(flight, 1).text_at("status") == "superseded"
+    expect kim.release(flight, 2).int_at("signatures.size") == 0
+  })
+}
