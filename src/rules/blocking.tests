@@ -1,0 +1,33 @@
+import ./samples { captain_id, good_weather, noon, signed_by }
+import ./signing { Signer }
+
+expect blockers(noon + 2h, none, Map(), noon) == [:no_release]
+expect blockers(noon, none, Map(), noon) == [:departure_passed, :no_release]
+expect blockers(noon + 2h, signed_by([:dispatcher, :captain]), Map(), noon + 3h).is_empty()
+
+test "everything that blocks a flight is listed together" {
+  expiries: Expiries = Map.of_pairs([("KSEA", noon + 1h), ("KOAK", noon)])
+  expect blockers(noon + 2h, signed_by([:dispatcher]), expiries, noon) == [
+    :weather_missing(At { airport: "KSFO" }),
+    :weather_expired(At { airport: "KOAK" }),
+    :unsigned(For { seat: :captain }),
+  ]
+}
+
+test "the captain can sign just when nothing but their signature is listed" {
+  current = signed_by([:dispatcher])
+  now = noon + each(0s, 1h - 1us, 1h, 2h)
+  var expiries = good_weather()
+  _ = expiries.swap_remove(each("KSEA", "KSFO", "KOAK", "KJFK"))
+
+  signer = Signer { id: captain_id, seat: :captain }
+  can_sign = {
+    _ = signing.sign(current, 3, signer, expiries, now)
+    true
+  } catch _ {
+    false
+  }
+
+  listed = blockers(current.terms.departs_at, current, expiries, now)
+  expect can_sign == (listed == [:unsigned(For { seat: :captain })])
+}
