@@ -64,6 +64,15 @@ pub Dispatcher is verbs.Caller<Text> {
   }
 }
 
+pub check Supervisor { pub readonly user: User }
+
+pub Supervisor is verbs.Caller<Text> {
+  checks = all_except([:supervisor])
+  fn admit(take by: SignedIn<Text>, _given: (), edit _tx: NoDatabase) -> Supervisor {
+    Supervisor { user: user_among(by, [:supervisor]) }
+  }
+}
+
 // A dispatcher or a captain, who signs in the seat of that name.
 pub check Cosigner { pub readonly user: User, pub readonly seat: Seat }
 

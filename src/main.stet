@@ -11,6 +11,7 @@ import server/http
 import ./access { Role }
 import ./accounts
 import ./database
+import ./board
 import ./rescheduling
 import ./signatures
 import ./releases
@@ -24,6 +25,7 @@ fn add_routes(edit router: http.Router<Text>) {
   releases.add_routes(edit router)
   signatures.add_routes(edit router)
   rescheduling.add_routes(edit router)
+  board.add_routes(edit router)
   router.health("/healthz", () => true)
 }
 

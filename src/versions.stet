@@ -47,6 +47,17 @@ pub fn latest(edit tx: Tx, user: User, flight: Flight) -> Stored? {
   find(edit tx, user, flight, flight.version)
 }
 
+// Returns the latest release of each of these flights that has one, by the flight's id.
+pub fn latest_of_each(edit tx: Tx, user: User, wanted: [Flight]) -> Map<Int, Release> {
+  (ids, numbers) = (wanted.map(flight => flight.id.value), wanted.map(flight => flight.version))
+  rows = tx.all<ReleaseRow>("""
+    select * from {access.releases(user)}
+    where (flight_id, version) in (select * from unnest({ids}::bigint[], {numbers}::bigint[]))
+    """)
+
+  Map.of(with_parts(edit tx, user, rows), stored => (stored.flight_id, stored.release))
+}
+
 // Newest first.
 pub fn history(edit tx: Tx, user: User, flight: Flight, wanted: db.PageRequest) -> Page<Stored> {
   rows = access.releases(user).where("flight_id = {flight.id}")
