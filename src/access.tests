@@ -1,0 +1,50 @@
+// These find each route by themselves, including any that's added later.
+import keys
+import sim
+import server/access_test { Customer }
+import server/request_search
+import server/scenarios
+import server/test_db
+import ./desk { admin, draft, hire, with_server }
+
+with scenarios
+with Keys, keys.KeyChecks = desk.fake_keys()
+
+// Captains are the ones who are kept apart. Everyone else works on all flights.
+fn set_up_captain(name: Str) -> Customer {
+  (captain, dee, sue) =
+    (hire(name, "captain"), hire("dee", "dispatcher"), hire("sue", "supervisor"))
+  dee.enter_all_weather()
+  _ = captain.client.get("/weather/KSEA")
+  for departs in ["11:00", "12:00"] {
+    flight = dee.add_flight(captain, departs)
+    _ = dee.post_draft(flight, draft(0))
+    _ = captain.sign(flight, 1)
+    _ = dee.post_draft(flight, draft(1).replace("OED", "LMT"))
+    _ = dee.sign(flight, 2)
+  }
+
+  Customer {
+    people: [captain.client],
+    staff: [dee.client, sue.client, admin()],
+    staff_only: [
+      "POST /accounts/*",
+      "POST /weather",
+      "POST /flights",
+      "PATCH /flights/:id",
+      "POST /flights/:id/releases",
+      "GET /unreleased-flights",
+    ],
+    refused: [(sue.client, "POST PATCH /*"), (admin(), "/* except /accounts/* /healthz")],
+  }
+}
+
+test "each route keeps captains apart" {
+  set_time_limit(5m)
+  access_test.run(with_server, set_up_captain, [:shared("/weather/*")])
+}
+
+test "no run of requests breaks a rule of the database, or gets a 500" (seed: sim.Seed) {
+  set_time_limit(5m)
+  request_search.run(with_server, seed, set_up_captain)
+}
