@@ -4,7 +4,6 @@ import sim
 import server/access_test { Customer }
 import server/request_search
 import server/scenarios
-import server/test_db
 import ./desk { admin, draft, hire, with_server }
 
 with scenarios
