@@ -7,4 +7,5 @@ limits src/main.stet
 
   // One file says which rows a statement can reach. Plain SQL can reach any (stet doc POSTGRES).
   only src/access may use server/tables
+  only src/versions may use src/access.releases_to_draft, src/access.fuel_to_draft, src/access.signatures_to_add
   nobody may use db.unchecked

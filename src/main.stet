@@ -1,5 +1,16 @@
 // The dispatch release desk. Any number of copies can share the database. database.stet has the
-// tables, and access.stet says who may do what.
+// tables, access.stet says who may do what, and rules/ has the decisions, which use no database.
+//
+// What must never happen, and what stops it. The numbers are those of NOTES.md.
+// 1. Fuel doesn't add up. A `Fuel` can't be made that way, and the database's `fuel_adds_up`
+//    checks.
+// 2. Someone signs on bad weather. `signing.sign` refuses, and so does `signed_on_valid_weather`.
+// 3. A signature outlives a change. It belongs to one version, and both writes lock the flight.
+// 4. The record is altered. The database refuses to update or delete a version or a signature.
+// 5. The wrong person signs. A captain only reaches their own flights, `signing.sign` refuses any
+//    other, and so does `signer_has_the_seat`.
+// 6. The supervisor isn't told of a blocker. `blocking.blockers` is exact, and model.tests compares
+//    the list with a model.
 
 import cores
 import keys
@@ -11,12 +22,42 @@ import server/http
 import ./access { Role }
 import ./accounts
 import ./database
+import ./rules/release
+import ./rules/signing
+import ./versions
 import ./board
 import ./rescheduling
 import ./signatures
 import ./releases
 import ./flights
 import ./reports
+
+// A signature is only saved if the rule for signing gave it for that version, in a transaction that
+// has locked the flight.
+claim before versions.add_signature(_, _, stored, signature) inside db.change {
+  any signing.sign(current, _, _, _, _) returned approved {
+    current == stored.release and approved == signature
+  }
+}
+
+claim before versions.add_signature(_, _, _, _) inside db.change { flights.lock returned _ }
+
+// A version is only saved as `next_version` made it, so with no signatures.
+claim before versions.add(_, _, _, next) inside db.change {
+  any release.next_version(_, _) returned made { made == some(next) }
+}
+
+// Nothing else writes to the database.
+claim never uses Db.write except [
+  accounts.add_account,
+  accounts.replace_token,
+  flights.add_flight,
+  flights.lock,
+  reports.enter_report,
+  rescheduling.reschedule,
+  versions.add,
+  versions.add_signature,
+]
 
 fn add_routes(edit router: http.Router<Text>) {
   accounts.add_routes(edit router)
