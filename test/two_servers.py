@@ -1,0 +1,169 @@
+#!/usr/bin/env python3
+"""Runs two copies of the built server on one database, races them, and sends the largest inputs."""
+
+import json
+import os
+import subprocess
+import time
+import urllib.error
+import urllib.request
+from concurrent.futures import ThreadPoolExecutor
+
+ADMIN = "the-admin-token-for-this-script"
+PORTS = [int(os.environ["PORT"]), int(os.environ["PORT"]) + 1]
+DEPARTURE = "2999-01-01T12:00:00Z"
+opener = urllib.request.build_opener(urllib.request.ProxyHandler({}))
+
+
+def call(token, method, path, body=None, server=0):
+    request = urllib.request.Request(
+        f"http://127.0.0.1:{PORTS[server]}{path}",
+        data=None if body is None else json.dumps(body).encode(),
+        method=method,
+        headers={"authorization": f"Bearer {token}", "content-type": "application/json"},
+    )
+    try:
+        with opener.open(request, timeout=60) as reply:
+            return reply.status, json.load(reply)
+    except urllib.error.HTTPError as reply:
+        return reply.code, json.load(reply)
+
+
+def ok(token, method, path, body=None):
+    status, reply = call(token, method, path, body)
+    assert status == (201 if method == "POST" else 200), (method, path, status, reply)
+    return reply
+
+
+def all_pages(token, path):
+    page = ok(token, "GET", path)
+    items = page["items"]
+    while page.get("next"):
+        page = ok(token, "GET", f"{path}?after={page['next']}")
+        items += page["items"]
+    return items
+
+
+def wait_until_up(port):
+    for _ in range(600):
+        try:
+            opener.open(f"http://127.0.0.1:{port}/healthz", timeout=5).close()
+            return
+        except OSError:
+            time.sleep(0.1)
+    raise AssertionError("the server didn't start")
+
+
+def draft(based_on, alternate="KOAK"):
+    return {
+        "based_on": based_on,
+        "route": {"origin": "KSEA", "via": ["OED"], "destination": "KSFO"},
+        "alternate": alternate,
+        "fuel": {"total_kg": 6500, "components": {"taxi": 200, "trip": 5000, "reserve": 1300}},
+    }
+
+
+class Desk:
+    def __init__(self):
+        self.dispatcher = self.hire("dispatcher")["token"]
+        self.supervisor = self.hire("supervisor")["token"]
+        captain = self.hire("captain")
+        self.captain, self.captain_id = captain["token"], captain["id"]
+        for airport in ["KSEA", "KSFO", "KOAK", "KSJC"]:
+            self.enter_weather(airport, "CAVOK")
+
+    def hire(self, role):
+        return ok(ADMIN, "POST", "/accounts", {"name": "\U0001F6EB" * 100, "role": role})
+
+    def enter_weather(self, airport, report):
+        body = {"airport": airport, "report": report, "expires_at": DEPARTURE}
+        ok(self.dispatcher, "POST", "/weather", body)
+
+    def drafted_flight(self, first_draft):
+        body = {"number": "\U0001F6EB" * 40, "captain_id": self.captain_id, "departs_at": DEPARTURE}
+        flight = f"/flights/{ok(self.dispatcher, 'POST', '/flights', body)['id']}"
+        ok(self.dispatcher, "POST", f"{flight}/releases", first_draft)
+        return flight
+
+
+def race_on_one_flight(desk, turn):
+    """Both sign version 1 on one server, while the other changes the alternate and the weather."""
+    flight = desk.drafted_flight(draft(0))
+    here, there = turn % 2, 1 - turn % 2
+    with ThreadPoolExecutor(4) as pool:
+        change = pool.submit(
+            call, desk.dispatcher, "POST", f"{flight}/releases", draft(1, "KSJC"), there
+        )
+        weather = pool.submit(desk.enter_weather, "KSEA", f"report {turn}")
+        signings = [
+            pool.submit(call, token, "POST", f"{flight}/releases/1/signatures", None, here)
+            for token in [desk.dispatcher, desk.captain]
+        ]
+
+    weather.result()
+    assert change.result()[0] == 201, change.result()
+    replies = [signing.result() for signing in signings]
+    for status, reply in replies:
+        assert status == 201 or (status, reply.get("code")) == (409, "superseded"), (status, reply)
+
+    new, old = all_pages(desk.captain, f"{flight}/releases")
+    assert (new["status"], new["signatures"]) == ("awaiting_signatures", []), new
+    assert (old["status"], old["alternate"]) == ("superseded", "KOAK"), old
+    accepted = sorted(reply["seat"] for status, reply in replies if status == 201)
+    assert sorted(signature["seat"] for signature in old["signatures"]) == accepted, old
+    assert all(signature["is_void"] for signature in old["signatures"]), old
+    return len(accepted)
+
+
+def races(desk):
+    with ThreadPoolExecutor(8) as pool:
+        counts = list(pool.map(lambda turn: race_on_one_flight(desk, turn), range(120)))
+    print("races in which 0, 1 and 2 signed first:", [counts.count(n) for n in range(3)])
+    assert len(all_pages(desk.supervisor, "/unreleased-flights")) == 120
+
+
+def largest_draft(based_on):
+    body = draft(based_on)
+    body["route"]["via"] = [f"{based_on:020}{n:020}" for n in range(500)]
+    body["fuel"] = {"total_kg": 1_000_000, "components": {f"{n:040}": 20_000 for n in range(50)}}
+    return body
+
+
+def largest_inputs(desk):
+    desk.enter_weather("KSFO", '"' * 10_000)
+    assert len(ok(desk.captain, "GET", "/weather/KSFO")["report"]) == 10_000
+
+    # Each list gets at least one full page of the largest releases.
+    before = len(all_pages(desk.supervisor, "/unreleased-flights"))
+    flights = [desk.drafted_flight(largest_draft(0)) for _ in range(200)]
+    for version in range(1, 101):
+        ok(desk.dispatcher, "POST", f"{flights[0]}/releases", largest_draft(version))
+    for token in [desk.dispatcher, desk.captain]:
+        ok(token, "POST", f"{flights[0]}/releases/101/signatures")
+
+    started = time.monotonic()
+    history = all_pages(desk.captain, f"{flights[0]}/releases")
+    assert [item["version"] for item in history] == list(range(101, 0, -1))
+    assert history[0]["route"] == largest_draft(100)["route"]
+    assert len(all_pages(desk.supervisor, "/unreleased-flights")) == before + 199
+    print(f"reading the largest lists took {time.monotonic() - started:.2f} s")
+
+
+def main():
+    servers = []
+    try:
+        for port in PORTS:
+            settings = {**os.environ, "PORT": str(port), "ADMIN_TOKEN": ADMIN}
+            servers.append(subprocess.Popen([os.environ["PROGRAM"]], env=settings))
+            wait_until_up(port)
+        desk = Desk()
+        races(desk)
+        largest_inputs(desk)
+    finally:
+        for server in servers:
+            server.terminate()
+        for server in servers:
+            server.wait(60)
+
+
+main()
