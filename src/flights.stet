@@ -9,6 +9,7 @@ import server/row
 import server/row_ids { Id }
 import server/verbs { Verbs }
 import ./access { Dispatcher, Flights, Role, User }
+import ./times { Time }
 
 pub fn add_routes(edit router: http.Router<Text>) {
   router.change("POST /flights", add_flight)
@@ -40,7 +41,7 @@ pub fn departure_passed() -> error.Error {
 type FlightNumber = Text
   where not it.is_blank() and it.char_count() <= 40, "must be 1 to 40 characters"
 
-data NewFlight is Json { number: FlightNumber, captain_id: Int, departs_at: Moment }
+data NewFlight is Json { number: FlightNumber, captain_id: Int, departs_at: Time }
 
 fn add_flight(dispatcher: Dispatcher, edit tx: Tx, new: NewFlight) -> Created<Flight> {
   check_schedule(edit tx, dispatcher, new.captain_id, new.departs_at)

@@ -9,6 +9,7 @@ import server/row_ids { Id }
 import server/verbs { Verbs }
 import ./access { Dispatcher, Reports, User }
 import ./rules/weather { Airport, Expiries }
+import ./times { Time }
 
 pub fn add_routes(edit router: http.Router<Text>) {
   router.change("POST /weather", enter_report)
@@ -17,7 +18,7 @@ pub fn add_routes(edit router: http.Router<Text>) {
 
 type ReportText = Text where not it.is_blank() and it.size <= 10_000, "must be 1 to 10,000 bytes"
 
-data NewReport is Json { airport: Airport, report: ReportText, expires_at: Moment }
+data NewReport is Json { airport: Airport, report: ReportText, expires_at: Time }
 
 data Report is Json, Row {
   id: Id<Reports>,

@@ -8,13 +8,14 @@ import server/verbs { Verbs }
 import ./access { Dispatcher }
 import ./flights { Flight }
 import ./rules/release { Terms }
+import ./times { Time }
 import ./versions
 
 pub fn add_routes(edit router: http.Router<Text>) {
   router.change("PATCH /flights/:id", reschedule)
 }
 
-data Schedule is Json { captain_id: Int, departs_at: Moment }
+data Schedule is Json { captain_id: Int, departs_at: Time }
 
 fn reschedule(dispatcher: Dispatcher, edit tx: Tx, id: Int, patch: http.Patch<Schedule>) -> Flight {
   locked = flights.lock(edit tx, access.flights_to_plan(dispatcher), id)
