@@ -91,7 +91,11 @@ fn user_among(by: SignedIn<Text>, allowed: [Role]) -> User {
     fail error.forbidden("a {role} can't do that", code: "wrong_role")
   }
 
-  User { id: by.id.to_int() else panic("sign_in only gives an account's id"), role }
+  User { id: id_of(by), role }
+}
+
+fn id_of(by: SignedIn<Text>) -> Int {
+  by.id.to_int() else panic("sign_in only gives an account's id")
 }
 
 fn all_except(allowed: [Role]) -> List<Str> {
@@ -110,10 +114,14 @@ Accounts is tables.Shared {
 
 pub fn accounts_to_manage(_: Admin) -> sql.Writable<Accounts, sql.Everyone> { Accounts.rows() }
 
-// Dispatchers and supervisors see everyone, and a captain only themselves.
-pub fn accounts(user: User) -> sql.Rows<Accounts> {
+// A captain sees only their own account, and every other role sees them all.
+pub fn accounts(caller: SignedIn<Text>) -> sql.Rows<Accounts> {
   everyone = Accounts.rows().read_only()
-  if user.role == :captain { everyone.where("id = {user.id}") } else { everyone }
+  if Role.all[caller.role] == :captain { everyone.where("id = {id_of(caller)}") } else { everyone }
+}
+
+pub fn captains(_: Dispatcher) -> sql.Rows<Accounts> {
+  Accounts.rows().read_only().where("role = 'captain'")
 }
 
 pub type Reports {}

@@ -3,11 +3,11 @@ import json { Json }
 import sql { Row }
 import server/auth
 import server/db { Page, Tx }
-import server/http
+import server/http { SignedIn }
 import server/owned
 import server/row
 import server/verbs { Verbs }
-import ./access { Admin, Role, User }
+import ./access { Admin, Role }
 
 pub fn add_routes(edit router: http.Router<Text>) {
   router.change("POST /accounts", add_account)
@@ -42,6 +42,6 @@ fn replace_token(admin: Admin, edit tx: Tx, id: Int) -> http.Response {
 
 data Account is Json, Row { id: Int, name: Text, role: Role }
 
-fn list_accounts(user: User, paging: owned.Wanted<100>) -> Page<Account> {
-  db.page<Account>(access.accounts(user), "id", paging.page())
+fn list_accounts(caller: SignedIn<Text>, paging: owned.Wanted<100>) -> Page<Account> {
+  db.page<Account>(access.accounts(caller), "id", paging.page())
 }

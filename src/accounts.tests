@@ -32,9 +32,10 @@ test "only an admin replaces a token, and that ends the last one" {
   })
 }
 
-test "a dispatcher sees every account, and a captain only their own" {
+test "an admin or a dispatcher sees every account, and a captain only their own" {
   with_server(() => {
     (dee, cal) = (hire("dee", "dispatcher"), hire("cal", "captain"))
+    expect admin().get("/accounts").int_at("items.size") == 3
     expect dee.client.get("/accounts").int_at("items.size") == 3
     expect cal.client.get("/accounts").json_at("items")
       == `[{"id":3,"name":"cal","role":"captain"}]`

@@ -8,7 +8,7 @@ import server/owned
 import server/row
 import server/row_ids { Id }
 import server/verbs { Verbs }
-import ./access { Dispatcher, Flights, Role, User }
+import ./access { Dispatcher, Flights, User }
 import ./times { Time }
 
 pub fn add_routes(edit router: http.Router<Text>) {
@@ -52,8 +52,8 @@ fn add_flight(dispatcher: Dispatcher, edit tx: Tx, new: NewFlight) -> Created<Fl
 }
 
 pub fn check_schedule(edit tx: Tx, dispatcher: Dispatcher, captain_id: Int, departs_at: Moment) {
-  role = tx.one<Role>("select role from {access.accounts(dispatcher.user)} where id = {captain_id}")
-  error.check(role == :captain, "account {captain_id} isn't a captain's", code: "not_a_captain")
+  found = tx.one<Int>("select id from {access.captains(dispatcher)} where id = {captain_id}")
+  error.check(found is not none, "account {captain_id} isn't a captain's", code: "not_a_captain")
   error.check(departs_at > Clock.now(), "departs_at has to be in the future", code: "in_the_past")
 }
 
