@@ -75,3 +75,21 @@ test "only a supervisor sees the list" {
     }
   })
 }
+
+test "each flight on a page has the blockers of its own latest version" {
+  with_server(() => {
+    (dee, cal, first) = drafted_flight()
+    second = dee.add_flight(cal)
+    dee.enter_all_weather()
+    _ = dee.post_draft(second, draft(0))
+    _ = dee.sign(second, 1)
+    _ = dee.post_draft(second, draft(1).replace("KOAK", "KSJC"))
+    _ = cal.sign(first, 1)
+
+    board = hire("sue", "supervisor").board()
+    expect board.json_at("items.0.blockers") == `[{"reason":"unsigned","seat":"dispatcher"}]`
+    expect board.json_at("items.1.blockers")
+      == `[{"reason":"weather_missing","airport":"KSJC"},`
+        + `{"reason":"unsigned","seat":"dispatcher"},{"reason":"unsigned","seat":"captain"}]`
+  })
+}
