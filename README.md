@@ -1,3 +1,80 @@
 # Dispatch Release Desk
 
-An HTTP service on Postgres, where a dispatcher and a captain cosign each flight's release.
+An HTTP service on Postgres, where a dispatcher and a captain cosign each flight's release: its route, fuel and alternate. Nobody can sign on missing or expired weather, and a supervisor can see what blocks each upcoming flight.
+
+**Any change makes a new version and voids both signatures,** whether it's to the route, the alternate, the fuel, the captain or the departure time. The old version stays on record. New weather voids nothing. NOTES.md has the open questions and the smaller rules.
+
+## Running it
+
+Build it with `stet release`, which writes the program to out/. It needs Postgres 14 or later, and creates its own tables. Any number of copies can share the database.
+
+| Setting | |
+|-|-|
+| `DATABASE_URL` | The database's Postgres URL |
+| `ADMIN_TOKEN` | The first admin's token, of at least 16 bytes |
+| `HOST`, `PORT` | Where it listens, which is 127.0.0.1:8080 by default |
+| `HOSTS` | The names that it answers to, once it's deployed |
+
+With the server running on an empty database, and `ADMIN_TOKEN` set, this releases a flight:
+
+```sh
+api() { token=$1 path=$2; shift 2; curl -s "127.0.0.1:${PORT:-8080}$path" -H "Authorization: Bearer $token" "$@"; echo; }
+hire() { api "$ADMIN_TOKEN" /accounts --json "{\"name\": \"$1\", \"role\": \"$2\"}" | sed 's/.*"token": *"\([^"]*\)".*/\1/'; }
+dee=$(hire Dee dispatcher); cal=$(hire Cal captain); sue=$(hire Sue supervisor)
+
+api "$dee" /flights --json '{"number": "ST101", "captain_id": 3, "departs_at": "2099-01-01T12:00:00Z"}'
+api "$dee" /flights/1/releases --json '{"based_on": 0,
+  "route": {"origin": "KSEA", "via": ["OED", "BDEGA4"], "destination": "KSFO"}, "alternate": "KOAK",
+  "fuel": {"total_kg": 6500, "components": {"taxi": 200, "trip": 5000, "reserve": 1300}}}'
+api "$sue" /unreleased-flights   # no weather at three airports, and two signatures to come
+
+for airport in KSEA KSFO KOAK; do
+  api "$dee" /weather --json "{\"airport\": \"$airport\", \"report\": \"CAVOK\", \"expires_at\": \"2099-01-01T13:00:00Z\"}"
+done
+api "$dee" /flights/1/releases/1/signatures -X POST
+api "$cal" /flights/1/releases/1/signatures -X POST
+api "$cal" /flights/1            # "is_released": true
+```
+
+## Routes
+
+Send `Authorization: Bearer TOKEN`. *Crew* below means dispatchers, supervisors and captains. A captain sees only their own account and flights, and gets 404 for any other flight.
+
+| Route | Who | What |
+|-|-|-|
+| `POST /accounts` | admin | Takes a `name` and a `role`: `captain`, `dispatcher`, `supervisor` or `admin`. Returns the `id`, and the `token`, which is shown only once |
+| `POST /accounts/:id/token` | admin | Replaces the token, and ends the last one |
+| `GET /accounts` | anyone signed in | Lists accounts |
+| `POST /weather` | dispatcher | Takes an `airport`, a `report` and `expires_at` |
+| `GET /weather/:airport` | crew | The latest report |
+| `POST /flights` | dispatcher | Takes a `number`, a `captain_id` and `departs_at` |
+| `PATCH /flights/:id` | dispatcher | Changes `captain_id` or `departs_at` |
+| `GET /flights` | crew | Upcoming flights, soonest first |
+| `GET /flights/:id` | crew | The `flight`, `is_released` and its `blockers` |
+| `POST /flights/:id/releases` | dispatcher | Drafts the next version. `based_on` is the latest version, or 0 for the first |
+| `GET /flights/:id/releases` | crew | Every version, newest first |
+| `GET /flights/:id/releases/:version` | crew | One version and its signatures. Its `status` is `awaiting_signatures`, `released` or `superseded` |
+| `POST /flights/:id/releases/:version/signatures` | dispatcher, captain | Signs that version, if it's still the latest |
+| `GET /unreleased-flights` | supervisor | Upcoming flights that aren't released, soonest first, each with its `blockers` |
+| `GET /healthz` | anyone | Whether the server is up |
+
+- **Lists** have up to 100 `items`. Pass `limit` for fewer, and a page's `next` as `after` for the following page. The two lists of flights take `from` and `until`, for those that leave after the first (now, by default) and by the second.
+- **A blocker's** `reason` is `no_release`, `departure_passed`, `weather_missing` or `weather_expired` with an `airport`, or `unsigned` with a `seat`.
+- **A refusal** has an `error`, and these have a `code`. 400: `fuel_mismatch`, `bad_alternate`, `not_a_captain`, `in_the_past`. 403: `wrong_role`. 409: `superseded`, `unchanged`, `already_signed`, `departure_passed`, and `weather_missing` or `weather_expired` with the airport in `field`.
+- **To retry a write safely,** send it with an `idempotency-key` header. A repeat gets the first reply, or 409 if that had a token. Replacing a token ignores the key.
+- **Values.** Times are RFC 3339. An airport is 3 or 4 capital letters or digits. Fuel is in whole kilograms, up to 1,000,000, with up to 50 components whose names are in lower case. A route has up to 500 waypoints in capitals, and a report up to 10,000 bytes.
+
+## What's proved, and what isn't
+
+**Proved,** for every input:
+- The fuel in any release that the program builds adds up exactly to its total, and fuel that does add up is never refused as a mismatch.
+- The rule for signing gives a signature just when the weather for the origin, the destination and the alternate is there and unexpired, the version asked for is the one that it was given as the latest, the seat is unsigned, the departure time hasn't come, and a captain is the release's own.
+- Any change to a release's terms gives the next version, with no signatures.
+- Every call that saves a signature or a version saves what those rules gave. A signature's transaction has locked a flight first.
+- A flight's blockers are just those that apply, and there are none only when both seats have signed.
+
+The proofs don't see SQL. Loading the right release and weather, locking the right flight, reading the clock, writing the rows and picking the flights for the supervisor's list are only tested.
+
+**Checked by the database** at every commit: fuel adds up; a new signature is on the latest version, by the right person, on valid weather; and no version, fuel component, signature or report is changed or deleted.
+
+**Only tested:** who may call each route and see each flight, signing at the instant of a change, retries after crashes and lost replies, and agreement with a plain model. test/two_servers.py races two real servers, and sends the largest inputs.
