@@ -124,6 +124,13 @@ pub fn captains(_: Dispatcher) -> sql.Rows<Accounts> {
   Accounts.rows().read_only().where("role = 'captain'")
 }
 
+pub type Airports {}
+Airports is tables.Shared { name = "airport" }
+
+pub fn airports_to_report(_: Dispatcher) -> sql.Writable<Airports, sql.Everyone> { Airports.rows() }
+
+pub fn airports_to_sign(_: Cosigner) -> sql.Writable<Airports, sql.Everyone> { Airports.rows() }
+
 pub type Reports {}
 Reports is tables.Shared { name = "weather_report" }
 

@@ -148,5 +148,17 @@ pub Migrations is db.Schema {
             and release.captain_id = flight.captain_id and release.departs_at = flight.departs_at)
         """,
     ),
+
+    // An older build would enter reports without locking their airports.
+    db.step(
+      "create_airport",
+      """
+        -- A row for each airport that has had a report, for signers and reports to lock.
+        create table airport (code text primary key);
+        lock table weather_report in share row exclusive mode;
+        insert into airport select distinct airport from weather_report;
+        alter table weather_report add foreign key (airport) references airport
+        """,
+    ).block_rollback(),
   ]
 }

@@ -4,7 +4,8 @@ import sql
 import server/db { Db, Tx }
 import server/scenarios
 import server/test_db
-import ./desk { draft, drafted_flight, hire, with_server }
+import ./desk { draft, drafted_flight, hire, refusal, with_server }
+import ./main
 
 with scenarios
 with Keys, keys.KeyChecks = desk.fake_keys()
@@ -63,5 +64,24 @@ test "a signature needs the latest version, the right signer and valid weather" 
     expect sign_directly(2, "captain", hire("kim", "captain").id).contains("signer_has_the_seat")
     expect sign_directly(2, "dispatcher", cal.id).contains("signer_has_the_seat")
     expect sign_directly(2, "captain", cal.id) == "saved"
+  })
+}
+
+// How many of the migrations the first release had.
+const first_release_steps = 21
+
+test "weather that was entered before airports had locks can be signed on, and withdrawn" {
+  reports: Sql = """
+    insert into weather_report (airport, report, expires_at, entered_by, entered_at)
+    select airport, 'CAVOK', now() + '1 day', 1, now()
+    from unnest(array['KSEA', 'KSFO', 'KOAK', 'KOAK']) as airport
+    """
+
+  test_db.run(main.main, Migrations.steps[..first_release_steps], inserts: [reports], () => {
+    expect test_db.rows("select code from airport").size == 3
+    (dee, cal, flight) = drafted_flight()
+    expect cal.sign(flight, 1).status() == 201
+    expect dee.enter_weather("KOAK", "08:00").status() == 201
+    expect refusal(dee.sign(flight, 1)) == "409 weather_expired"
   })
 }

@@ -5,6 +5,7 @@
 // 1. Fuel doesn't add up. A `Fuel` can't be made that way, and the database's `fuel_adds_up`
 //    checks.
 // 2. Someone signs on bad weather. `signing.sign` refuses, and so does `signed_on_valid_weather`.
+//    A signature and a report both lock the airport, so neither can overtake the other.
 // 3. A signature outlives a change. It belongs to one version, and both writes lock the flight.
 // 4. The record is altered. The database refuses to update or delete a version or a signature.
 // 5. The wrong person signs. A captain only reaches their own flights, `signing.sign` refuses any
@@ -54,6 +55,7 @@ claim never uses Db.write except [
   flights.add_flight,
   flights.lock,
   reports.enter_report,
+  reports.hold_expiries,
   rescheduling.reschedule,
   versions.add,
   versions.add_signature,

@@ -1,5 +1,6 @@
 // Callers who act on one flight at the same time, and a server that fails while they do.
 import keys
+import sql
 import tasks
 import time
 import server/db { Db }
@@ -53,14 +54,25 @@ test "when two dispatchers and the captain sign at once, each seat is signed onc
   })
 }
 
-// Another transaction keeps the flight locked, for a little less than it may sit idle.
-fn hold_flight(flight: Int) {
+// Another transaction keeps a row locked, for a little less than it may sit idle.
+fn hold(locking: sql.Statement<sql.Returning<Int>>) {
   with db.Pool = db.new_pool(), Db = test_db.of_scene() {
     db.transaction_no_retry(tx => {
-      _ = tx.execute_one<Int>("select id from flight where id = {flight} for update")
+      _ = tx.execute_one<Int>(locking)
       _ = tasks.sleep(2.5s)
     })
   }
+}
+
+fn hold_flight(flight: Int) { hold("select id from flight where id = {flight} for update") }
+
+// This stalls the person's next signature or report as it's written, since that refers to them.
+fn hold_account(person: Person) {
+  hold("select id from account where id = {person.id} for update")
+}
+
+fn time_at(reply: Reply, path: Str) -> Moment {
+  time.parse(reply.text_at(path)) else panic("it's a time")
 }
 
 test "weather that expires while a signer waits for the flight counts as expired" {
@@ -68,15 +80,85 @@ test "weather that expires while a signer waits for the flight counts as expired
     (dee, cal, flight) = drafted_flight()
     dee.enter_all_weather()
     report = dee.enter_weather("KOAK", "09:10")
-    entered_at = time.parse(report.text_at("entered_at")) else panic("it's a time")
-    expires_at = time.parse(report.text_at("expires_at")) else panic("it's a time")
-    wait(expires_at - entered_at - 2s)
+    wait(time_at(report, "expires_at") - time_at(report, "entered_at") - 2s)
 
     _ = tasks.map_index(2, i => {
       if i == 0 { return hold_flight(flight) }
       wait(1s)
       expect refusal(cal.sign(flight, 1)) == "409 weather_expired"
     })
+  })
+}
+
+test "weather that's withdrawn while a signer waits for the flight counts as withdrawn" {
+  airport = each("KSEA", "KSFO", "KOAK")
+  with_server(() => {
+    (dee, cal, flight) = drafted_flight()
+    dee.enter_all_weather()
+    _ = tasks.map_index(3, i => {
+      wait(700ms * i)
+      match i {
+        0 => hold_flight(flight)
+        1 => expect outcome(cal.sign(flight, 1)) == "409 weather_expired"
+        else => expect dee.enter_weather(airport, "08:00").status() == 201
+      }
+    })
+  })
+}
+
+test "a signer waits for a report that's being saved, and goes by it" {
+  (until, expected) = each(("08:00", "409 weather_expired"), ("14:00", "201"))
+  with_server(() => {
+    (dee, cal, flight) = drafted_flight()
+    dee.enter_all_weather()
+    _ = tasks.map_index(3, i => {
+      wait(700ms * i)
+      match i {
+        0 => hold_account(dee)
+        1 => expect dee.enter_weather("KOAK", until).status() == 201
+        else => expect outcome(cal.sign(flight, 1)) == expected
+      }
+    })
+  })
+}
+
+test "a withdrawal isn't answered until a signature that's being saved is on record" {
+  with_server(() => {
+    (dee, cal, flight) = drafted_flight()
+    dee.enter_all_weather()
+    _ = tasks.map_index(3, i => {
+      wait(700ms * i)
+      match i {
+        0 => hold_account(cal)
+        1 => expect outcome(cal.sign(flight, 1)) == "201"
+        else => {
+          entered_at = time_at(dee.enter_weather("KOAK", "08:00"), "entered_at")
+          expect time_at(dee.release(flight, 1), "signatures.0.signed_at") < entered_at
+        }
+      }
+    })
+  })
+}
+
+test "when both sign as the weather is withdrawn, no signature is later than the withdrawal" {
+  set_time_limit(120s)
+  reporter = each(0..3)
+  with_server(() => {
+    (dee, cal, flight) = drafted_flight()
+    dee.enter_all_weather()
+    replies = simulate(only: [], () => tasks.map_index(3, i => {
+      if i == reporter { return dee.enter_weather("KOAK", "08:00") }
+      (if (i + 1) % 3 == reporter { dee } else { cal }).sign(flight, 1)
+    }))
+
+    withdrawn_at = time_at(replies[reporter], "entered_at")
+    for i, reply in replies {
+      if i == reporter or outcome(reply) == "409 weather_expired" { continue }
+      expect reply.status() == 201 and time_at(reply, "signed_at") < withdrawn_at
+    }
+
+    accepted = replies.count(reply => reply.status() == 201) - 1
+    expect cal.release(flight, 1).int_at("signatures.size") == accepted
   })
 }
 

@@ -7,7 +7,7 @@ import server/http { Created }
 import server/row
 import server/row_ids { Id }
 import server/verbs { Verbs }
-import ./access { Dispatcher, Reports, User }
+import ./access { Cosigner, Dispatcher, Reports, User }
 import ./rules/weather { Airport, Expiries }
 import ./times { Time }
 
@@ -30,12 +30,22 @@ data Report is Json, Row {
 }
 
 fn enter_report(dispatcher: Dispatcher, edit tx: Tx, new: NewReport) -> Created<Report> {
+  lock_airport(edit tx, dispatcher, new.airport)
   Created(row.required(tx.execute_one<Report>("""
     insert into {access.reports_to_enter(dispatcher)}
       (airport, report, expires_at, entered_by, entered_at)
     values ({new.airport}, {new.report}, {new.expires_at}, {dispatcher.user.id}, {Clock.now()})
     returning *
     """)))
+}
+
+// Waits for whoever is signing on the airport's weather, and keeps others from starting. It has to
+// write the row, since that's what makes a signer who was waiting start again, and see the report.
+fn lock_airport(edit tx: Tx, dispatcher: Dispatcher, airport: Airport) {
+  _ = row.required(tx.execute_one<Text>("""
+    insert into {access.airports_to_report(dispatcher)} (code) values ({airport})
+    on conflict (code) do update set code = excluded.code returning code
+    """))
 }
 
 fn show_latest(user: User, edit tx: Tx, airport: Airport) -> Report {
@@ -58,4 +68,16 @@ pub fn expiries(edit tx: Tx, user: User, airports: [Airport]) -> Expiries {
     """)
 
   Map.of(latest, found => (found.airport, found.expires_at))
+}
+
+// Like `expiries`, but no report can replace one of these until this transaction ends. Signers
+// don't wait for each other. Serializable transactions alone would let a signature be saved as if
+// it had come before a report that the record shows as earlier.
+pub fn hold_expiries(edit tx: Tx, cosigner: Cosigner, airports: [Airport]) -> Expiries {
+  _ = tx.execute_all<Text>("""
+    select code from {access.airports_to_sign(cosigner)} where code = any({airports}::text[])
+    order by code for share
+    """)
+
+  expiries(edit tx, cosigner.user, airports)
 }

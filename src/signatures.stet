@@ -23,9 +23,9 @@ fn sign(cosigner: Cosigner, edit tx: Tx, id: Int, version: Int) -> Created<Signe
   if not 1 <= version <= flight.version { fail error.not_found() }
 
   latest = error.found(versions.latest(edit tx, cosigner.user, flight))
-  expiries = reports.expiries(edit tx, cosigner.user, latest.release.terms.airports())
+  expiries = reports.hold_expiries(edit tx, cosigner, latest.release.terms.airports())
 
-  // The clock is read last, because weather can expire during the wait for the lock.
+  // The clock is read last, because weather can expire during the wait for the locks.
   signer = Signer { id: cosigner.user.id, seat: cosigner.seat }
   signature = signing.sign(latest.release, version, signer, expiries, Clock.now()) catch refusal {
     fail to_error(refusal)

@@ -8,10 +8,12 @@ import time
 import urllib.error
 import urllib.request
 from concurrent.futures import ThreadPoolExecutor
+from datetime import datetime
 
 ADMIN = "the-admin-token-for-this-script"
 PORTS = [int(os.environ["PORT"]), int(os.environ["PORT"]) + 1]
 DEPARTURE = "2999-01-01T12:00:00Z"
+LONG_AGO = "2000-01-01T00:00:00Z"
 opener = urllib.request.build_opener(urllib.request.ProxyHandler({}))
 
 
@@ -75,9 +77,9 @@ class Desk:
     def hire(self, role):
         return ok(ADMIN, "POST", "/accounts", {"name": "\U0001F6EB" * 100, "role": role})
 
-    def enter_weather(self, airport, report):
-        body = {"airport": airport, "report": report, "expires_at": DEPARTURE}
-        ok(self.dispatcher, "POST", "/weather", body)
+    def enter_weather(self, airport, report, expires_at=DEPARTURE):
+        body = {"airport": airport, "report": report, "expires_at": expires_at}
+        return ok(self.dispatcher, "POST", "/weather", body)
 
     def drafted_flight(self, first_draft):
         body = {"number": "\U0001F6EB" * 40, "captain_id": self.captain_id, "departs_at": DEPARTURE}
@@ -122,6 +124,38 @@ def races(desk):
     assert len(all_pages(desk.supervisor, "/unreleased-flights")) == 120
 
 
+def withdraw_while_signing(desk, turn):
+    """Both sign, one on each server, while a report that has expired is entered for the alternate."""
+    alternate = f"W{turn:03}"
+    desk.enter_weather(alternate, "CAVOK")
+    flight = desk.drafted_flight(draft(0, alternate))
+    with ThreadPoolExecutor(3) as pool:
+        signings = [
+            pool.submit(call, token, "POST", f"{flight}/releases/1/signatures", None, server)
+            for server, token in enumerate([desk.dispatcher, desk.captain])
+        ]
+        time.sleep(turn % 10 / 2000)
+        withdrawal = pool.submit(desk.enter_weather, alternate, "withdrawn", LONG_AGO)
+
+    withdrawn_at = datetime.fromisoformat(withdrawal.result()["entered_at"])
+    replies = [signing.result() for signing in signings]
+    for status, reply in replies:
+        assert status == 201 or (status, reply.get("code")) == (409, "weather_expired"), reply
+
+    saved = ok(desk.captain, "GET", f"{flight}/releases/1")["signatures"]
+    accepted = sorted(reply["seat"] for status, reply in replies if status == 201)
+    assert sorted(signature["seat"] for signature in saved) == accepted, saved
+    for signature in saved:
+        assert datetime.fromisoformat(signature["signed_at"]) < withdrawn_at, (saved, withdrawn_at)
+    return len(accepted)
+
+
+def withdrawals(desk):
+    with ThreadPoolExecutor(4) as pool:
+        counts = list(pool.map(lambda turn: withdraw_while_signing(desk, turn), range(300)))
+    print("withdrawals that 0, 1 and 2 signed before:", [counts.count(n) for n in range(3)])
+
+
 def largest_draft(based_on):
     body = draft(based_on)
     body["route"]["via"] = [f"{based_on:020}{n:020}" for n in range(500)]
@@ -158,6 +192,7 @@ def main():
             wait_until_up(port)
         desk = Desk()
         races(desk)
+        withdrawals(desk)
         largest_inputs(desk)
     finally:
         for server in servers:
