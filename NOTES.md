@@ -17,6 +17,7 @@
 ## Other rules
 - The report that was entered last for an airport is its weather, even if an earlier one would have lasted longer. So entering one that has already expired withdraws the weather.
 - A report has expired from the very instant of its expiry time.
+- Signing, and the times on signatures, reports and versions, go by the database's clock. Everything else goes by the server's.
 - A flight can only be scheduled for the future. Its number needn't be unique, and it can't be canceled or renamed.
 - Once its departure time has passed, a flight can't be drafted, signed or given another captain until it's moved to a future time.
 - A captain who is taken off a flight can no longer see it.

@@ -90,6 +90,19 @@ test "weather that expires while a signer waits for the flight counts as expired
   })
 }
 
+test "a version that waits for the flight is stamped with when it got it" {
+  with_server(() => {
+    (dee, _, flight) = drafted_flight()
+    started_at = time_at(dee.release(flight, 1), "drafted_at")
+    _ = tasks.map_index(2, i => {
+      if i == 0 { return hold_flight(flight) }
+      wait(1s)
+      changed = dee.post_draft(flight, draft(1).replace("OED", "LMT"))
+      expect time_at(changed, "drafted_at") >= started_at + 2.5s
+    })
+  })
+}
+
 test "weather that's withdrawn while a signer waits for the flight counts as withdrawn" {
   airport = each("KSEA", "KSFO", "KOAK")
   with_server(() => {

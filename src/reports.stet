@@ -31,10 +31,11 @@ data Report is Json, Row {
 
 fn enter_report(dispatcher: Dispatcher, edit tx: Tx, new: NewReport) -> Created<Report> {
   lock_airport(edit tx, dispatcher, new.airport)
+  now = times.now(edit tx)
   Created(row.required(tx.execute_one<Report>("""
     insert into {access.reports_to_enter(dispatcher)}
       (airport, report, expires_at, entered_by, entered_at)
-    values ({new.airport}, {new.report}, {new.expires_at}, {dispatcher.user.id}, {Clock.now()})
+    values ({new.airport}, {new.report}, {new.expires_at}, {dispatcher.user.id}, {now})
     returning *
     """)))
 }

@@ -9,6 +9,7 @@ import ./flights
 import ./reports
 import ./rules/release { Seat }
 import ./rules/signing { Refusal, Signer }
+import ./times
 import ./versions
 
 pub fn add_routes(edit router: http.Router<Text>) {
@@ -26,8 +27,9 @@ fn sign(cosigner: Cosigner, edit tx: Tx, id: Int, version: Int) -> Created<Signe
   expiries = reports.hold_expiries(edit tx, cosigner, latest.release.terms.airports())
 
   // The clock is read last, because weather can expire during the wait for the locks.
+  now = times.now(edit tx)
   signer = Signer { id: cosigner.user.id, seat: cosigner.seat }
-  signature = signing.sign(latest.release, version, signer, expiries, Clock.now()) catch refusal {
+  signature = signing.sign(latest.release, version, signer, expiries, now) catch refusal {
     fail to_error(refusal)
   }
 

@@ -8,6 +8,7 @@ import ./flights { Flight, Locked }
 import ./rules/fuel { ComponentName, Components, Fuel, Kg, TotalKg }
 import ./rules/release { Release, Route, Signature, Terms, Waypoints }
 import ./rules/weather { Airport }
+import ./times
 
 pub data Stored {
   id: Id<Releases>,
@@ -109,12 +110,13 @@ fn assemble(found: ReleaseRow, components: [ComponentRow], signed: [SignatureRow
 // Saves `next` as the flight's latest version, which voids the signatures on the one before.
 pub fn add(edit tx: Tx, dispatcher: Dispatcher, locked: Locked, next: Release) {
   Terms { captain_id, departs_at, route, alternate, fuel } = next.terms
+  now = times.now(edit tx)
   id = row.required(tx.execute_one<Int>("""
     insert into {access.releases_to_draft(dispatcher, locked.flight.id)}
       (version, captain_id, departs_at, origin, via, destination, alternate, total_fuel_kg,
         drafted_by, drafted_at)
     values ({next.version}, {captain_id}, {departs_at}, {route.origin}, {route.via}::text[],
-      {route.destination}, {alternate}, {fuel.total_kg}, {dispatcher.user.id}, {Clock.now()})
+      {route.destination}, {alternate}, {fuel.total_kg}, {dispatcher.user.id}, {now})
     returning id
     """))
 
