@@ -32,16 +32,45 @@ import ./signatures
 import ./releases
 import ./flights
 import ./reports
+import ./times
 
-// A signature is only saved if the rule for signing gave it for that version, in a transaction that
-// has locked the flight.
-claim before versions.add_signature(_, _, stored, signature) inside db.change {
-  any signing.sign(current, _, _, _, _) returned approved {
-    current == stored.release and approved == signature
+// A signature is only saved as the rule for signing gave it, for that version and for the caller.
+claim before versions.add_signature(_, cosigner, stored, signature) inside db.change {
+  any signing.sign(current, _, signer, _, _) returned approved {
+    current == stored.release
+      and approved == signature
+      and signer.id == cosigner.user.id
+      and signer.seat == cosigner.seat
   }
 }
 
-claim before versions.add_signature(_, _, _, _) inside db.change { flights.lock returned _ }
+// That version was loaded as its flight's latest, which is only done once the flight is locked.
+claim before versions.add_signature(_, _, stored, _) inside db.change {
+  last versions.latest returned found and found == some(stored)
+}
+
+claim before versions.latest(_, _, flight) inside db.change {
+  last flights.lock returned locked and locked.flight == flight
+}
+
+// The rule is given the weather that this transaction holds, for the airports of that version.
+claim before signing.sign(current, _, _, expiries, _) inside db.change {
+  any reports.hold_expiries(_, _, airports) returned held {
+    held == expiries and airports == current.terms.airports()
+  }
+}
+
+// It's given the database's time, which was read after every wait for a lock.
+claim before signing.sign(_, _, _, _, now) inside db.change {
+  last times.now returned read_at
+    and read_at == now
+    and after flights.lock returned _ { times.now returned _ }
+    and after reports.hold_expiries returned _ { times.now returned _ }
+}
+
+// These handlers' own claims tie what they save to the request.
+claim never uses versions.add_signature except [signatures.sign]
+claim never uses access.reports_to_enter except [reports.enter_report]
 
 // A version is only saved as `next_version` made it, so with no signatures.
 claim before versions.add(_, _, _, next) inside db.change {

@@ -30,19 +30,32 @@ data Report is Json, Row {
 }
 
 fn enter_report(dispatcher: Dispatcher, edit tx: Tx, new: NewReport) -> Created<Report> {
-  lock_airport(edit tx, dispatcher, new.airport)
-  now = times.now(edit tx)
-  Created(row.required(tx.execute_one<Report>("""
+  // A report gets its time once its airport is locked, so after every signature that beat it.
+  claim before save(_, _, saved, entered_at) {
+    saved == new
+      and lock_to_report(airport: new.airport) returned _
+      and after lock_to_report returned _ { times.now returned _ }
+      and last times.now returned now
+      and now == entered_at
+  }
+
+  lock_to_report(edit tx, dispatcher, new.airport)
+  entered_at = times.now(edit tx)
+  Created(save(edit tx, dispatcher, new, entered_at))
+}
+
+fn save(edit tx: Tx, dispatcher: Dispatcher, new: NewReport, entered_at: Moment) -> Report {
+  row.required(tx.execute_one<Report>("""
     insert into {access.reports_to_enter(dispatcher)}
       (airport, report, expires_at, entered_by, entered_at)
-    values ({new.airport}, {new.report}, {new.expires_at}, {dispatcher.user.id}, {now})
+    values ({new.airport}, {new.report}, {new.expires_at}, {dispatcher.user.id}, {entered_at})
     returning *
-    """)))
+    """))
 }
 
 // Waits for whoever is signing on the airport's weather, and keeps others from starting. It has to
 // write the row, since that's what makes a signer who was waiting start again, and see the report.
-fn lock_airport(edit tx: Tx, dispatcher: Dispatcher, airport: Airport) {
+fn lock_to_report(edit tx: Tx, dispatcher: Dispatcher, airport: Airport) {
   _ = row.required(tx.execute_one<Text>("""
     insert into {access.airports_to_report(dispatcher)} (code) values ({airport})
     on conflict (code) do update set code = excluded.code returning code
@@ -71,14 +84,24 @@ pub fn expiries(edit tx: Tx, user: User, airports: [Airport]) -> Expiries {
   Map.of(latest, found => (found.airport, found.expires_at))
 }
 
-// Like `expiries`, but no report can replace one of these until this transaction ends. Signers
-// don't wait for each other. Serializable transactions alone would let a signature be saved as if
-// it had come before a report that the record shows as earlier.
+// Like `expiries`, but no report can replace one of these until this transaction ends. Serializable
+// transactions alone would let a signature be saved as if it had come before a report that the
+// record shows as earlier.
 pub fn hold_expiries(edit tx: Tx, cosigner: Cosigner, airports: [Airport]) -> Expiries {
+  claim before expiries(_, _, wanted) {
+    wanted == airports and lock_to_sign(airports: airports) returned _
+  }
+
+  claim if succeeds { last expiries returned found and found == result }
+
+  lock_to_sign(edit tx, cosigner, airports)
+  expiries(edit tx, cosigner.user, airports)
+}
+
+// Waits for any report that's being entered for these airports, but not for other signers.
+fn lock_to_sign(edit tx: Tx, cosigner: Cosigner, airports: [Airport]) {
   _ = tx.execute_all<Text>("""
     select code from {access.airports_to_sign(cosigner)} where code = any({airports}::text[])
     order by code for share
     """)
-
-  expiries(edit tx, cosigner.user, airports)
 }

@@ -20,6 +20,21 @@ pub fn add_routes(edit router: http.Router<Text>) {
 data Signed is Json { flight_id: Int, version: Int, seat: Seat, signer_id: Int, signed_at: Moment }
 
 fn sign(cosigner: Cosigner, edit tx: Tx, id: Int, version: Int) -> Created<Signed> {
+  // The flight, the version and the signer are those of the request.
+  claim before flights.lock(_, _, locked_id) { locked_id == id }
+  claim before signing.sign(_, asked, _, _, _) { asked == version }
+  claim before versions.add_signature(_, signer, _, _) { signer == cosigner }
+
+  // Nobody is told that they've signed unless that signature is saved.
+  claim if succeeds {
+    any versions.add_signature(_, _, stored, saved) returned _ {
+      result.value.version == stored.release.version
+        and result.value.seat == saved.seat
+        and result.value.signer_id == saved.signer_id
+        and result.value.signed_at == saved.signed_at
+    }
+  }
+
   flight = flights.lock(edit tx, access.flights_to_sign(cosigner), id).flight
   if not 1 <= version <= flight.version { fail error.not_found() }
 

@@ -45,6 +45,13 @@ pub fn find(edit tx: Tx, user: User, flight: Flight, version: Int) -> Stored? {
 }
 
 pub fn latest(edit tx: Tx, user: User, flight: Flight) -> Stored? {
+  claim if succeeds {
+    last find(_, _, wanted, version) returned found
+      and wanted == flight
+      and version == flight.version
+      and found == result
+  }
+
   find(edit tx, user, flight, flight.version)
 }
 
