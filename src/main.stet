@@ -68,14 +68,20 @@ claim before signing.sign(_, _, _, _, now) inside db.change {
     and after reports.hold_expiries returned _ { times.now returned _ }
 }
 
+// A version is only saved as `next_version` made it from the locked flight's latest. So it has the
+// next number, and no signatures.
+claim before versions.add(_, _, locked, next) inside db.change {
+  last versions.latest(_, _, flight) returned found
+    and flight == locked.flight
+    and any release.next_version(current, _) returned made {
+      current == found?.release and made == some(next)
+    }
+}
+
 // These handlers' own claims tie what they save to the request.
 claim never uses versions.add_signature except [signatures.sign]
+claim never uses versions.add except [releases.draft_version, rescheduling.reschedule]
 claim never uses access.reports_to_enter except [reports.enter_report]
-
-// A version is only saved as `next_version` made it, so with no signatures.
-claim before versions.add(_, _, _, next) inside db.change {
-  any release.next_version(_, _) returned made { made == some(next) }
-}
 
 // Nothing else writes to the database.
 claim never uses Db.write except [

@@ -105,6 +105,21 @@ fn Draft.terms_for(self, flight: Flight) -> Terms {
 }
 
 fn draft_version(dispatcher: Dispatcher, edit tx: Tx, id: Int, draft: Draft) -> Created<Version> {
+  // What's saved is the draft as it was sent, for that flight, on top of the version that it names.
+  claim before flights.lock(_, _, locked_id) { locked_id == id }
+  claim before versions.add(_, _, locked, next) {
+    draft.based_on == locked.flight.version
+      and next.terms.route == draft.route
+      and next.terms.alternate == draft.alternate
+      and next.terms.fuel.total_kg == draft.fuel.total_kg
+      and next.terms.fuel.components == draft.fuel.components
+      and next.terms.captain_id == locked.flight.captain_id
+      and next.terms.departs_at == locked.flight.departs_at
+  }
+
+  // No draft is accepted while the old version and its signatures still stand.
+  claim if succeeds { versions.add returned _ }
+
   locked = flights.lock(edit tx, access.flights_to_plan(dispatcher), id)
   flight = locked.flight
   terms = draft.terms_for(flight)

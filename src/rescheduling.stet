@@ -18,6 +18,16 @@ pub fn add_routes(edit router: http.Router<Text>) {
 data Schedule is Json { captain_id: Int, departs_at: Time }
 
 fn reschedule(dispatcher: Dispatcher, edit tx: Tx, id: Int, patch: http.Patch<Schedule>) -> Flight {
+  claim before flights.lock(_, _, locked_id) { locked_id == id }
+
+  // The route, the alternate and the fuel are carried over as they were.
+  claim before versions.add(_, _, _, next) {
+    last versions.latest returned some(latest)
+      and next.terms.route == latest.release.terms.route
+      and next.terms.alternate == latest.release.terms.alternate
+      and next.terms.fuel == latest.release.terms.fuel
+  }
+
   locked = flights.lock(edit tx, access.flights_to_plan(dispatcher), id)
   flight = locked.flight
   Schedule { captain_id, departs_at } =
