@@ -46,6 +46,33 @@ Version is row_ids.Searchable {
 }
 
 fn view(stored: Stored, latest_version: Int) -> Version {
+  spec kept = stored.release
+  spec is_latest = kept.version == latest_version
+
+  // An old version never looks usable, and the latest is released just when both seats have signed.
+  claim (result.status == :superseded) == not is_latest
+  claim (result.status == :released)
+    == (is_latest
+      and kept.signatures.any(signature => signature.seat == :dispatcher)
+      and kept.signatures.any(signature => signature.seat == :captain))
+
+  // A signer reads the very terms that they would sign.
+  claim result.version == kept.version
+    and result.captain_id == kept.terms.captain_id
+    and result.departs_at == kept.terms.departs_at
+    and result.route == kept.terms.route
+    and result.alternate == kept.terms.alternate
+    and result.fuel == kept.terms.fuel
+
+  // Every signature is shown, and as void just when its version has been replaced.
+  claim result.signatures.size == kept.signatures.size
+  claim every i, listed in result.signatures {
+    listed.seat == kept.signatures[i].seat
+      and listed.signer_id == kept.signatures[i].signer_id
+      and listed.signed_at == kept.signatures[i].signed_at
+      and listed.is_void == not is_latest
+  }
+
   Stored { id, flight_id, drafted_by, drafted_at, release: shown } = stored
   Terms { captain_id, departs_at, route, alternate, fuel } = shown.terms
   status: Status = if shown.version != latest_version {
