@@ -160,5 +160,17 @@ pub Migrations is db.Schema {
         alter table weather_report add foreign key (airport) references airport
         """,
     ).block_rollback(),
+
+    // The sum alone would let a component of 0 kg be added later, so a version also says how many
+    // it has. That's null for the versions from before this step, which can't be given any either.
+    db.step("add_release_component_count", "alter table release add component_count bigint"),
+    db_rules.on_insert(
+      "fuel_comes_with_its_release",
+      "fuel_component",
+      """
+        (select component_count from release where id = new.release_id)
+          = (select count(*) from fuel_component where release_id = new.release_id)
+        """,
+    ),
   ]
 }

@@ -31,13 +31,49 @@ test "what's on record can't be changed or deleted" {
     expect outcome("delete from signature").contains("signature_is_kept")
     expect outcome("update weather_report set report = ''").contains("weather_report_is_final")
     expect outcome("delete from weather_report").contains("weather_report_is_kept")
-    expect outcome("insert into fuel_component values (1, 'extra', 1)").contains("fuel_adds_up")
     expect outcome("update flight set version = 0").contains("flight_has_latest_version")
     expect outcome("update flight set captain_id = 1").contains("release_matches_flight")
+  })
+}
 
-    // Only an empty component can be deleted without breaking the sum.
-    expect outcome("insert into fuel_component values (1, 'extra', 0)") == "saved"
+// Only a component of 0 kg can come or go without breaking the sum.
+test "an empty fuel component can be drafted, but not added or deleted later" {
+  with_server(() => {
+    (dee, cal, flight) = drafted_flight()
+    second = dee.post_draft(flight, draft(1).replace(`"taxi"`, `"extra":0,"taxi"`))
+    expect second.int_at("fuel.components.extra") == 0
+
+    history = cal.client.get("/flights/{flight}/releases").body
+    for release_id in [1, 2] {
+      expect outcome("insert into fuel_component values ({release_id}, 'late', 0)")
+        .contains("fuel_comes_with_its_release")
+    }
+
+    expect outcome("insert into fuel_component values (1, 'late', 1)").contains("fuel_adds_up")
     expect outcome("delete from fuel_component where kg = 0").contains("fuel_component_is_kept")
+    expect cal.client.get("/flights/{flight}/releases").body == history
+  })
+}
+
+// Saves a second version with a total of 6,500 kg, of which the trip takes `trip_kg`.
+fn draft_directly(trip_kg: Int) -> Text {
+  outcome("""
+    with added as (
+      insert into release (flight_id, version, captain_id, departs_at, origin, via, destination,
+        alternate, total_fuel_kg, component_count, drafted_by, drafted_at)
+      select flight_id, 2, captain_id, departs_at, origin, via, destination,
+        'KSJC', 6500, 1, drafted_by, now()
+      from release returning id),
+    moved as (update flight set version = 2)
+    insert into fuel_component select id, 'trip', {trip_kg} from added
+    """)
+}
+
+test "a new version's fuel has to add up" {
+  with_server(() => {
+    _ = drafted_flight()
+    for trip_kg in [6_499, 6_501] { expect draft_directly(trip_kg).contains("fuel_adds_up") }
+    expect draft_directly(6_500) == "saved"
   })
 }
 
@@ -83,5 +119,20 @@ test "weather that was entered before airports had locks can be signed on, and w
     expect cal.sign(flight, 1).status() == 201
     expect dee.enter_weather("KOAK", "08:00").status() == 201
     expect refusal(dee.sign(flight, 1)) == "409 weather_expired"
+  })
+}
+
+test "a version from the first release can still be read, and can't be given more fuel" {
+  rows: Sql = """
+    with scheduled as (insert into flight values (1, 'ST1', 1, now(), 1)),
+    drafted as (
+      insert into release values (9, 1, 1, 1, now(), 'KSEA', array['OED'], 'KSFO', 'KOAK', 70, 1, now()))
+    insert into fuel_component values (9, 'trip', 70)
+    """
+
+  test_db.run(main.main, Migrations.steps[..first_release_steps], inserts: [rows], () => {
+    expect outcome("insert into fuel_component values (9, 'late', 0)")
+      .contains("fuel_comes_with_its_release")
+    expect hire("sue", "supervisor").release(1, 1).json_at("fuel.components") == `{"trip":70}`
   })
 }

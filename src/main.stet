@@ -7,7 +7,8 @@
 // 2. Someone signs on bad weather. `signing.sign` refuses, and so does `signed_on_valid_weather`.
 //    A signature and a report both lock the airport, so neither can overtake the other.
 // 3. A signature outlives a change. It belongs to one version, and both writes lock the flight.
-// 4. The record is altered. The database refuses to update or delete a version or a signature.
+// 4. The record is altered. The database refuses to update or delete a version or a signature, or
+//    to add fuel to a version that's on record.
 // 5. The wrong person signs. A captain only reaches their own flights, `signing.sign` refuses any
 //    other, and so does `signer_has_the_seat`.
 // 6. The supervisor isn't told of a blocker. `blocking.blockers` is exact, and model.tests compares

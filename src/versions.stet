@@ -121,9 +121,10 @@ pub fn add(edit tx: Tx, dispatcher: Dispatcher, locked: Locked, next: Release) {
   id = row.required(tx.execute_one<Int>("""
     insert into {access.releases_to_draft(dispatcher, locked.flight.id)}
       (version, captain_id, departs_at, origin, via, destination, alternate, total_fuel_kg,
-        drafted_by, drafted_at)
+        component_count, drafted_by, drafted_at)
     values ({next.version}, {captain_id}, {departs_at}, {route.origin}, {route.via}::text[],
-      {route.destination}, {alternate}, {fuel.total_kg}, {dispatcher.user.id}, {now})
+      {route.destination}, {alternate}, {fuel.total_kg}, {fuel.components.size},
+      {dispatcher.user.id}, {now})
     returning id
     """))
 
