@@ -172,5 +172,13 @@ pub Migrations is db.Schema {
           = (select count(*) from fuel_component where release_id = new.release_id)
         """,
     ),
+
+    // A signature names its signer and its flight by id, so these would rewrite the record too.
+    db_rules.on_update(
+      "account_keeps_name_and_role",
+      "account",
+      "new.name = old.name and new.role = old.role",
+    ),
+    db_rules.on_update("flight_keeps_number", "flight", "new.number = old.number"),
   ]
 }

@@ -36,6 +36,17 @@ test "what's on record can't be changed or deleted" {
   })
 }
 
+test "a signer and a flight can't be turned into others" {
+  with_server(() => {
+    (_, cal, _) = drafted_flight()
+    expect outcome("update account set name = 'kim' where id = {cal.id}")
+      .contains("account_keeps_name_and_role")
+    expect outcome("update account set role = 'dispatcher' where id = {cal.id}")
+      .contains("account_keeps_name_and_role")
+    expect outcome("update flight set number = 'ST2'").contains("flight_keeps_number")
+  })
+}
+
 // Only a component of 0 kg can come or go without breaking the sum.
 test "an empty fuel component can be drafted, but not added or deleted later" {
   with_server(() => {
