@@ -24,3 +24,4 @@
 - Any dispatcher may plan or sign any flight, including one that another drafted. The two may sign in either order, and a signature can't be withdrawn.
 - The alternate can't be the destination, but it may be the origin.
 - A fuel component may have any name and may be 0 kg. None is compulsory, but the total can't be 0.
+- Replacing a token refuses every request that comes later. One that had already been let in may still finish.

@@ -11,9 +11,11 @@ Build it with `stet release`, which writes the program to out/. It needs Postgre
 | Setting | |
 |-|-|
 | `DATABASE_URL` | The database's Postgres URL |
-| `ADMIN_TOKEN` | The first admin's token, of at least 16 bytes |
+| `ADMIN_TOKEN` | The first admin's token, of at least 16 bytes. It works until account 1's token is replaced |
 | `HOST`, `PORT` | Where it listens, which is 127.0.0.1:8080 by default |
 | `HOSTS` | The names that it answers to, once it's deployed |
+
+If the token that replaced `ADMIN_TOKEN` is lost, another admin can replace it again. Failing that, set a new `ADMIN_TOKEN` on every server, and run `update account set token_hash = null where id = 1` on the database.
 
 With the server running on an empty database, and `ADMIN_TOKEN` set, this releases a flight:
 

@@ -6,6 +6,7 @@ import json { Json }
 import keys
 import sql { Row }
 import server/auth
+import server/db
 import server/http { SignedIn, Staff }
 import server/row_ids { Id }
 import server/tables
@@ -25,14 +26,19 @@ const admin_id = 1
 
 data TokenOwner is Row { id: Int, role: Role }
 
-// The first admin's token is a setting. Every other is stored, as its hash.
+// The first admin's token is a setting, until it's replaced. Every other is stored, as its hash.
 pub fn sign_in(request: http.SignInRequest, admin_token: keys.Key) -> auth.SignIn<Text> {
   proof = auth.verify_key("ADMIN_TOKEN", request.bearer(), admin_token) catch e {
     return auth.key_unavailable(e)
   }
 
   if proof is not none {
-    return auth.by_proof_lookup(proof, _ => :found("{admin_id}", Int(Role.admin)))
+    return auth.by_proof_lookup(proof, _ => {
+      owner = db.one<TokenOwner>(
+        "select id, role from {Accounts.rows()} where id = {admin_id} and token_hash is null"
+      ) else return :unknown
+      :found("{owner.id}", Int(owner.role))
+    })
   }
 
   auth.by_hash(request.bearer(), hash => {

@@ -1,5 +1,5 @@
 import keys
-import server/scenarios { anonymous }
+import server/scenarios { anonymous, kill, start }
 import ./desk { admin, hire, with_server, with_token }
 
 with scenarios
@@ -29,6 +29,28 @@ test "only an admin replaces a token, and that ends the last one" {
     token = admin().post("/accounts/{cal.id}/token", "").text_at("token")
     expect cal.client.get("/accounts").status() == 401
     expect with_token("cal", token).get("/accounts").status() == 200
+  })
+}
+
+test "replacing the first admin's token ends ADMIN_TOKEN, even after a restart" {
+  is_by_another = each(false, true)
+  with_server(() => {
+    ada = hire("ada", "admin")
+    replacer = if is_by_another { ada.client } else { admin() }
+    replaced = with_token("first", replacer.post("/accounts/1/token", "").text_at("token"))
+    expect admin().get("/accounts").status() == 401
+
+    kill()
+    start([])
+    expect admin().post("/accounts/1/token", "").status() == 401
+    expect replaced.post("/accounts", `{"name":"dee","role":"dispatcher"}`).status() == 201
+  })
+}
+
+test "replacing another account's token leaves ADMIN_TOKEN working" {
+  with_server(() => {
+    expect admin().post("/accounts/{hire("ada", "admin").id}/token", "").status() == 201
+    expect admin().get("/accounts").status() == 200
   })
 }
 

@@ -4,7 +4,7 @@ import sql
 import server/db { Db, Tx }
 import server/scenarios
 import server/test_db
-import ./desk { draft, drafted_flight, hire, refusal, with_server }
+import ./desk { admin, draft, drafted_flight, hire, refusal, with_server, with_token }
 import ./main
 
 with scenarios
@@ -111,6 +111,15 @@ test "a signature needs the latest version, the right signer and valid weather" 
     expect sign_directly(2, "captain", hire("kim", "captain").id).contains("signer_has_the_seat")
     expect sign_directly(2, "dispatcher", cal.id).contains("signer_has_the_seat")
     expect sign_directly(2, "captain", cal.id) == "saved"
+  })
+}
+
+test "whoever runs the database can bring ADMIN_TOKEN back, as README.md says" {
+  with_server(() => {
+    lost = with_token("first", admin().post("/accounts/1/token", "").text_at("token"))
+    expect outcome("update account set token_hash = null where id = 1") == "saved"
+    expect admin().get("/accounts").status() == 200
+    expect lost.get("/accounts").status() == 401
   })
 }
 
