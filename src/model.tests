@@ -1,11 +1,14 @@
-// Compares the server with a plain model of one flight, which calls none of the server's code.
+// Compares the server with a plain model of three flights, which calls none of the server's code.
+// After each step, every flight's whole history and the supervisor's list have to match.
 import json
 import keys
-import server/scenarios { wait }
-import ./desk { draft, hire, with_server }
+import server/scenarios { Reply, wait }
+import ./desk { Person, hire, refusal, with_server }
 
 with scenarios
 with Keys, keys.KeyChecks = desk.fake_keys()
+
+// ## The model
 
 table Place     | code: Str {
   seattle       | "KSEA"
@@ -14,119 +17,388 @@ table Place     | code: Str {
   san_jose      | "KSJC"
 }
 
-type Who = dee | cal | kim
+table Via  | waypoints: Str {
+  coast    | `["OED","BDEGA4"]`
+  backward | `["BDEGA4","OED"]`
+  direct   | `[]`
+}
 
+// Most have the same total as the usual load, so only their components tell them apart.
+table Load | stated: Str {
+  usual    | `{"total_kg":6500,"components":{"reserve":1300,"taxi":200,"trip":5000}}`
+  shifted  | `{"total_kg":6500,"components":{"reserve":1200,"taxi":300,"trip":5000}}`
+  padded   | `{"total_kg":6500,"components":{"extra":0,"reserve":1300,"taxi":200,"trip":5000}}`
+  heavy    | `{"total_kg":7000,"components":{"trip":7000}}`
+  short    | `{"total_kg":6500,"components":{"taxi":200,"trip":5000}}`
+}
+
+// They're hired in this order, after the first admin.
+table Who | id: Int | seat: Str {
+  dee     | 2       | "dispatcher"
+  don     | 3       | "dispatcher"
+  cal     | 4       | "captain"
+  kim     | 5       | "captain"
+}
+
+data Plan {
+  origin: Place = :seattle,
+  via: Via = :coast,
+  destination: Place = :san_francisco,
+  alternate: Place = :oakland,
+  load: Load = :usual,
+}
+
+// Times are whole hours from the start of the first day. The scene runs a moment after each.
+data Schedule { captain: Who, departs: Int }
+
+// The server chooses these, so they're noted when it first shows them, and mustn't change later.
+data Stamp { id: Int = 0, at: Text = "" }
+data Signed { by: Who, at: Text = "" }
+
+data Version {
+  plan: Plan,
+  schedule: Schedule,
+  by: Who,
+  stamp: Stamp = Stamp {},
+  signed: List<Signed> = [],
+}
+
+data Flight { id: Int, schedule: Schedule, versions: List<Version> = [] }
+data World { hour: Int = 9, expiries: Map<Place, Int> = Map() }
+
+fn Flight.is_released(self) -> Bool { @versions.last() is some(latest) and latest.signed.size == 2 }
+
+fn Version.has_signed(self, seat: Str) -> Bool { @signed.any(signed => signed.by.seat == seat) }
+
+fn World.bad_weather(self, plan: Plan) -> List<(Text, Place)> {
+  var found = List<(Text, Place)>()
+  for place in [plan.origin, plan.destination, plan.alternate] {
+    if @expiries.get(place) is some(until) {
+      if until <= @hour { found.push_unique(("weather_expired", place)) }
+    } else {
+      found.push_unique(("weather_missing", place))
+    }
+  }
+
+  found
+}
+
+// This and the next two return what the server should answer.
+fn Flight.draft(edit self, world: World, by: Who, based_on: Int, plan: Plan) -> Text {
+  if plan.load == :short { return "400 fuel_mismatch" }
+  if plan.alternate == plan.destination { return "400 bad_alternate" }
+  if based_on != @versions.size { return "409 superseded" }
+  if @schedule.departs <= world.hour { return "409 departure_passed" }
+  if @versions.last()?.plan == plan { return "409 unchanged" }
+  @versions.push(Version { plan, schedule: @schedule, by })
+  "201"
+}
+
+fn Flight.reschedule(edit self, world: World, by: Who, schedule: Schedule) -> Text {
+  if schedule.captain.seat != "captain" { return "400 not_a_captain" }
+  if schedule.departs <= world.hour { return "400 in_the_past" }
+  if schedule != @schedule and @versions.last()?.plan is some(plan) {
+    @versions.push(Version { plan, schedule, by })
+  }
+
+  @schedule = schedule
+  "200"
+}
+
+fn Flight.sign(edit self, world: World, by: Who, version: Int) -> Text {
+  if version < 1 or (by.seat == "captain" and by != @schedule.captain) { return "404" }
+  if version != @versions.size { return "409 superseded" }
+  if @schedule.departs <= world.hour { return "409 departure_passed" }
+  edit latest = @versions[version - 1]
+  if latest.has_signed(by.seat) { return "409 already_signed" }
+  if world.bad_weather(latest.plan).first() is some((reason, _)) { return "409 {reason}" }
+  latest.signed.push(Signed { by })
+  "201"
+}
+
+// ## What the server should show
+
+fn time_text(hour: Int) -> Text {
+  "2027-03-{(1 + hour / 24).zero_pad(2)}T{(hour % 24).zero_pad(2)}:00:00.000Z"
+}
+
+fn object(members: Str) -> Text { "\{{members}\}" }
+
+fn array(items: [Text]) -> Text { "[{items.join(",")}]" }
+
+fn Plan.members(self) -> Text {
+  route = object(
+    "\"origin\":\"{@origin.code}\",\"via\":{@via.waypoints},\"destination\":\"{@destination.code}\""
+  )
+
+  "\"route\":{route},\"alternate\":\"{@alternate.code}\",\"fuel\":{@load.stated}"
+}
+
+fn Schedule.members(self) -> Text {
+  "\"captain_id\":{@captain.id},\"departs_at\":\"{time_text(@departs)}\""
+}
+
+fn Flight.shown_version(self, number: Int) -> Text {
+  version = @versions[number - 1]
+  is_void = number < @versions.size
+  status = if is_void {
+    "superseded"
+  } else if @is_released() {
+    "released"
+  } else {
+    "awaiting_signatures"
+  }
+
+  signatures = version.signed.map(signed => {
+    signer = json.object().put("seat", signed.by.seat).put("signer_id", signed.by.id)
+    signer.put("signed_at", signed.at).put("is_void", is_void).finish()
+  })
+
+  object(
+    "\"id\":{version.stamp.id},\"flight_id\":{@id},\"version\":{number},\"status\":\"{status}\","
+      + "{version.schedule.members()},{version.plan.members()},\"drafted_by\":{version.by.id},"
+      + "\"drafted_at\":\"{version.stamp.at}\",\"signatures\":{array(signatures)}"
+  )
+}
+
+fn Flight.history(self) -> Text {
+  array(List.filled_by(@versions.size, i => @shown_version(@versions.size - i)))
+}
+
+fn Flight.blockers(self, world: World) -> List<Text> {
+  if @is_released() { return [] }
+  var found = List<Text>()
+  if @schedule.departs <= world.hour { found.push(`{"reason":"departure_passed"}`) }
+  latest = @versions.last() else return found + [`{"reason":"no_release"}`]
+  for (reason, place) in world.bad_weather(latest.plan) {
+    found.push(json.object().put("reason", reason).put("airport", place.code).finish())
+  }
+
+  for seat in ["dispatcher", "captain"] {
+    if latest.has_signed(seat) { continue }
+    found.push(json.object().put("reason", "unsigned").put("seat", seat).finish())
+  }
+
+  found
+}
+
+fn Flight.standing(self, world: World) -> Text {
+  flight =
+    object("\"id\":{@id},\"number\":\"ST{@id}\",{@schedule.members()},\"version\":{@versions.size}")
+  object(
+    "\"flight\":{flight},\"is_released\":{@is_released()},\"blockers\":{array(@blockers(world))}"
+  )
+}
+
+// ## Playing steps on both
+
+type Which = first | second | third
+type Hours = Int where 0 <= it <= 3
+
+type Edit = origin(Place) | via(Via) | destination(Place) | alternate(Place) | load(Load)
+
+fn Plan.edited(self, change: Edit) -> Plan {
+  match change {
+    :origin(origin) => Plan { ..self, origin }
+    :via(via) => Plan { ..self, via }
+    :destination(destination) => Plan { ..self, destination }
+    :alternate(alternate) => Plan { ..self, alternate }
+    :load(load) => Plan { ..self, load }
+  }
+}
+
+// A flight that's moved, or a report that's entered, for 0 hours from now is already in the past.
 type Step =
-  | change(is_inland: Bool, diverts_to_san_jose: Bool)
-  | swap_captains
-  | enter_weather(Place, is_long: Bool)
-  | sign(Who)
-  | sign_previous(Who)
-  | cosign
+  | change(Which, Edit)
+  | change_previous(Which, Edit)
+  | assign(Which, Who)
+  | move(Which, Hours)
+  | enter_weather(Place, Hours)
+  | sign(Which, Who)
+  | sign_previous(Which, Who)
+  | cosign(Which)
   | wait_an_hour
 
-// Times are whole hours of the day. The scene runs a moment after each.
-type Model {
-  hour: Int = 9,
-  version: Int = 1,
-  captain: Who = :cal,
-  is_inland: Bool = false,
-  alternate: Place = :oakland,
-  expiries: Map<Place, Int> = Map.of_pairs([(:seattle, 11), (:san_francisco, 11), (:oakland, 11)]),
-  signed: Set<Text> = Set(),
+type Game { people: List<Person>, supervisor: Person, world: World, flights: List<Flight> }
+
+fn answer(reply: Reply) -> Text {
+  if reply.status() is 400 | 409 { refusal(reply) } else { "{reply.status()}" }
 }
 
-fn Model.start_version(edit self) {
-  @version += 1
-  @signed = Set()
+fn Game.add_flight(edit self, schedule: Schedule) {
+  id = @flights.size + 1
+  body = object("\"number\":\"ST{id}\",{schedule.members()}")
+  expect @people[0].client.post("/flights", body).int_at("id") == id
+  @flights.push(Flight { id, schedule })
 }
 
-fn Model.weather_blockers(self) -> List<Text> {
-  places: List<Place> = [:seattle, :san_francisco, @alternate]
-  places.filter(place => not (@expiries.get(place) is some(hour) and hour > @hour)).map(place => {
-    reason = if @expiries.has(place) { "weather_expired" } else { "weather_missing" }
-    json.object().put("reason", reason).put("airport", place.code).finish()
+fn Game.change(edit self, which: Which, change: Edit, behind: Int) {
+  edit flight = @flights[Int(which)]
+  plan = (flight.versions.last()?.plan else Plan {}).edited(change)
+  based_on = flight.versions.size - behind
+  body = object("\"based_on\":{based_on},{plan.members()}")
+  reply = @people[Int(Who.dee)].post_draft(flight.id, body)
+  expect answer(reply) == flight.draft(@world, :dee, based_on, plan)
+  if reply.status() == 201 {
+    flight.stamp_latest(@world, reply)
+    expect reply.body == flight.shown_version(flight.versions.size)
+  }
+}
+
+// `member` is the one that's sent, and `schedule` is what it should lead to.
+fn Game.reschedule(edit self, which: Which, member: Str, schedule: Schedule) {
+  edit flight = @flights[Int(which)]
+  before = flight.versions.size
+  reply = @people[Int(Who.don)].client.patch("/flights/{flight.id}", object(member))
+  expect answer(reply) == flight.reschedule(@world, :don, schedule)
+  if flight.versions.size > before {
+    flight.stamp_latest(@world, @supervisor.release(flight.id, before + 1))
+  }
+}
+
+fn Game.sign(edit self, which: Which, by: Who, behind: Int = 0) {
+  edit flight = @flights[Int(which)]
+  version = flight.versions.size - behind
+  reply = @people[Int(by)].sign(flight.id, version)
+  expect answer(reply) == flight.sign(@world, by, version)
+  if reply.status() == 201 {
+    edit signed = flight.versions[version - 1].signed
+    signed[signed.size - 1].at = @world.this_hour(reply.text_at("signed_at"))
+  }
+}
+
+fn Flight.stamp_latest(edit self, world: World, shown: Reply) {
+  stamp = Stamp { id: shown.int_at("id"), at: world.this_hour(shown.text_at("drafted_at")) }
+  @versions[@versions.size - 1].stamp = stamp
+}
+
+fn World.this_hour(self, time: Str) -> Text {
+  expect time.starts_with(time_text(@hour).first_bytes("2027-03-01T09".size))
+  time
+}
+
+fn Game.play(edit self, step: Step) {
+  match step {
+    :change(which, change) => @change(which, change, 0)
+    :change_previous(which, change) => @change(which, change, 1)
+    :assign(which, captain) => {
+      schedule = Schedule { ..@flights[Int(which)].schedule, captain }
+      @reschedule(which, "\"captain_id\":{captain.id}", schedule)
+    }
+    :move(which, hours) => {
+      schedule = Schedule { ..@flights[Int(which)].schedule, departs: @world.hour + hours }
+      @reschedule(which, "\"departs_at\":\"{time_text(schedule.departs)}\"", schedule)
+    }
+    :enter_weather(place, hours) => {
+      @world.expiries[place] = @world.hour + hours
+      report = json.object().put("airport", place.code).put("report", "CAVOK")
+      body = report.put("expires_at", time_text(@world.hour + hours)).finish()
+      expect @people[0].client.post("/weather", body).status() == 201
+    }
+    :sign(which, by) => @sign(which, by)
+    :sign_previous(which, by) => @sign(which, by, behind: 1)
+    :cosign(which) => {
+      captain = @flights[Int(which)].schedule.captain
+      for by in [captain, :dee] { @sign(which, by) }
+    }
+    :wait_an_hour => {
+      wait(1h)
+      @world.hour += 1
+    }
+  }
+}
+
+fn Game.compare(self) {
+  listed = @flights
+    .filter(flight => flight.schedule.departs > @world.hour and not flight.is_released())
+    .sorted_by(flight => (flight.schedule.departs, flight.id))
+  expect @supervisor.client.get("/unreleased-flights").json_at("items")
+    == array(listed.map(flight => flight.standing(@world)))
+
+  for flight in @flights {
+    (own, other) = if flight.schedule.captain == :cal {
+      (Who.cal, Who.kim)
+    } else {
+      (Who.kim, Who.cal)
+    }
+
+    captain = @people[Int(own)].client
+    expect captain.get("/flights/{flight.id}").body == flight.standing(@world)
+    expect captain.get("/flights/{flight.id}/releases").json_at("items") == flight.history()
+    expect @people[Int(other)].client.get("/flights/{flight.id}").status() == 404
+  }
+}
+
+// Two flights start with a release that can be signed, and the third with none.
+fn agree_on(steps: [Step]) {
+  with_server(() => {
+    people = Who.all.map(who => hire(who.name, who.seat))
+    var game = Game { people, supervisor: hire("sue", "supervisor"), world: World {}, flights: [] }
+    game.add_flight(Schedule { captain: :cal, departs: 23 })
+    game.add_flight(Schedule { captain: :kim, departs: 11 })
+    game.add_flight(Schedule { captain: :cal, departs: 11 })
+    for which in [Which.second, :first] { game.play(:change(which, :via(:coast))) }
+    for place in [Place.seattle, :san_francisco, :oakland] { game.play(:enter_weather(place, 2)) }
+
+    game.compare()
+    for step in steps {
+      game.play(step)
+      game.compare()
+    }
   })
 }
 
-fn Model.blockers(self) -> List<Text> {
-  if @signed.size == 2 { return [] }
-  @weather_blockers() + ["dispatcher", "captain"]
-    .filter(seat => not @signed.has(seat))
-    .map(seat => json.object().put("reason", "unsigned").put("seat", seat).finish())
-}
-
-// Returns the status that the server should answer with.
-fn Model.sign(edit self, who: Who, version: Int) -> Int {
-  if version == 0 or (who != :dee and who != @captain) { return 404 }
-  seat = if who == :dee { "dispatcher" } else { "captain" }
-  if version != @version or @signed.has(seat) or not @weather_blockers().is_empty() { return 409 }
-  @signed.add(seat)
-  201
-}
-
-// The flight leaves at 23:00, and thirteen steps can't take that long.
-type Steps = List<Step> where it.size <= 13
+type Steps = List<Step> where it.size <= 20
 
 test "the server agrees with a model" (steps: Steps) {
   set_time_limit(5m)
-  with_server(() => {
-    (dee, cal, sue) = (hire("dee", "dispatcher"), hire("cal", "captain"), hire("sue", "supervisor"))
-    people = [dee, cal, hire("kim", "captain")]
-    flight = dee.add_flight(cal, "23:00")
-    _ = dee.post_draft(flight, draft(0))
-    dee.enter_all_weather("11:00")
+  agree_on(steps)
+}
 
-    var model = Model {}
-    for step in steps {
-      match step {
-        :change(is_inland, diverts_to_san_jose) => {
-          alternate: Place = if diverts_to_san_jose { :san_jose } else { :oakland }
-          body = draft(model.version)
-            .replace("KOAK", alternate.code)
-            .replace("OED", if is_inland { "LMT" } else { "OED" })
-          is_change = is_inland != model.is_inland or alternate != model.alternate
-          expect dee.post_draft(flight, body).status() == if is_change { 201 } else { 409 }
-          if is_change { model.start_version() }
-          model.is_inland = is_inland
-          model.alternate = alternate
-        }
-        :swap_captains => {
-          model.captain = if model.captain == :cal { :kim } else { :cal }
-          model.start_version()
-          body = json.object().put("captain_id", people[Int(model.captain)].id).finish()
-          expect dee.client.patch("/flights/{flight}", body).status() == 200
-        }
-        :enter_weather(place, is_long) => {
-          until = if is_long { 23 } else { model.hour + 1 }
-          model.expiries[place] = until
-          expect dee.enter_weather(place.code, "{until}:00").status() == 201
-        }
-        :sign(who) => expect people[Int(who)].sign(flight, model.version).status()
-          == model.sign(who, model.version)
-        :sign_previous(who) => {
-          previous = model.version - 1
-          expect people[Int(who)].sign(flight, previous).status() == model.sign(who, previous)
-        }
-        :cosign => for who in [model.captain, :dee] {
-          expect people[Int(who)].sign(flight, model.version).status()
-            == model.sign(who, model.version)
-        }
-        :wait_an_hour => {
-          wait(1h)
-          model.hour += 1
-        }
-      }
+// Generated steps are seldom this many, or in the right order to release a flight each time.
+test "the server agrees with the model as each term of a released flight is changed" {
+  changes: List<Step> = [
+    :change(:first, :origin(:oakland)),
+    :change(:first, :via(:backward)),
+    :change(:first, :via(:direct)),
+    :change(:first, :destination(:san_jose)),
+    :change(:first, :alternate(:seattle)),
+    :change(:first, :load(:shifted)),
+    :change(:first, :load(:usual)),
+    :change(:first, :load(:padded)),
+    :change(:first, :load(:heavy)),
+    :assign(:first, :kim),
+    :move(:first, 2),
+  ]
 
-      (board, blockers) = (sue.client.get("/unreleased-flights"), model.blockers())
-      expect board.int_at("items.size") == if blockers.is_empty() { 0 } else { 1 }
-      if not blockers.is_empty() {
-        expect board.json_at("items.0.blockers") == "[{blockers.join(",")}]"
-      }
+  var steps: List<Step> = [:enter_weather(:san_jose, 1), :sign(:second, :don)]
+  for change in changes {
+    steps.extend([:cosign(:first), change, :sign_previous(:first, :dee)])
+  }
 
-      history = sue.client.get("/flights/{flight}/releases")
-      expect history.int_at("items.size") == model.version
-      expect history.int_at("items.0.signatures.size") == model.signed.size
-    }
-  })
+  agree_on(steps)
+}
+
+test "the server agrees with the model as weather runs out and flights run late" {
+  agree_on([
+    :change(:first, :origin(:san_jose)),
+    :cosign(:first),
+    :enter_weather(:san_jose, 1),
+    :sign(:first, :cal),
+    :cosign(:second),
+    :wait_an_hour,
+    :sign(:first, :don),
+    :wait_an_hour,
+    :change(:third, :via(:direct)),
+    :assign(:second, :cal),
+    :move(:third, 1),
+    :change(:third, :destination(:seattle)),
+    :move(:second, 1),
+    :enter_weather(:seattle, 3),
+    :enter_weather(:oakland, 3),
+    :cosign(:third),
+    :enter_weather(:oakland, 0),
+    :wait_an_hour,
+    :cosign(:second),
+  ])
 }
