@@ -4,7 +4,8 @@ import sim
 import server/access_test { Customer }
 import server/request_search
 import server/scenarios
-import ./desk { admin, draft, hire, with_server }
+import server/two_worlds
+import ./desk { admin, draft, drafted_flight, hire, with_server }
 
 with scenarios
 with Keys, keys.KeyChecks = desk.fake_keys()
@@ -41,6 +42,34 @@ fn set_up_captain(name: Str) -> Customer {
 test "each route keeps captains apart" {
   set_time_limit(5m)
   access_test.run(with_server, set_up_captain, [:shared("/weather/*")])
+}
+
+// Flights and versions are numbered in order, so that they exist isn't a secret.
+test "a captain can't tell what another's release says, or whether it's signed" {
+  set_time_limit(5m)
+  two_worlds.run(with_server, worlds => {
+    (dee, cal, flight) = drafted_flight()
+    kim = hire("kim", "captain")
+    dee.enter_all_weather()
+    _ = dee.post_draft(dee.add_flight(kim), draft(0))
+    _ = worlds.secretly_either(
+      owner: cal.client,
+      outsiders: [kim.client, admin()],
+      () => {
+        _ = dee.post_draft(flight, draft(1).replace("OED", "LMT"))
+        _ = dee.sign(flight, 2)
+        cal.sign(flight, 2)
+      },
+      () => dee.post_draft(flight, draft(1).replace("KOAK", "KSJC")),
+    )
+
+    for version in 0..=3 {
+      _ = kim.release(flight, version)
+      _ = kim.sign(flight, version)
+    }
+
+    worlds.also_get(["/flights?limit=1"])
+  })
 }
 
 test "no run of requests breaks a rule of the database, or gets a 500" (seed: sim.Seed) {
