@@ -10,9 +10,10 @@
 1. The fuel components on a release add up exactly to its stated total.
 2. Nobody signs while the weather for any airport on the release is missing or expired, even if it's being withdrawn at that instant. The record never shows a signature that's later than the report which should have stopped it.
 3. A signature never counts for a route or an alternate that its signer didn't sign. A change makes a new version and voids both signatures, even if someone is signing at that instant.
-4. An old version, and who signed it, stays on record unchanged.
+4. An old version, and who signed it, stays on record unchanged. Nothing is added to its fuel either, not even 0 kg.
 5. A flight is released only when a dispatcher and its own captain have both signed. A captain signs for no other flight.
 6. The supervisor is shown every upcoming flight that isn't released, with all that's blocking it.
+7. A token that has been replaced no longer signs anyone in. That includes `ADMIN_TOKEN`.
 
 ## Other rules
 - The report that was entered last for an airport is its weather, even if an earlier one would have lasted longer. So entering one that has already expired withdraws the weather.
@@ -20,8 +21,9 @@
 - Signing, and the times on signatures, reports and versions, go by the database's clock. Everything else goes by the server's.
 - A flight can only be scheduled for the future. Its number needn't be unique, and it can't be canceled or renamed.
 - Once its departure time has passed, a flight can't be drafted, signed or given another captain until it's moved to a future time.
+- An account's name and role never change.
 - A captain who is taken off a flight can no longer see it.
 - Any dispatcher may plan or sign any flight, including one that another drafted. The two may sign in either order, and a signature can't be withdrawn.
 - The alternate can't be the destination, but it may be the origin.
 - A fuel component may have any name and may be 0 kg. None is compulsory, but the total can't be 0.
-- Replacing a token refuses every request that comes later. One that had already been let in may still finish.
+- A request that had signed in before its token was replaced may still finish.

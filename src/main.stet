@@ -13,6 +13,8 @@
 //    other, and so does `signer_has_the_seat`.
 // 6. The supervisor isn't told of a blocker. `blocking.blockers` is exact, and model.tests compares
 //    the list with a model.
+// 7. A replaced token still works. `access.sign_in` asks the database on every request, even for
+//    ADMIN_TOKEN.
 
 import cores
 import keys
