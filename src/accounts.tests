@@ -1,5 +1,6 @@
 import keys
-import server/scenarios { anonymous, kill, start }
+import tasks
+import server/scenarios { anonymous, kill, start, wait }
 import ./desk { admin, hire, with_server, with_token }
 
 with scenarios
@@ -61,5 +62,20 @@ test "an admin or a dispatcher sees every account, and a captain only their own"
     expect dee.client.get("/accounts").int_at("items.size") == 3
     expect cal.client.get("/accounts").json_at("items")
       == `[{"id":3,"name":"cal","role":"captain"}]`
+  })
+}
+
+test "a thief who has begun a request can't take the account back once its token is replaced" {
+  with_server(() => {
+    ada = hire("ada", "admin")
+    path = "/accounts/{ada.id}/token"
+    replies = tasks.map_index(2, i => {
+      if i == 0 { return ada.client.with_slow_body(1s).post(path, "    ") }
+      wait(500ms)
+      admin().post(path, "")
+    })
+
+    expect with_token("ada", replies[1].text_at("token")).get("/accounts").status() == 200
+    expect replies[0].status() == 401
   })
 }
