@@ -2,7 +2,9 @@
 // and a clock that starts just after 09:00 UTC on 2027-03-01.
 import json
 import keys { FakeKeys }
-import server/db { Schema }
+import sql
+import tasks
+import server/db { Db, Schema }
 import server/scenarios { Reply, TestClient, as_user }
 import server/test_db
 import ./database
@@ -81,4 +83,14 @@ pub fn Person.enter_all_weather(self, until: Str = "13:00") {
 
 pub fn Person.sign(self, flight: Int, version: Int) -> Reply {
   @client.post("/flights/{flight}/releases/{version}/signatures", "")
+}
+
+// Another transaction keeps a lock, for a little less than it may sit idle.
+pub fn hold(locking: sql.Statement) {
+  with db.Pool = db.new_pool(), Db = test_db.of_scene() {
+    db.transaction_no_retry(tx => {
+      _ = tx.execute_and_count(locking)
+      _ = tasks.sleep(2.5s)
+    })
+  }
 }

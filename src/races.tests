@@ -1,12 +1,9 @@
 // Callers who act on one flight at the same time, and a server that fails while they do.
 import keys
-import sql
 import tasks
 import time
-import server/db { Db }
 import server/scenarios { Reply, wait }
-import server/test_db
-import ./desk { Person, draft, drafted_flight, hire, refusal, with_server }
+import ./desk { Person, draft, drafted_flight, hire, hold, refusal, with_server }
 
 with scenarios
 with Keys, keys.KeyChecks = desk.fake_keys()
@@ -54,22 +51,12 @@ test "when two dispatchers and the captain sign at once, each seat is signed onc
   })
 }
 
-// Another transaction keeps a row locked, for a little less than it may sit idle.
-fn hold(locking: sql.Statement<sql.Returning<Int>>) {
-  with db.Pool = db.new_pool(), Db = test_db.of_scene() {
-    db.transaction_no_retry(tx => {
-      _ = tx.execute_one<Int>(locking)
-      _ = tasks.sleep(2.5s)
-    })
-  }
-}
-
 fn hold_flight(flight: Int) { hold("select id from flight where id = {flight} for update") }
 
-// This stalls the person's next signature or report as it's written, since that refers to them.
-fn hold_account(person: Person) {
-  hold("select id from account where id = {person.id} for update")
-}
+// These stall the next report or signature as it's written, when it has taken its own locks.
+fn hold_reports() { hold("lock table weather_report in share mode") }
+
+fn hold_signatures() { hold("lock table signature in share mode") }
 
 fn time_at(reply: Reply, path: Str) -> Moment {
   time.parse(reply.text_at(path)) else panic("it's a time")
@@ -127,7 +114,7 @@ test "a signer waits for a report that's being saved, and goes by it" {
     _ = tasks.map_index(3, i => {
       wait(700ms * i)
       match i {
-        0 => hold_account(dee)
+        0 => hold_reports()
         1 => expect dee.enter_weather("KOAK", until).status() == 201
         else => expect outcome(cal.sign(flight, 1)) == expected
       }
@@ -142,7 +129,7 @@ test "a withdrawal isn't answered until a signature that's being saved is on rec
     _ = tasks.map_index(3, i => {
       wait(700ms * i)
       match i {
-        0 => hold_account(cal)
+        0 => hold_signatures()
         1 => expect outcome(cal.sign(flight, 1)) == "201"
         else => {
           entered_at = time_at(dee.enter_weather("KOAK", "08:00"), "entered_at")
