@@ -13,7 +13,7 @@
 4. An old version, and who signed it, stays on record unchanged. Nothing is added to its fuel either, not even 0 kg.
 5. A flight is released only when a dispatcher and its own captain have both signed. A captain signs for no other flight.
 6. The supervisor is shown every upcoming flight that isn't released, with all that's blocking it.
-7. A token that has been replaced no longer signs anyone in. That includes `ADMIN_TOKEN`.
+7. A token that has been replaced no longer signs anyone in, and nothing more is saved with it, even by a request that had already begun. That includes `ADMIN_TOKEN`.
 
 ## Other rules
 - The report that was entered last for an airport is its weather, even if an earlier one would have lasted longer. So entering one that has already expired withdraws the weather.
@@ -26,4 +26,5 @@
 - Any dispatcher may plan or sign any flight, including one that another drafted. The two may sign in either order, and a signature can't be withdrawn.
 - The alternate can't be the destination, but it may be the origin.
 - A fuel component may have any name and may be 0 kg. None is compulsory, but the total can't be 0.
-- A request that had signed in before its token was replaced may still finish.
+- A read that had signed in before its token was replaced may still be answered.
+- One account's writes take turns, and replacing its token waits for those that came first.

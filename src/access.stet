@@ -6,7 +6,7 @@ import json { Json }
 import keys
 import sql { Row }
 import server/auth
-import server/db
+import server/db { Tx }
 import server/http { SignedIn, Staff }
 import server/row_ids { Id }
 import server/tables
@@ -24,57 +24,89 @@ pub Role is Row
 // The first migration adds this account.
 const admin_id = 1
 
+// An account, and the hash of the token that a request came with. That's none for ADMIN_TOKEN.
+pub type Login { account_id: Int, token_hash: [u8; 32]? }
+
 data TokenOwner is Row { id: Int, role: Role }
 
 // The first admin's token is a setting, until it's replaced. Every other is stored, as its hash.
-pub fn sign_in(request: http.SignInRequest, admin_token: keys.Key) -> auth.SignIn<Text> {
+pub fn sign_in(request: http.SignInRequest, admin_token: keys.Key) -> auth.SignIn<Login> {
   proof = auth.verify_key("ADMIN_TOKEN", request.bearer(), admin_token) catch e {
     return auth.key_unavailable(e)
   }
 
   if proof is not none {
-    return auth.by_proof_lookup(proof, _ => {
-      owner = db.one<TokenOwner>(
-        "select id, role from {Accounts.rows()} where id = {admin_id} and token_hash is null"
-      ) else return :unknown
-      :found("{owner.id}", Int(owner.role))
-    })
+    return auth.by_proof_lookup_with_id(proof, _ => find_first_admin(), owner_id)
   }
 
-  auth.by_hash(request.bearer(), hash => {
-    owner = Accounts.whole().find_by_token<TokenOwner>("token_hash", hash) else return :unknown
-    :found("{owner.id}", Int(owner.role))
-  })
+  auth.by_hash_with_id(request.bearer(), hash => find_by_token(hash), owner_id)
 }
 
-pub type Admin = Staff<Text>
+fn find_first_admin() -> auth.LookupResult<Login> {
+  owner = db.one<TokenOwner>(
+    "select id, role from {Accounts.rows()} where id = {admin_id} and token_hash is null"
+  ) else return :unknown
+  :found(Login { account_id: owner.id, token_hash: none }, Int(owner.role))
+}
+
+fn find_by_token(hash: [u8; 32]) -> auth.LookupResult<Login> {
+  owner = Accounts.whole().find_by_token<TokenOwner>("token_hash", hash) else return :unknown
+  :found(Login { account_id: owner.id, token_hash: hash }, Int(owner.role))
+}
+
+fn owner_id(login: Login) -> Text { "{login.account_id}" }
+
+// Sign-in comes before a request's body and its transaction, so a write looks at its token again,
+// and keeps it from being replaced until the transaction ends. The lock isn't a shared one, since a
+// thief could then keep the replacement waiting for as long as their requests overlapped.
+pub fn hold_token(edit tx: Tx, login: Login) {
+  held = tx.one<Int>("""
+    select id from {Accounts.rows()}
+    where id = {login.account_id} and token_hash is not distinct from {login.token_hash}
+    for no key update
+    """)
+
+  if held is none { fail error.new(401, "that token has been replaced") }
+}
+
+pub check Admin {}
+
+pub Admin is verbs.Caller<Login> {
+  checks = all_except([:admin])
+  fn admit(take by: Staff<Login>, _given: (), edit tx: Tx) -> Admin {
+    hold_token(edit tx, by.id)
+    Admin {}
+  }
+}
 
 // Anyone who works on flights, which an admin doesn't.
 pub check User { pub readonly id: Int, pub readonly role: Role }
 
 const user_roles: List<Role> = [:captain, :dispatcher, :supervisor]
 
-pub User is verbs.Caller<Text> {
+pub User is verbs.Caller<Login> {
   checks = all_except(user_roles)
-  fn admit(take by: SignedIn<Text>, _given: (), edit _tx: NoDatabase) -> User {
+  fn admit(take by: SignedIn<Login>, _given: (), edit _tx: NoDatabase) -> User {
     user_among(by, user_roles)
   }
 }
 
 pub check Dispatcher { pub readonly user: User }
 
-pub Dispatcher is verbs.Caller<Text> {
+pub Dispatcher is verbs.Caller<Login> {
   checks = all_except([:dispatcher])
-  fn admit(take by: SignedIn<Text>, _given: (), edit _tx: NoDatabase) -> Dispatcher {
-    Dispatcher { user: user_among(by, [:dispatcher]) }
+  fn admit(take by: SignedIn<Login>, _given: (), edit tx: Tx) -> Dispatcher {
+    user = user_among(by, [:dispatcher])
+    hold_token(edit tx, by.id)
+    Dispatcher { user }
   }
 }
 
 pub check Supervisor { pub readonly user: User }
 
-pub Supervisor is verbs.Caller<Text> {
+pub Supervisor is verbs.Caller<Login> {
   checks = all_except([:supervisor])
-  fn admit(take by: SignedIn<Text>, _given: (), edit _tx: NoDatabase) -> Supervisor {
+  fn admit(take by: SignedIn<Login>, _given: (), edit _tx: NoDatabase) -> Supervisor {
     Supervisor { user: user_among(by, [:supervisor]) }
   }
 }
@@ -82,26 +114,23 @@ pub Supervisor is verbs.Caller<Text> {
 // A dispatcher or a captain, who signs in the seat of that name.
 pub check Cosigner { pub readonly user: User, pub readonly seat: Seat }
 
-pub Cosigner is verbs.Caller<Text> {
+pub Cosigner is verbs.Caller<Login> {
   checks = all_except([:dispatcher, :captain])
-  fn admit(take by: SignedIn<Text>, _given: (), edit _tx: NoDatabase) -> Cosigner {
+  fn admit(take by: SignedIn<Login>, _given: (), edit tx: Tx) -> Cosigner {
     user = user_among(by, [:dispatcher, :captain])
+    hold_token(edit tx, by.id)
     seat: Seat = if user.role == :captain { :captain } else { :dispatcher }
     Cosigner { user, seat }
   }
 }
 
-fn user_among(by: SignedIn<Text>, allowed: [Role]) -> User {
+fn user_among(by: SignedIn<Login>, allowed: [Role]) -> User {
   role = Role.all[by.role]
   if not allowed.has(role) {
     fail error.forbidden("a {role} can't do that", code: "wrong_role")
   }
 
-  User { id: id_of(by), role }
-}
-
-fn id_of(by: SignedIn<Text>) -> Int {
-  by.id.to_int() else panic("sign_in only gives an account's id")
+  User { id: by.id.account_id, role }
 }
 
 fn all_except(allowed: [Role]) -> List<Str> {
@@ -121,9 +150,13 @@ Accounts is tables.Shared {
 pub fn accounts_to_manage(_: Admin) -> sql.Writable<Accounts, sql.Everyone> { Accounts.rows() }
 
 // A captain sees only their own account, and every other role sees them all.
-pub fn accounts(caller: SignedIn<Text>) -> sql.Rows<Accounts> {
+pub fn accounts(caller: SignedIn<Login>) -> sql.Rows<Accounts> {
   everyone = Accounts.rows().read_only()
-  if Role.all[caller.role] == :captain { everyone.where("id = {id_of(caller)}") } else { everyone }
+  if Role.all[caller.role] == :captain {
+    everyone.where("id = {caller.id.account_id}")
+  } else {
+    everyone
+  }
 }
 
 pub fn captains(_: Dispatcher) -> sql.Rows<Accounts> {

@@ -7,9 +7,9 @@ import server/http { SignedIn }
 import server/owned
 import server/row
 import server/verbs { Verbs }
-import ./access { Admin, Role }
+import ./access { Admin, Login, Role }
 
-pub fn add_routes(edit router: http.Router<Text>) {
+pub fn add_routes(edit router: http.Router<Login>) {
   router.change("POST /accounts", add_account)
   router.read("GET /accounts", list_accounts)
 
@@ -42,6 +42,6 @@ fn replace_token(admin: Admin, edit tx: Tx, id: Int) -> http.Response {
 
 data Account is Json, Row { id: Int, name: Text, role: Role }
 
-fn list_accounts(caller: SignedIn<Text>, paging: owned.Wanted<100>) -> Page<Account> {
+fn list_accounts(caller: SignedIn<Login>, paging: owned.Wanted<100>) -> Page<Account> {
   db.page<Account>(access.accounts(caller), "id", paging.page())
 }

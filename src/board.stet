@@ -5,13 +5,13 @@ import server/db { Page, Tx }
 import server/http
 import server/owned
 import server/verbs { Verbs }
-import ./access { Supervisor, User }
+import ./access { Login, Supervisor, User }
 import ./flights { Flight, Window }
 import ./reports
 import ./rules/blocking { Blocker }
 import ./versions
 
-pub fn add_routes(edit router: http.Router<Text>) {
+pub fn add_routes(edit router: http.Router<Login>) {
   router.query("GET /unreleased-flights", list_unreleased)
   router.query("GET /flights/:id", show_flight)
 }

@@ -8,10 +8,10 @@ import server/owned
 import server/row
 import server/row_ids { Id }
 import server/verbs { Verbs }
-import ./access { Dispatcher, Flights, User }
+import ./access { Dispatcher, Flights, Login, User }
 import ./times { Time }
 
-pub fn add_routes(edit router: http.Router<Text>) {
+pub fn add_routes(edit router: http.Router<Login>) {
   router.change("POST /flights", add_flight)
   router.read("GET /flights", list_flights)
 }

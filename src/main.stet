@@ -14,7 +14,7 @@
 // 6. The supervisor isn't told of a blocker. `blocking.blockers` is exact, and model.tests compares
 //    the list with a model.
 // 7. A replaced token still works. `access.sign_in` asks the database on every request, even for
-//    ADMIN_TOKEN.
+//    ADMIN_TOKEN, and `access.hold_token` asks again in each write's transaction.
 
 import cores
 import keys
@@ -23,7 +23,7 @@ import system
 import server/config
 import server/db { Db, Tx }
 import server/http
-import ./access { Role }
+import ./access { Login, Role }
 import ./accounts
 import ./database
 import ./rules/release
@@ -86,6 +86,9 @@ claim never uses versions.add_signature except [signatures.sign]
 claim never uses versions.add except [releases.draft_version, rescheduling.reschedule]
 claim never uses access.reports_to_enter except [reports.enter_report]
 
+// Whatever the route, a change only writes while it holds its caller's token.
+claim before Db.write inside db.change { access.hold_token returned _ }
+
 // Nothing else writes to the database.
 claim never uses Db.write except [
   accounts.add_account,
@@ -99,7 +102,7 @@ claim never uses Db.write except [
   versions.add_signature,
 ]
 
-fn add_routes(edit router: http.Router<Text>) {
+fn add_routes(edit router: http.Router<Login>) {
   accounts.add_routes(edit router)
   reports.add_routes(edit router)
   flights.add_routes(edit router)

@@ -1,4 +1,5 @@
-// Callers who act on one flight at the same time, and a server that fails while they do.
+// Callers who act on one flight at the same time, and a server that fails while they do. One
+// person's writes take turns, so each caller in a race is someone else.
 import keys
 import tasks
 import time
@@ -17,10 +18,11 @@ test "a change voids the signatures that are being made at that instant" {
   changer = each(0..3)
   with_server(() => {
     (dee, cal, flight) = drafted_flight()
+    don = hire("don", "dispatcher")
     dee.enter_all_weather()
     outcomes = simulate(only: [], () => tasks.map_index(3, i => {
       if i == changer {
-        outcome(dee.post_draft(flight, draft(1).replace("OED", "LMT")))
+        outcome(don.post_draft(flight, draft(1).replace("OED", "LMT")))
       } else {
         outcome((if (i + 1) % 3 == changer { dee } else { cal }).sign(flight, 1))
       }
@@ -145,9 +147,10 @@ test "when both sign as the weather is withdrawn, no signature is later than the
   reporter = each(0..3)
   with_server(() => {
     (dee, cal, flight) = drafted_flight()
+    don = hire("don", "dispatcher")
     dee.enter_all_weather()
     replies = simulate(only: [], () => tasks.map_index(3, i => {
-      if i == reporter { return dee.enter_weather("KOAK", "08:00") }
+      if i == reporter { return don.enter_weather("KOAK", "08:00") }
       (if (i + 1) % 3 == reporter { dee } else { cal }).sign(flight, 1)
     }))
 

@@ -7,14 +7,14 @@ import server/owned
 import server/row
 import server/row_ids { Id }
 import server/verbs { Verbs }
-import ./access { Dispatcher, Releases, User }
+import ./access { Dispatcher, Login, Releases, User }
 import ./flights { Flight }
 import ./rules/fuel { Components, Fuel, TotalKg }
 import ./rules/release { Route, Seat, Terms }
 import ./rules/weather { Airport }
 import ./versions { Stored }
 
-pub fn add_routes(edit router: http.Router<Text>) {
+pub fn add_routes(edit router: http.Router<Login>) {
   router.change("POST /flights/:id/releases", draft_version)
   router.query("GET /flights/:id/releases", list_versions)
   router.query("GET /flights/:id/releases/:version", show_version)

@@ -7,11 +7,11 @@ import server/http { Created }
 import server/row
 import server/row_ids { Id }
 import server/verbs { Verbs }
-import ./access { Cosigner, Dispatcher, Reports, User }
+import ./access { Cosigner, Dispatcher, Login, Reports, User }
 import ./rules/weather { Airport, Expiries }
 import ./times { Time }
 
-pub fn add_routes(edit router: http.Router<Text>) {
+pub fn add_routes(edit router: http.Router<Login>) {
   router.change("POST /weather", enter_report)
   router.query("GET /weather/:airport", show_latest)
 }

@@ -5,13 +5,13 @@ import server/db { Tx }
 import server/http
 import server/row
 import server/verbs { Verbs }
-import ./access { Dispatcher }
+import ./access { Dispatcher, Login }
 import ./flights { Flight }
 import ./rules/release { Terms }
 import ./times { Time }
 import ./versions
 
-pub fn add_routes(edit router: http.Router<Text>) {
+pub fn add_routes(edit router: http.Router<Login>) {
   router.change("PATCH /flights/:id", reschedule)
 }
 

@@ -4,7 +4,7 @@ import json { Json }
 import server/db { Tx }
 import server/http { Created }
 import server/verbs { Verbs }
-import ./access { Cosigner }
+import ./access { Cosigner, Login }
 import ./flights
 import ./reports
 import ./rules/release { Seat }
@@ -12,7 +12,7 @@ import ./rules/signing { Refusal, Signer }
 import ./times
 import ./versions
 
-pub fn add_routes(edit router: http.Router<Text>) {
+pub fn add_routes(edit router: http.Router<Login>) {
   router.change("POST /flights/:id/releases/:version/signatures", sign)
 }
 

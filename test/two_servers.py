@@ -66,20 +66,21 @@ def draft(based_on, alternate="KOAK"):
 
 
 class Desk:
+    """One person's writes take turns, so each race has a desk of its own, with two dispatchers."""
+
     def __init__(self):
+        self.planner = self.hire("dispatcher")["token"]
         self.dispatcher = self.hire("dispatcher")["token"]
         self.supervisor = self.hire("supervisor")["token"]
         captain = self.hire("captain")
         self.captain, self.captain_id = captain["token"], captain["id"]
-        for airport in ["KSEA", "KSFO", "KOAK", "KSJC"]:
-            self.enter_weather(airport, "CAVOK")
 
     def hire(self, role):
         return ok(ADMIN, "POST", "/accounts", {"name": "\U0001F6EB" * 100, "role": role})
 
     def enter_weather(self, airport, report, expires_at=DEPARTURE):
         body = {"airport": airport, "report": report, "expires_at": expires_at}
-        return ok(self.dispatcher, "POST", "/weather", body)
+        return ok(self.planner, "POST", "/weather", body)
 
     def drafted_flight(self, first_draft):
         body = {"number": "\U0001F6EB" * 40, "captain_id": self.captain_id, "departs_at": DEPARTURE}
@@ -88,15 +89,16 @@ class Desk:
         return flight
 
 
-def race_on_one_flight(desk, turn):
+def race_on_one_flight(turn):
     """Both sign version 1 on one server, while the other changes the alternate and the weather."""
+    desk, reporter = Desk(), Desk()
     flight = desk.drafted_flight(draft(0))
     here, there = turn % 2, 1 - turn % 2
     with ThreadPoolExecutor(4) as pool:
         change = pool.submit(
-            call, desk.dispatcher, "POST", f"{flight}/releases", draft(1, "KSJC"), there
+            call, desk.planner, "POST", f"{flight}/releases", draft(1, "KSJC"), there
         )
-        weather = pool.submit(desk.enter_weather, "KSEA", f"report {turn}")
+        weather = pool.submit(reporter.enter_weather, "KSEA", f"report {turn}")
         signings = [
             pool.submit(call, token, "POST", f"{flight}/releases/1/signatures", None, here)
             for token in [desk.dispatcher, desk.captain]
@@ -119,13 +121,14 @@ def race_on_one_flight(desk, turn):
 
 def races(desk):
     with ThreadPoolExecutor(8) as pool:
-        counts = list(pool.map(lambda turn: race_on_one_flight(desk, turn), range(120)))
+        counts = list(pool.map(race_on_one_flight, range(120)))
     print("races in which 0, 1 and 2 signed first:", [counts.count(n) for n in range(3)])
     assert len(all_pages(desk.supervisor, "/unreleased-flights")) == 120
 
 
-def withdraw_while_signing(desk, turn):
+def withdraw_while_signing(turn):
     """Both sign, one on each server, while a report that has expired is entered for the alternate."""
+    desk = Desk()
     alternate = f"W{turn:03}"
     desk.enter_weather(alternate, "CAVOK")
     flight = desk.drafted_flight(draft(0, alternate))
@@ -150,9 +153,9 @@ def withdraw_while_signing(desk, turn):
     return len(accepted)
 
 
-def withdrawals(desk):
+def withdrawals():
     with ThreadPoolExecutor(4) as pool:
-        counts = list(pool.map(lambda turn: withdraw_while_signing(desk, turn), range(300)))
+        counts = list(pool.map(withdraw_while_signing, range(300)))
     print("withdrawals that 0, 1 and 2 signed before:", [counts.count(n) for n in range(3)])
 
 
@@ -191,8 +194,10 @@ def main():
             servers.append(subprocess.Popen([os.environ["PROGRAM"]], env=settings))
             wait_until_up(port)
         desk = Desk()
+        for airport in ["KSEA", "KSFO", "KOAK", "KSJC"]:
+            desk.enter_weather(airport, "CAVOK")
         races(desk)
-        withdrawals(desk)
+        withdrawals()
         largest_inputs(desk)
     finally:
         for server in servers:
