@@ -188,3 +188,22 @@ test "whatever fails, a change and a signature that are retried are each saved o
     expect history.int_at("items.size") == 2 and history.int_at("items.0.signatures.size") == 1
   })
 }
+
+test "a signer who comes after a withdrawal can't overtake it while it waits for another signer" {
+  with_server(() => {
+    (dee, cal, flight) = drafted_flight()
+    kim = hire("kim", "captain")
+    later = dee.add_flight(kim)
+    expect dee.post_draft(later, draft(0)).status() == 201
+    dee.enter_all_weather()
+    _ = tasks.map_index(4, i => {
+      wait(500ms * i)
+      match i {
+        0 => hold_signatures()
+        1 => expect outcome(cal.sign(flight, 1)) == "201"
+        2 => expect dee.enter_weather("KOAK", "08:00").status() == 201
+        else => expect outcome(kim.sign(later, 1)) == "409 weather_expired"
+      }
+    })
+  })
+}
