@@ -165,6 +165,27 @@ test "when both sign as the weather is withdrawn, no signature is later than the
   })
 }
 
+test "a signer who comes while a report is waiting for another signer goes by that report" {
+  (airport, is_captain) = (each("KSEA", "KSFO", "KOAK"), each(false, true))
+  (until, expected) = each(("08:00", "409 weather_expired"), ("14:00", "201"))
+  with_server(() => {
+    (dee, cal, flight) = drafted_flight()
+    (don, kim) = (hire("don", "dispatcher"), hire("kim", "captain"))
+    other = dee.add_flight(kim)
+    expect dee.post_draft(other, draft(0)).status() == 201
+    dee.enter_all_weather()
+    _ = tasks.map_index(4, i => {
+      wait(500ms * i)
+      match i {
+        0 => hold_signatures()
+        1 => expect outcome(kim.sign(other, 1)) == "201"
+        2 => expect outcome(don.enter_weather(airport, until)) == "201"
+        else => expect outcome((if is_captain { cal } else { dee }).sign(flight, 1)) == expected
+      }
+    })
+  })
+}
+
 fn with_key(person: Person, key: Str) -> Person {
   Person { id: person.id, client: person.client.with_header("idempotency-key", key) }
 }
@@ -186,24 +207,5 @@ test "whatever fails, a change and a signature that are retried are each saved o
 
     history = cal.client.get("/flights/{flight}/releases")
     expect history.int_at("items.size") == 2 and history.int_at("items.0.signatures.size") == 1
-  })
-}
-
-test "a signer who comes after a withdrawal can't overtake it while it waits for another signer" {
-  with_server(() => {
-    (dee, cal, flight) = drafted_flight()
-    kim = hire("kim", "captain")
-    later = dee.add_flight(kim)
-    expect dee.post_draft(later, draft(0)).status() == 201
-    dee.enter_all_weather()
-    _ = tasks.map_index(4, i => {
-      wait(500ms * i)
-      match i {
-        0 => hold_signatures()
-        1 => expect outcome(cal.sign(flight, 1)) == "201"
-        2 => expect dee.enter_weather("KOAK", "08:00").status() == 201
-        else => expect outcome(kim.sign(later, 1)) == "409 weather_expired"
-      }
-    })
   })
 }
