@@ -8,7 +8,7 @@
 
 ## Rules that must always hold
 1. The fuel components on a release add up exactly to its stated total.
-2. Nobody signs while the weather for any airport on the release is missing or expired, even if it's being withdrawn at that instant. The record never shows a signature that's later than the report which should have stopped it.
+2. Nobody signs while the weather for any airport on the release is missing or expired, even if it's being withdrawn at that instant. A report only waits for those who were already signing. The record never shows a signature that's later than the report which should have stopped it.
 3. A signature never counts for a route or an alternate that its signer didn't sign. A change makes a new version and voids both signatures, even if someone is signing at that instant.
 4. An old version, and who signed it, stays on record unchanged. Nothing is added to its fuel either, not even 0 kg.
 5. A flight is released only when a dispatcher and its own captain have both signed. A captain signs for no other flight.

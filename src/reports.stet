@@ -53,9 +53,14 @@ fn save(edit tx: Tx, dispatcher: Dispatcher, new: NewReport, entered_at: Moment)
     """))
 }
 
+// Signers and reports queue for an advisory lock before they lock an airport's row. Postgres grants
+// those in order, but would let one signer after another share the row ahead of a waiting report.
+const queue_key: Sql = "hashtextextended(current_schema() || ' airport ' || code, 0)"
+
 // Waits for whoever is signing on the airport's weather, and keeps others from starting. It has to
 // write the row, since that's what makes a signer who was waiting start again, and see the report.
 fn lock_to_report(edit tx: Tx, dispatcher: Dispatcher, airport: Airport) {
+  tx.execute("select pg_advisory_xact_lock({queue_key}) from (select {airport}::text) as at (code)")
   _ = row.required(tx.execute_one<Text>("""
     insert into {access.airports_to_report(dispatcher)} (code) values ({airport})
     on conflict (code) do update set code = excluded.code returning code
@@ -100,6 +105,10 @@ pub fn hold_expiries(edit tx: Tx, cosigner: Cosigner, airports: [Airport]) -> Ex
 
 // Waits for any report that's being entered for these airports, but not for other signers.
 fn lock_to_sign(edit tx: Tx, cosigner: Cosigner, airports: [Airport]) {
+  tx.execute("""
+    select pg_advisory_xact_lock_shared({queue_key}) from unnest({airports.sorted()}::text[]) as code
+    """)
+
   _ = tx.execute_all<Text>("""
     select code from {access.airports_to_sign(cosigner)} where code = any({airports}::text[])
     order by code for share
