@@ -1,7 +1,12 @@
 import json
 import keys
-import server/scenarios
-import ./desk { drafted_flight, with_server }
+import sql
+import server/db { Db, Schema }
+import server/scenarios { wait }
+import server/test_db
+import ./database
+import ./main
+import ./desk { draft, drafted_flight, hire, refusal, with_server }
 
 with scenarios
 with Keys, keys.KeyChecks = desk.fake_keys()
@@ -19,5 +24,50 @@ test "a time is refused if its offset takes it out of the years 0 to 9999" {
       moved = json.object().put("departs_at", time)
       expect dee.client.patch("/flights/{flight}", moved.finish()).text_at("field") == "departs_at"
     }
+  })
+}
+
+// Runs a scene in which the database's clock is `ahead` of the server's, by putting another
+// `clock_timestamp` in front of Postgres's own.
+fn with_clocks_apart(ahead: Duration, scene: fn()) {
+  setup: Sql = """
+    do $$ begin
+      create table skew as select interval '0' as ahead;
+      create function public.clock_timestamp() returns timestamptz language sql
+        as 'select pg_catalog.clock_timestamp() + ahead from skew';
+      execute format('alter database %I set search_path = public, pg_catalog', current_database());
+    end $$
+    """
+
+  test_db.run(main.main, database.Migrations.steps, inserts: [setup], () => {
+    with db.Pool = db.new_pool(), Db = test_db.of_scene() {
+      db.transaction(tx => tx.execute("update skew set ahead = {ahead}"))
+    }
+
+    scene()
+  })
+}
+
+test "the supervisor is told of the weather that stops a signature, if the server's clock is slow" {
+  with_clocks_apart(5m, () => {
+    (dee, cal, _) = drafted_flight()
+    dee.enter_all_weather()
+    _ = dee.enter_weather("KOAK", "09:03")
+    expect refusal(cal.sign(1, 1)) == "409 weather_expired"
+
+    board = hire("sue", "supervisor").client.get("/unreleased-flights")
+    expect board.json_at("items.0.blockers.0") == `{"reason":"weather_expired","airport":"KOAK"}`
+  })
+}
+
+test "an unsigned flight stays on the supervisor's list until it's due, if the server's clock is fast" {
+  with_clocks_apart(-5m, () => {
+    (dee, cal) = (hire("dee", "dispatcher"), hire("cal", "captain"))
+    flight = dee.add_flight(cal, "09:10")
+    _ = dee.post_draft(flight, draft(0))
+    dee.enter_all_weather()
+    wait(12m)
+    expect dee.sign(flight, 1).status() == 201
+    expect hire("sue", "supervisor").client.get("/unreleased-flights").int_at("items.size") == 1
   })
 }
