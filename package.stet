@@ -9,3 +9,6 @@ limits src/main.stet
   only src/access may use server/tables
   only src/versions may use src/access.releases_to_draft, src/access.fuel_to_draft, src/access.signatures_to_add
   nobody may use db.unchecked
+
+  // Servers' clocks may disagree, so the desk goes by the database's, which is src/times.now.
+  only deps/server may use Clock.now
