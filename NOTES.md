@@ -18,7 +18,7 @@
 ## Other rules
 - The report that was entered last for an airport is its weather, even if an earlier one would have lasted longer. So entering one that has already expired withdraws the weather.
 - A report has expired from the very instant of its expiry time.
-- Signing, and the times on signatures, reports and versions, go by the database's clock. Everything else goes by the server's.
+- Every time that the desk records, or judges a flight or a report by, is from the database's clock.
 - A flight can only be scheduled for the future. Its number needn't be unique, and it can't be canceled or renamed.
 - Once its departure time has passed, a flight can't be drafted, signed or given another captain until it's moved to a future time.
 - An account's name and role never change.

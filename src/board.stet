@@ -9,6 +9,7 @@ import ./access { Login, Supervisor, User }
 import ./flights { Flight, Window }
 import ./reports
 import ./rules/blocking { Blocker }
+import ./times
 import ./versions
 
 pub fn add_routes(edit router: http.Router<Login>) {
@@ -24,7 +25,7 @@ fn list_unreleased(
   window: Window,
   paging: owned.Wanted<100>,
 ) -> Page<Standing> {
-  (user, now) = (supervisor.user, Clock.now())
+  (user, now) = (supervisor.user, times.now(edit tx))
 
   // Each of the two seats can only be signed once, so two signatures are both of them.
   unreleased = flights.leaving(user, window, now).where("""
@@ -40,7 +41,8 @@ fn list_unreleased(
 
 fn show_flight(user: User, edit tx: Tx, id: Int) -> Standing {
   flight = error.found(tx.find<Flight>(access.flights(user), id))
-  standings(edit tx, user, [flight], Clock.now())[0]
+  now = times.now(edit tx)
+  standings(edit tx, user, [flight], now)[0]
 }
 
 fn standings(edit tx: Tx, user: User, listed: [Flight], now: Moment) -> List<Standing> {

@@ -13,7 +13,7 @@ import ./times { Time }
 
 pub fn add_routes(edit router: http.Router<Login>) {
   router.change("POST /flights", add_flight)
-  router.read("GET /flights", list_flights)
+  router.query("GET /flights", list_flights)
 }
 
 pub data Flight is Json, Row {
@@ -54,7 +54,8 @@ fn add_flight(dispatcher: Dispatcher, edit tx: Tx, new: NewFlight) -> Created<Fl
 pub fn check_schedule(edit tx: Tx, dispatcher: Dispatcher, captain_id: Int, departs_at: Moment) {
   found = tx.one<Int>("select id from {access.captains(dispatcher)} where id = {captain_id}")
   error.check(found is not none, "account {captain_id} isn't a captain's", code: "not_a_captain")
-  error.check(departs_at > Clock.now(), "departs_at has to be in the future", code: "in_the_past")
+  now = times.now(edit tx)
+  error.check(departs_at > now, "departs_at has to be in the future", code: "in_the_past")
 }
 
 // Picks the flights that leave after `from`, which is now unless it's given, and by `until`.
@@ -65,6 +66,12 @@ pub fn leaving(user: User, window: Window, now: Moment) -> sql.Rows<Flights> {
   if window.until is some(until) { later.where("departs_at <= {until}") } else { later }
 }
 
-fn list_flights(user: User, window: Window, paging: owned.Wanted<100>) -> Page<Flight> {
-  db.page<Flight>(leaving(user, window, Clock.now()), "departs_at, id", paging.page())
+fn list_flights(
+  user: User,
+  edit tx: Tx,
+  window: Window,
+  paging: owned.Wanted<100>,
+) -> Page<Flight> {
+  now = times.now(edit tx)
+  tx.page<Flight>(leaving(user, window, now), "departs_at, id", paging.page())
 }

@@ -12,6 +12,7 @@ import ./flights { Flight }
 import ./rules/fuel { Components, Fuel, TotalKg }
 import ./rules/release { Route, Seat, Terms }
 import ./rules/weather { Airport }
+import ./times
 import ./versions { Stored }
 
 pub fn add_routes(edit router: http.Router<Login>) {
@@ -154,7 +155,7 @@ fn draft_version(dispatcher: Dispatcher, edit tx: Tx, id: Int, draft: Draft) -> 
     fail error.conflict("the latest version is {flight.version}", code: "superseded")
   }
 
-  if Clock.now() >= flight.departs_at { fail flights.departure_passed() }
+  if times.now(edit tx) >= flight.departs_at { fail flights.departure_passed() }
 
   current = versions.latest(edit tx, dispatcher.user, flight)
   next = release.next_version(current?.release, terms)

@@ -71,3 +71,21 @@ test "an unsigned flight stays on the supervisor's list until it's due, if the s
     expect hire("sue", "supervisor").client.get("/unreleased-flights").int_at("items.size") == 1
   })
 }
+
+test "every route agrees on whether a flight's time has passed, whatever the server's clock says" {
+  (ahead, has_passed) = each((1h, true), (-1h, false))
+  with_clocks_apart(ahead, () => {
+    (dee, cal, flight) = drafted_flight()
+    dee.enter_all_weather("15:00")
+    wait(3h - ahead / 2)
+
+    status = if has_passed { 409 } else { 201 }
+    expect cal.sign(flight, 1).status() == status
+    expect dee.post_draft(flight, draft(1).replace("OED", "LMT")).status() == status
+    expect cal.client.get("/flights/{flight}").contains("departure_passed") == has_passed
+    expect cal.client.get("/flights").int_at("items.size") == if has_passed { 0 } else { 1 }
+    expect dee.post_flight(cal, "12:00").status() == if has_passed { 400 } else { 201 }
+    expect dee.client.patch("/flights/{flight}", `{}`).status()
+      == if has_passed { 400 } else { 200 }
+  })
+}
