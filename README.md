@@ -69,29 +69,31 @@ Send `Authorization: Bearer TOKEN`. *Crew* below means dispatchers, supervisors 
 ## What's proved, and what isn't
 
 **Proved,** for every input:
-- The fuel in any release that the program builds adds up exactly to its total, and fuel that does add up is never refused as a mismatch.
+- The fuel in any release that the program builds adds up exactly to its total, and the rule for fuel accepts any that does.
 - The rule for signing gives a signature just when the weather for the origin, the destination and the alternate is there and unexpired, the version asked for is the one that it was given as the latest, the seat is unsigned, the departure time hasn't come, and a captain is the release's own.
 - A signature is only saved if that rule gave it in the same transaction. The rule was given the caller, the version in the request, the release that was loaded as the latest once the request's flight was locked, the weather that was loaded once that release's airports were locked, and a time that was read after those locks. Nobody is told that they've signed unless that signature was sent to be saved.
 - A report's time is read after its airport is locked.
-- Any change to a release's terms gives the next version, with no signatures. A version is only saved as the next after the one that was loaded as its locked flight's latest.
+- A version is only saved with no signatures, and as the next after the one that was loaded as its locked flight's latest. Every draft that's accepted makes one. That a new captain or departure time does too isn't proved, but the database checks it.
 - A draft is saved with the route, alternate and fuel that were sent, and only on top of the version that it names. A new captain or departure time leaves those three as they were.
 - The view of a version has the terms and signatures that were loaded for it. Given the latest version's number, it says `released` just when it's that version and both seats have signed, and shows any other's signatures as void.
 - Given a flight's latest release and weather, its blockers are just those that apply, and there are none only when both seats have signed.
+- Every write checks a token again first, in the same transaction.
 
-**The proofs stop at SQL.** They show which functions are called, in what order and with what, but not what a statement does. So it's only tested that the locks hold, that loading finds the right rows, that saving writes them, and that the supervisor's list picks the right flights. They also take it as given that sign-in found the right person and seat.
+**The proofs stop at SQL.** They show which functions are called, in what order and with what, but not what a statement does. So it's only tested that the locks hold, that loading finds the right rows, that saving writes them, that the second check of a token refuses a replaced one, and that the supervisor's list picks the right flights. They also take it as given that sign-in found the right person and seat.
 
 **Checked by the database** at every commit:
 - Fuel adds up.
 - A flight's latest version has its captain and departure time.
-- A new signature is on the latest version, by the right person, on valid weather.
+- A new signature is on the latest version, by the right person, and states a time at which the latest weather hadn't expired. The database doesn't check that this time is true.
 - No version, fuel component, signature or report is changed or deleted, and no component is added to a version on record.
 - No account's name or role changes, and no flight's number.
 
 **Only tested:**
-- Who may call each route and see each flight, and that replacing a token ends the last one.
+- Who may call each route and see each flight, and that replacing a token ends the last one, even for a write that has begun.
 - That no reply to a captain depends on what another captain's release says, or on whether it's signed. Ids are given out in order, so a captain can tell roughly how many other flights and versions there are.
-- Signing at the instant that the release is changed or the weather is withdrawn.
+- Signing at the instant that the release is changed or the weather is withdrawn, and that later signers can't get ahead of a withdrawal.
+- That the routes agree on the time when a server's clock is wrong. The compiler keeps them from reading that clock.
 - Retries after crashes and lost replies, and the migrations on existing rows.
 - Agreement with a plain model of three flights, on each answer, every version on record and the supervisor's list.
 
-test/two_servers.py races two real servers, and sends the largest inputs. Their clocks agree, so no test has servers whose clocks don't.
+test/two_servers.py races two real servers, and sends the largest inputs.
