@@ -1,13 +1,7 @@
 # Notes
 
 ## Open questions for the owner
-- **Does weather that expires after both have signed undo the release?** SPEC.md only says that nobody can sign then, so today the release stands, and stays off the supervisor's list. That's so even if a dispatcher withdraws the weather. The other choice is to list such a flight as blocked.
-- **Must the weather last until the flight leaves or lands?** Today it only has to be unexpired at the moment of signing.
-- **Which airports are "on the release"?** Today they are the origin, the destination and the alternate. The waypoints in between need no weather, even one that's an airport whose weather has expired.
-- **What is "upcoming"?** The desk isn't told when a flight really leaves, so it goes by the scheduled time. An unsigned flight whose time has passed is only listed if the supervisor asks for an earlier start, though it may still be at the gate. The other choice is to keep it listed until it's moved or canceled.
-- **Should a flight be marked as gone, or canceled?** Today it can't be. So a canceled flight stays released, and moving one that has already flown shows the signatures that it flew on as void.
-- **May an admin be trusted with everyone's signature?** An admin is shown each token that they issue, so can sign as the dispatcher and as the captain, and the record names those two. The other choice is for people to set their own tokens, or sign in elsewhere.
-- **Should airports be checked against a list?** Today any 3 or 4 capitals or digits will do, so SFO is accepted as the alternate for KSFO, and has weather of its own.
+None.
 
 ## Rules that must always hold
 1. The fuel components on a release add up exactly to its stated total.
@@ -15,16 +9,23 @@
 3. A signature never counts for a route or an alternate that its signer didn't sign. A change makes a new version and voids both signatures, even if someone is signing at that instant.
 4. An old version, and who signed it, stays on record unchanged. Nothing is added to its fuel either, not even 0 kg.
 5. A flight is released only when a dispatcher and its own captain have both signed. A captain signs for no other flight.
-6. The supervisor is shown every upcoming flight that isn't released, with all that's blocking it.
+6. A supervisor who gives no window is shown every unreleased flight that's upcoming or less than 24 hours late, with all that's blocking it.
 7. A token that has been replaced no longer signs anyone in, and nothing more is saved with it, even by a request that had already begun. That includes `ADMIN_TOKEN`.
+8. On its own page and on the supervisor's list, a released flight that has yet to reach its departure time is never shown without a warning for each of its airports whose weather has expired, and never with a warning for any other.
+9. Weather that's entered, withdrawn or left to expire never changes a version, a signature or whether a flight is released.
 
 ## Other rules
 - The report that was entered last for an airport is its weather, even if an earlier one would have lasted longer. So entering one that has already expired withdraws the weather.
 - A report has expired from the very instant of its expiry time.
+- Weather has to be unexpired at the moment of signing, and needn't last until departure.
+- The airports on a release are its origin, destination and alternate. Waypoints need no weather, and get no warning.
+- Airports aren't checked against a list.
 - Every time that the desk records, or judges a flight or a report by, is from the database's clock.
-- A flight can only be scheduled for the future. Its number needn't be unique, and it can't be canceled or renamed.
+- A flight can only be scheduled for the future. Its number needn't be unique, and it can't be renamed.
+- A flight can't be marked as gone or canceled, so the desk goes by its scheduled time. Moving one that has already flown shows the signatures that it flew on as void.
 - Once its departure time has passed, a flight can't be drafted, signed or given another captain until it's moved to a future time.
 - An account's name and role never change, and its name needn't be unique or visible. An account can't be closed, except by replacing its token and giving nobody the new one.
+- An admin is trusted with everyone's token.
 - A captain who is taken off a flight can no longer see it.
 - Any dispatcher may plan or sign any flight, including one that another drafted. The two may sign in either order, and a signature can't be withdrawn.
 - The alternate can't be the destination, but it may be the origin.

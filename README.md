@@ -2,7 +2,11 @@
 
 An HTTP service on Postgres, where a dispatcher and a captain cosign each flight's release: its route, fuel and alternate. Nobody can sign on missing or expired weather, and a supervisor can see what blocks each upcoming flight.
 
-**Any change makes a new version and voids both signatures,** whether it's to the route, the alternate, the fuel, the captain or the departure time. The old version stays on record. New weather voids nothing. NOTES.md has the open questions and the smaller rules.
+**Any change makes a new version and voids both signatures,** whether it's to the route, the alternate, the fuel, the captain or the departure time. The old version stays on record. New weather voids nothing. NOTES.md has the smaller rules.
+
+Two things to know before you use it:
+- **An admin can sign as anyone.** An admin is shown every token that they issue or replace, and the record names the token's owner. Only give that role to people you trust with everyone's signature.
+- **Keep to one kind of airport code.** Airports aren't checked against a list, so SFO and KSFO count as two airports, each with weather of its own.
 
 ## Running it
 
