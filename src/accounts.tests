@@ -21,6 +21,19 @@ test "only an admin adds accounts" {
   })
 }
 
+test "a name that's all white space is refused" {
+  with_server(() => {
+    for body in [`{"name":" ","role":"captain"}`, `{"name":"\t\n","role":"captain"}`] {
+      refused = admin().post("/accounts", body)
+      expect refused.status() == 400
+      expect refused.text_at("field") == "name"
+    }
+
+    expect admin().get("/accounts").int_at("items.size") == 1
+    expect admin().post("/accounts", `{"name":"Mary Ann","role":"captain"}`).status() == 201
+  })
+}
+
 test "only an admin replaces a token, and that ends the last one" {
   with_server(() => {
     cal = hire("cal", "captain")
