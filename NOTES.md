@@ -24,7 +24,8 @@ None.
 - A flight can only be scheduled for the future. Its number needn't be unique, and it can't be renamed.
 - A flight can't be marked as gone or canceled, so the desk goes by its scheduled time. Moving one that has already flown shows the signatures that it flew on as void.
 - Once its departure time has passed, a flight can't be drafted, signed or given another captain until it's moved to a future time.
-- An account's name and role never change, and its name needn't be unique or visible. An account can't be closed, except by replacing its token and giving nobody the new one.
+- An account's name and role never change, and its name needn't be unique. An account can't be closed, except by replacing its token and giving nobody the new one.
+- A new account's name, a flight's number and a report can't be all white space, which includes Unicode's spaces and zero-width spaces. An account that already has such a name keeps working.
 - An admin is trusted with everyone's token.
 - A captain who is taken off a flight can no longer see it.
 - Any dispatcher may plan or sign any flight, including one that another drafted. The two may sign in either order, and a signature can't be withdrawn.

@@ -17,7 +17,7 @@ pub fn add_routes(edit router: http.Router<Login>) {
   router.change("POST /accounts/:id/token", replace_token, key: :ignored)
 }
 
-type Name = Text where 1 <= it.char_count() <= 100
+type Name = Text where not it.is_blank() and it.char_count() <= 100, "must be 1 to 100 characters"
 
 data NewAccount is Json { name: Name, role: Role }
 
@@ -40,6 +40,7 @@ fn replace_token(admin: Admin, edit tx: Tx, id: Int) -> http.Response {
   http.json_with_token(201, "token", token)
 }
 
+// This isn't a `Name`, since an account from an earlier release may have a blank one.
 data Account is Json, Row { id: Int, name: Text, role: Role }
 
 fn list_accounts(caller: SignedIn<Login>, paging: owned.Wanted<100>) -> Page<Account> {
