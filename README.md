@@ -1,6 +1,6 @@
 # Dispatch Release Desk
 
-An HTTP service on Postgres, where a dispatcher and a captain cosign each flight's release: its route, fuel and alternate. Nobody can sign on missing or expired weather, and a supervisor can see what blocks each upcoming flight.
+An HTTP service on Postgres, where a dispatcher and a captain cosign each flight's release: its route, fuel and alternate. Nobody can sign on missing or expired weather, and a supervisor can see what blocks each upcoming or late flight.
 
 **Any change makes a new version and voids both signatures,** whether it's to the route, the alternate, the fuel, the captain or the departure time. The old version stays on record. New weather voids nothing. NOTES.md has the smaller rules.
 
@@ -61,10 +61,10 @@ Send `Authorization: Bearer TOKEN`. *Crew* below means dispatchers, supervisors 
 | `GET /flights/:id/releases` | crew | Every version, newest first |
 | `GET /flights/:id/releases/:version` | crew | One version and its signatures. Its `status` is `awaiting_signatures`, `released` or `superseded` |
 | `POST /flights/:id/releases/:version/signatures` | dispatcher, captain | Signs that version, if it's still the latest |
-| `GET /unreleased-flights` | supervisor | Upcoming flights that aren't released, soonest first, each with its `blockers` |
+| `GET /unreleased-flights` | supervisor | Flights that aren't released, and are upcoming or less than 24 hours late, soonest first, each with its `blockers` |
 | `GET /healthz` | anyone | Whether the server is up |
 
-- **Lists** have up to 100 `items`. Pass `limit` for fewer, and a page's `next` as `after` for the following page. The two lists of flights take `from` and `until`, for those that leave after the first (now, by default) and by the second.
+- **Lists** have up to 100 `items`. Pass `limit` for fewer, and a page's `next` as `after` for the following page. The two lists of flights take `from` and `until`, for those that leave after the first and by the second. By default `from` is now for `/flights`, and 24 hours ago for `/unreleased-flights`.
 - **A blocker's** `reason` is `no_release`, `departure_passed`, `weather_missing` or `weather_expired` with an `airport`, or `unsigned` with a `seat`.
 - **A refusal** has an `error`, and these have a `code`. 400: `fuel_mismatch`, `bad_alternate`, `not_a_captain`, `in_the_past`. 403: `wrong_role`. 409: `superseded`, `unchanged`, `already_signed`, `departure_passed`, and `weather_missing` or `weather_expired` with the airport in `field`.
 - **To retry a write safely,** send it with an `idempotency-key` header. A repeat gets the first reply, or 409 if that had a token. Replacing a token ignores the key.

@@ -19,6 +19,9 @@ pub fn add_routes(edit router: http.Router<Login>) {
 
 data Standing is Json { flight: Flight, is_released: Bool, blockers: List<Blocker> }
 
+// Unless the supervisor gives a `from`, a flight stays on the list until it's this late.
+const late_limit = 24h
+
 fn list_unreleased(
   supervisor: Supervisor,
   edit tx: Tx,
@@ -28,7 +31,7 @@ fn list_unreleased(
   (user, now) = (supervisor.user, times.now(edit tx))
 
   // Each of the two seats can only be signed once, so two signatures are both of them.
-  unreleased = flights.leaving(user, window, now).where("""
+  unreleased = flights.leaving(user, window, now - late_limit).where("""
     2 > (
       select count(*) from {access.releases(user)}
       join {access.signatures(user)} on signature.release_id = release.id

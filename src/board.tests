@@ -1,6 +1,10 @@
+import json
 import keys
+import time
 import server/scenarios { Reply, wait }
-import ./desk { Person, at, draft, drafted_flight, hire, refusal, with_server }
+import ./desk {
+  Person, at, draft, drafted_flight, hire, refusal, stop_clock, with_own_clock, with_server,
+}
 
 with scenarios
 with Keys, keys.KeyChecks = desk.fake_keys()
@@ -9,6 +13,15 @@ fn Person.board(self, query: Str = "") -> Reply { @client.get("/unreleased-fligh
 
 fn flight_ids(board: Reply) -> List<Int> {
   List.filled_by(board.int_at("items.size"), i => board.int_at("items.{i}.flight.id"))
+}
+
+// It lasts for two days, at the airports of `draft`.
+fn enter_lasting_weather(dispatcher: Person) {
+  for airport in ["KSEA", "KSFO", "KOAK"] {
+    report = json.object().put("airport", airport).put("report", "CAVOK")
+    body = report.put("expires_at", "2027-03-03T09:00:00Z").finish()
+    expect dispatcher.client.post("/weather", body).status() == 201
+  }
 }
 
 test "a flight is listed with its blockers until it's released, and again after a change" {
@@ -55,16 +68,28 @@ test "pages come soonest first, and skip no flight when times are tied" {
   })
 }
 
-test "a flight whose time has passed is only listed on request" {
-  with_server(() => {
-    (_, _, flight) = drafted_flight()
+test "an unsigned flight stays listed until it's 24 hours late, and after that only on request" {
+  with_own_clock(() => {
+    (dee, cal, flight) = drafted_flight()
     sue = hire("sue", "supervisor")
-    wait(3h)
-    expect flight_ids(sue.board()).is_empty()
+    enter_lasting_weather(dee)
+    expect dee.sign(flight, 1).status() == 201
 
-    earlier = sue.board("?from={at("09:00")}")
-    expect flight_ids(earlier) == [flight]
-    expect earlier.text_at("items.0.blockers.0.reason") == "departure_passed"
+    departs_at = time.parse(at("12:00")) else panic("it's a time")
+    for late in [0s, 1m, 24h - 1m, 24h - 1us, 24h, 24h + 1m] {
+      stop_clock("12:00", plus: late)
+      own_page = cal.client.get("/flights/{flight}")
+      expect own_page.json_at("blockers")
+        == `[{"reason":"departure_passed"},{"reason":"unsigned","seat":"captain"}]`
+
+      listed = "[{own_page.body}]"
+      by_default = if late < 24h { listed } else { "[]" }
+      expect sue.board().json_at("items") == by_default
+      expect sue.board("?until={at("12:00")}").json_at("items") == by_default
+      expect sue.board("?from={at("09:00")}").json_at("items") == listed
+      expect sue.board("?from={departs_at + late}").json_at("items") == "[]"
+      expect sue.client.get("/flights").json_at("items") == "[]"
+    }
   })
 }
 

@@ -19,6 +19,35 @@ pub fn fake_keys() -> FakeKeys {
 
 pub fn with_server(scene: fn()) { test_db.run(main.main, database.Migrations.steps, scene) }
 
+// Like `with_server`, but the scene can set the database's clock apart from the server's. It puts
+// another `clock_timestamp` in front of Postgres's own.
+pub fn with_own_clock(scene: fn()) {
+  setup: Sql = """
+    do $$ begin
+      create table clock as select interval '0' as ahead, null::timestamptz as stopped_at;
+      create function public.clock_timestamp() returns timestamptz language sql
+        as 'select coalesce(stopped_at, pg_catalog.clock_timestamp() + ahead) from clock';
+      execute format('alter database %I set search_path = public, pg_catalog', current_database());
+    end $$
+    """
+
+  test_db.run(main.main, database.Migrations.steps, inserts: [setup], scene)
+}
+
+// This and the next are for a scene that's run by `with_own_clock`.
+pub fn set_clock_ahead(ahead: Duration) { execute("update clock set ahead = {ahead}") }
+
+// Every request is then judged at exactly this long after `time_of_day`.
+pub fn stop_clock(time_of_day: Str, plus: Duration = 0s) {
+  execute("update clock set stopped_at = {at(time_of_day)}::text::timestamptz + {plus}")
+}
+
+fn execute(statement: sql.Statement) {
+  with db.Pool = db.new_pool(), Db = test_db.of_scene() {
+    db.transaction(tx => tx.execute(statement))
+  }
+}
+
 pub fn with_token(name: Str, token: Str) -> TestClient {
   as_user(name).with_header("authorization", "Bearer {token}")
 }

@@ -58,11 +58,11 @@ pub fn check_schedule(edit tx: Tx, dispatcher: Dispatcher, captain_id: Int, depa
   error.check(departs_at > now, "departs_at has to be in the future", code: "in_the_past")
 }
 
-// Picks the flights that leave after `from`, which is now unless it's given, and by `until`.
+// Picks the flights that leave after `from`, and by `until`. Each list has its own default `from`.
 pub data Window is http.Query { from: Moment? = none, until: Moment? = none }
 
-pub fn leaving(user: User, window: Window, now: Moment) -> sql.Rows<Flights> {
-  later = access.flights(user).where("departs_at > {window.from else now}")
+pub fn leaving(user: User, window: Window, default_from: Moment) -> sql.Rows<Flights> {
+  later = access.flights(user).where("departs_at > {window.from else default_from}")
   if window.until is some(until) { later.where("departs_at <= {until}") } else { later }
 }
 

@@ -11,9 +11,9 @@
 //    to add fuel to a version that's on record.
 // 5. The wrong person signs. A captain only reaches their own flights, `signing.sign` refuses any
 //    other, and so does `signer_has_the_seat`.
-// 6. The supervisor isn't told of a blocker. `blocking.blockers` is exact, and model.tests compares
-//    the list with a model. It goes by the same clock as signing, since package.stet allows no
-//    other.
+// 6. The supervisor isn't told of a blocker, or loses sight of a late flight. `blocking.blockers`
+//    is exact, and model.tests compares the list with a model. It goes by the same clock as
+//    signing, since package.stet allows no other.
 // 7. A replaced token still works. `access.sign_in` asks the database on every request, even for
 //    ADMIN_TOKEN, and `access.hold_token` asks again in each write's transaction.
 

@@ -218,6 +218,7 @@ type Step =
   | sign_previous(Which, Who)
   | cosign(Which)
   | wait_an_hour
+  | wait_most_of_a_day
 
 type Game { people: List<Person>, supervisor: Person, world: World, flights: List<Flight> }
 
@@ -301,16 +302,19 @@ fn Game.play(edit self, step: Step) {
       captain = @flights[Int(which)].schedule.captain
       for by in [captain, :dee] { @sign(which, by) }
     }
-    :wait_an_hour => {
-      wait(1h)
-      @world.hour += 1
-    }
+    :wait_an_hour => @wait_hours(1)
+    :wait_most_of_a_day => @wait_hours(23)
   }
+}
+
+fn Game.wait_hours(edit self, hours: Int) {
+  wait(1h * hours)
+  @world.hour += hours
 }
 
 fn Game.compare(self) {
   listed = @flights
-    .filter(flight => flight.schedule.departs > @world.hour and not flight.is_released())
+    .filter(flight => @world.hour - flight.schedule.departs < 24 and not flight.is_released())
     .sorted_by(flight => (flight.schedule.departs, flight.id))
   expect @supervisor.client.get("/unreleased-flights").json_at("items")
     == array(listed.map(flight => flight.standing(@world)))
@@ -400,5 +404,19 @@ test "the server agrees with the model as weather runs out and flights run late"
     :enter_weather(:oakland, 0),
     :wait_an_hour,
     :cosign(:second),
+  ])
+}
+
+test "the server agrees with the model as flights become a day late" {
+  agree_on([
+    :cosign(:first),
+    :wait_an_hour,
+    :wait_an_hour,
+    :wait_most_of_a_day,
+    :wait_an_hour,
+    :move(:second, 1),
+    :wait_most_of_a_day,
+    :wait_an_hour,
+    :wait_an_hour,
   ])
 }

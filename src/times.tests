@@ -1,11 +1,6 @@
 import json
 import keys
-import sql
-import server/db { Db, Schema }
 import server/scenarios { wait }
-import server/test_db
-import ./database
-import ./main
 import ./desk { draft, drafted_flight, hire, refusal, with_server }
 
 with scenarios
@@ -27,23 +22,10 @@ test "a time is refused if its offset takes it out of the years 0 to 9999" {
   })
 }
 
-// Runs a scene in which the database's clock is `ahead` of the server's, by putting another
-// `clock_timestamp` in front of Postgres's own.
+// Runs a scene in which the database's clock is `ahead` of the server's.
 fn with_clocks_apart(ahead: Duration, scene: fn()) {
-  setup: Sql = """
-    do $$ begin
-      create table skew as select interval '0' as ahead;
-      create function public.clock_timestamp() returns timestamptz language sql
-        as 'select pg_catalog.clock_timestamp() + ahead from skew';
-      execute format('alter database %I set search_path = public, pg_catalog', current_database());
-    end $$
-    """
-
-  test_db.run(main.main, database.Migrations.steps, inserts: [setup], () => {
-    with db.Pool = db.new_pool(), Db = test_db.of_scene() {
-      db.transaction(tx => tx.execute("update skew set ahead = {ahead}"))
-    }
-
+  desk.with_own_clock(() => {
+    desk.set_clock_ahead(ahead)
     scene()
   })
 }
@@ -60,7 +42,7 @@ test "the supervisor is told of the weather that stops a signature, if the serve
   })
 }
 
-test "an unsigned flight stays on the supervisor's list until it's due, if the server's clock is fast" {
+test "an unsigned flight stays on the supervisor's list for its full time, if the server's clock is fast" {
   with_clocks_apart(-5m, () => {
     (dee, cal) = (hire("dee", "dispatcher"), hire("cal", "captain"))
     flight = dee.add_flight(cal, "09:10")
@@ -68,7 +50,13 @@ test "an unsigned flight stays on the supervisor's list until it's due, if the s
     dee.enter_all_weather()
     wait(12m)
     expect dee.sign(flight, 1).status() == 201
-    expect hire("sue", "supervisor").client.get("/unreleased-flights").int_at("items.size") == 1
+    sue = hire("sue", "supervisor")
+    expect sue.client.get("/unreleased-flights").int_at("items.size") == 1
+
+    wait(24h)
+    expect sue.client.get("/unreleased-flights").int_at("items.size") == 1
+    wait(5m)
+    expect sue.client.get("/unreleased-flights").int_at("items.size") == 0
   })
 }
 
