@@ -2,7 +2,7 @@
 
 An HTTP service on Postgres, where a dispatcher and a captain cosign each flight's release: its route, fuel and alternate. Nobody can sign on missing or expired weather, and a supervisor can see what blocks each upcoming or late flight.
 
-**Any change makes a new version and voids both signatures,** whether it's to the route, the alternate, the fuel, the captain or the departure time. The old version stays on record. New weather voids nothing. NOTES.md has the smaller rules.
+**Any change makes a new version and voids both signatures,** whether it's to the route, the alternate, the fuel, the captain or the departure time. The old version stays on record. Weather voids nothing: if it lapses after both have signed, the flight stays released and shows a warning. NOTES.md has the smaller rules.
 
 Two things to know before you use it:
 - **An admin can sign as anyone.** An admin is shown every token that they issue or replace, and the record names the token's owner. Only give that role to people you trust with everyone's signature.
@@ -56,16 +56,17 @@ Send `Authorization: Bearer TOKEN`. *Crew* below means dispatchers, supervisors 
 | `POST /flights` | dispatcher | Takes a `number`, a `captain_id` and `departs_at` |
 | `PATCH /flights/:id` | dispatcher | Changes `captain_id` or `departs_at` |
 | `GET /flights` | crew | Upcoming flights, soonest first |
-| `GET /flights/:id` | crew | The `flight`, `is_released` and its `blockers` |
+| `GET /flights/:id` | crew | The `flight`, `is_released`, and its `blockers` and `warnings` |
 | `POST /flights/:id/releases` | dispatcher | Drafts the next version. `based_on` is the latest version, or 0 for the first |
 | `GET /flights/:id/releases` | crew | Every version, newest first |
 | `GET /flights/:id/releases/:version` | crew | One version and its signatures. Its `status` is `awaiting_signatures`, `released` or `superseded` |
 | `POST /flights/:id/releases/:version/signatures` | dispatcher, captain | Signs that version, if it's still the latest |
-| `GET /unreleased-flights` | supervisor | Flights that aren't released, and are upcoming or less than 24 hours late, soonest first, each with its `blockers` |
+| `GET /unreleased-flights` | supervisor | Flights that aren't released, and are upcoming or less than 24 hours late, soonest first, each as `GET /flights/:id` shows it |
 | `GET /healthz` | anyone | Whether the server is up |
 
 - **Lists** have up to 100 `items`. Pass `limit` for fewer, and a page's `next` as `after` for the following page. The two lists of flights take `from` and `until`, for those that leave after the first and by the second. By default `from` is now for `/flights`, and 24 hours ago for `/unreleased-flights`.
 - **A blocker's** `reason` is `no_release`, `departure_passed`, `weather_missing` or `weather_expired` with an `airport`, or `unsigned` with a `seat`.
+- **A warning** has the `reason` `weather_expired` and an `airport`. Until its departure time, a released flight has one for each of its airports whose latest report has expired, in the order origin, destination, alternate. Fresh weather clears it. Any other flight's `warnings` is empty.
 - **A refusal** has an `error`, and these have a `code`. 400: `fuel_mismatch`, `bad_alternate`, `not_a_captain`, `in_the_past`. 403: `wrong_role`. 409: `superseded`, `unchanged`, `already_signed`, `departure_passed`, and `weather_missing` or `weather_expired` with the airport in `field`.
 - **To retry a write safely,** send it with an `idempotency-key` header. A repeat gets the first reply, or 409 if that had a token. Replacing a token ignores the key.
 - **Values.** Times are RFC 3339. An airport is 3 or 4 capital letters or digits. Fuel is in whole kilograms, up to 1,000,000, with up to 50 components whose names are in lower case. A route has up to 500 waypoints in capitals, and a report up to 10,000 bytes.

@@ -1,4 +1,5 @@
-// Which flights lack a fully signed release, and what is blocking each.
+// Which flights lack a fully signed release, and what is blocking each. Also which released
+// flights have weather that has lapsed.
 import error
 import json { Json }
 import server/db { Page, Tx }
@@ -8,7 +9,7 @@ import server/verbs { Verbs }
 import ./access { Login, Supervisor, User }
 import ./flights { Flight, Window }
 import ./reports
-import ./rules/blocking { Blocker }
+import ./rules/blocking { Blocker, Warning }
 import ./times
 import ./versions
 
@@ -17,7 +18,12 @@ pub fn add_routes(edit router: http.Router<Login>) {
   router.query("GET /flights/:id", show_flight)
 }
 
-data Standing is Json { flight: Flight, is_released: Bool, blockers: List<Blocker> }
+data Standing is Json {
+  flight: Flight,
+  is_released: Bool,
+  blockers: List<Blocker>,
+  warnings: List<Warning>,
+}
 
 // Unless the supervisor gives a `from`, a flight stays on the list until it's this late.
 const late_limit = 24h
@@ -53,7 +59,9 @@ fn standings(edit tx: Tx, user: User, listed: [Flight], now: Moment) -> List<Sta
   airports = Set.of(releases.values().flat_map(latest => latest.terms.airports()))
   expiries = reports.expiries(edit tx, user, airports.keys())
   listed.map(flight => {
-    blockers = blocking.blockers(flight.departs_at, releases.get(flight.id.value), expiries, now)
-    Standing { flight, is_released: blockers.is_empty(), blockers }
+    latest = releases.get(flight.id.value)
+    blockers = blocking.blockers(flight.departs_at, latest, expiries, now)
+    warnings = blocking.warnings(flight.departs_at, latest, expiries, now)
+    Standing { flight, is_released: blockers.is_empty(), blockers, warnings }
   })
 }

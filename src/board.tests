@@ -81,6 +81,7 @@ test "an unsigned flight stays listed until it's 24 hours late, and after that o
       own_page = cal.client.get("/flights/{flight}")
       expect own_page.json_at("blockers")
         == `[{"reason":"departure_passed"},{"reason":"unsigned","seat":"captain"}]`
+      expect own_page.json_at("warnings") == "[]"
 
       listed = "[{own_page.body}]"
       by_default = if late < 24h { listed } else { "[]" }
@@ -116,5 +117,93 @@ test "each flight on a page has the blockers of its own latest version" {
     expect board.json_at("items.1.blockers")
       == `[{"reason":"weather_missing","airport":"KSJC"},`
         + `{"reason":"unsigned","seat":"dispatcher"},{"reason":"unsigned","seat":"captain"}]`
+  })
+}
+
+// ## Warnings
+
+fn Person.page(self, flight: Int) -> Reply { @client.get("/flights/{flight}") }
+
+// A flight that both have signed, whose alternate's weather has to be good.
+fn Person.add_released(self, captain: Person, departs: Str, alternate: Str = "KOAK") -> Int {
+  flight = @add_flight(captain, departs)
+  expect @post_draft(flight, draft(0).replace("KOAK", alternate)).status() == 201
+  for signer in [self, captain] { expect signer.sign(flight, 1).status() == 201 }
+  flight
+}
+
+fn expect_released(page: Reply, warned_of: [Str]) {
+  expect page.json_at("is_released") == "true" and page.json_at("blockers") == "[]"
+  warnings = warned_of.map(airport => {
+    json.object().put("reason", "weather_expired").put("airport", airport).finish()
+  })
+
+  expect page.json_at("warnings") == "[{warnings.join(",")}]"
+}
+
+test "a released flight warns of withdrawn weather until there's more, and its release stands" {
+  with_server(() => {
+    (dee, cal, sue) = (hire("dee", "dispatcher"), hire("cal", "captain"), hire("sue", "supervisor"))
+    enter_lasting_weather(dee)
+    flight = dee.add_released(cal, "10:00")
+    expect_released(cal.page(flight), [])
+    history = cal.client.get("/flights/{flight}/releases")
+    expect history.int_at("items.size") == 1 and history.text_at("items.0.status") == "released"
+    expect history.int_at("items.0.signatures.size") == 2
+
+    expect dee.enter_weather("KOAK", "08:00").status() == 201
+    expect_released(cal.page(flight), ["KOAK"])
+    expect flight_ids(sue.board()).is_empty()
+    expect cal.client.get("/flights/{flight}/releases").body == history.body
+
+    expect dee.enter_weather("KOAK", "13:00").status() == 201
+    expect_released(cal.page(flight), [])
+    expect flight_ids(sue.board()).is_empty()
+    expect cal.client.get("/flights/{flight}/releases").body == history.body
+  })
+}
+
+test "warnings last from the instant that the weather expires until the departure time" {
+  with_own_clock(() => {
+    (dee, cal, sue) = (hire("dee", "dispatcher"), hire("cal", "captain"), hire("sue", "supervisor"))
+    for airport in ["KSFO", "KSEA"] { _ = dee.enter_weather(airport, "09:10") }
+    flight = dee.add_released(cal, "10:00", alternate: "KSEA")
+
+    for (time_of_day, plus, is_warned) in [
+      ("09:10", -1us, false),
+      ("09:10", 0s, true),
+      ("10:00", -1us, true),
+      ("10:00", 0s, false),
+      ("10:00", 1h, false),
+    ] {
+      stop_clock(time_of_day, plus)
+      expect_released(cal.page(flight), if is_warned { ["KSEA", "KSFO"] } else { [] })
+      expect flight_ids(sue.board()).is_empty()
+    }
+  })
+}
+
+test "a change to a released flight turns its warning into a blocker" {
+  with_server(() => {
+    (dee, cal) = (hire("dee", "dispatcher"), hire("cal", "captain"))
+    enter_lasting_weather(dee)
+    flight = dee.add_released(cal, "10:00")
+    _ = dee.enter_weather("KOAK", "08:00")
+    expect_released(cal.page(flight), ["KOAK"])
+
+    _ = dee.post_draft(flight, draft(1).replace("6500", "6600").replace("5000", "5100"))
+    expect cal.page(flight).json_at("warnings") == "[]"
+    expect cal.page(flight).json_at("blockers")
+      == `[{"reason":"weather_expired","airport":"KOAK"},`
+        + `{"reason":"unsigned","seat":"dispatcher"},{"reason":"unsigned","seat":"captain"}]`
+  })
+}
+
+test "a waypoint whose weather has expired stops no signature, and gets no warning" {
+  with_server(() => {
+    (dee, cal) = (hire("dee", "dispatcher"), hire("cal", "captain"))
+    enter_lasting_weather(dee)
+    expect dee.enter_weather("OED", "08:00").status() == 201
+    expect_released(cal.page(dee.add_released(cal, "10:00")), [])
   })
 }

@@ -182,11 +182,19 @@ fn Flight.blockers(self, world: World) -> List<Text> {
   found
 }
 
+fn Flight.warnings(self, world: World) -> List<Text> {
+  if not @is_released() or @schedule.departs <= world.hour { return [] }
+  world.bad_weather(@versions[@versions.size - 1].plan).map(((reason, place)) => {
+    json.object().put("reason", reason).put("airport", place.code).finish()
+  })
+}
+
 fn Flight.standing(self, world: World) -> Text {
   flight =
     object("\"id\":{@id},\"number\":\"ST{@id}\",{@schedule.members()},\"version\":{@versions.size}")
   object(
-    "\"flight\":{flight},\"is_released\":{@is_released()},\"blockers\":{array(@blockers(world))}"
+    "\"flight\":{flight},\"is_released\":{@is_released()},\"blockers\":{array(@blockers(world))},"
+      + "\"warnings\":{array(@warnings(world))}"
   )
 }
 
@@ -419,4 +427,19 @@ test "the server agrees with the model as flights become a day late" {
     :wait_an_hour,
     :wait_an_hour,
   ])
+}
+
+test "the server agrees with the model as released flights' weather lapses and is renewed" {
+  var steps: List<Step> = [
+    :enter_weather(:san_jose, 3),
+    :change(:second, :alternate(:san_jose)),
+    :cosign(:first),
+    :cosign(:second),
+  ]
+
+  for place in Place.all {
+    steps.extend([:enter_weather(place, 0), :enter_weather(place, 1)])
+  }
+
+  agree_on(steps + [:wait_an_hour, :wait_an_hour, :move(:first, 1)])
 }

@@ -1,4 +1,4 @@
-// What stands between a flight and a fully signed release.
+// What stands between a flight and a fully signed release, and what has lapsed since it got one.
 import json { Json }
 import ./release { Release, Seat }
 import ./weather { Airport, Expiries }
@@ -72,6 +72,56 @@ pub fn blockers(
   if not current.is_signed(:dispatcher) { found.push(:unsigned(For { seat: :dispatcher })) }
   if not current.is_signed(:captain) { found.push(:unsigned(For { seat: :captain })) }
   found
+}
+
+pub type Warning = | weather_expired(At)
+
+pub Warning is Json { tag = :member("reason") }
+
+// Weather that lapses once both have signed doesn't undo the release, but people are told of it
+// until the flight's departure time.
+pub fn warnings(
+  departs_at: Moment,
+  latest: Release?,
+  expiries: Expiries,
+  now: Moment,
+) -> List<Warning> {
+  claim every at: At {
+    result.has(:weather_expired(at))
+      == (now < departs_at
+        and latest is some(signed)
+        and has_signed(signed, :dispatcher)
+        and has_signed(signed, :captain)
+        and signed.terms.names(at.airport)
+        and weather.has_expired(expiries, at.airport, now))
+  }
+
+  current = latest else return []
+  if now >= departs_at or not current.is_fully_signed() { return [] }
+
+  var found = List<Warning>()
+  for airport in current.terms.airports() {
+    if weather.status(expiries, airport, now) == :expired {
+      found.push(:weather_expired(At { airport }))
+    }
+  }
+
+  found
+}
+
+// Until a flight is due, expired weather on its release is never hidden, whoever has signed. It's a
+// blocker or a warning, and never both.
+pub proof fn expired_weather_is_shown(
+  departs_at: Moment,
+  latest: Release,
+  expiries: Expiries,
+  now: Moment,
+  at: At,
+) {
+  require now < departs_at, latest.terms.names(at.airport)
+  require weather.has_expired(expiries, at.airport, now)
+  claim blockers(departs_at, latest, expiries, now).has(:weather_expired(at))
+    != warnings(departs_at, latest, expiries, now).has(:weather_expired(at))
 }
 
 spec fn has_signed(version: Release, seat: Seat) -> Bool {

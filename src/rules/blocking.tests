@@ -31,3 +31,18 @@ test "the captain can sign just when nothing but their signature is listed" {
   listed = blockers(current.terms.departs_at, current, expiries, now)
   expect can_sign == (listed == [:unsigned(For { seat: :captain })])
 }
+
+test "each airport is warned of once, in the order origin, destination, alternate" {
+  (destination, alternate, expected) = each(
+    ("KSFO", "KOAK", "KSEA KSFO KOAK"),
+    ("KOAK", "KSFO", "KSEA KOAK KSFO"),
+    ("KSFO", "KSEA", "KSEA KSFO"),
+    ("KSEA", "KOAK", "KSEA KOAK"),
+  )
+
+  var current = signed_by([:captain, :dispatcher])
+  current.terms.route.destination = destination
+  current.terms.alternate = alternate
+  expect warnings(noon + 2h, current, good_weather(), noon + 1h)
+    == expected.words().map(airport => Warning.weather_expired(At { airport }))
+}
