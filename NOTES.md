@@ -31,5 +31,6 @@ None.
 - Any dispatcher may plan or sign any flight, including one that another drafted. The two may sign in either order, and a signature can't be withdrawn.
 - The alternate can't be the destination, but it may be the origin.
 - A fuel component may have any name and may be 0 kg. None is compulsory, but the total can't be 0.
+- `with_warnings` is `true` or `false`. Any other value gets 400, including `1`, `TRUE` and an empty one.
 - A read that had signed in before its token was replaced may still be answered.
 - One account's writes take turns, and replacing its token waits for those that came first.

@@ -61,7 +61,7 @@ Send `Authorization: Bearer TOKEN`. *Crew* below means dispatchers, supervisors 
 | `GET /flights/:id/releases` | crew | Every version, newest first |
 | `GET /flights/:id/releases/:version` | crew | One version and its signatures. Its `status` is `awaiting_signatures`, `released` or `superseded` |
 | `POST /flights/:id/releases/:version/signatures` | dispatcher, captain | Signs that version, if it's still the latest |
-| `GET /unreleased-flights` | supervisor | Flights that aren't released, and are upcoming or less than 24 hours late, soonest first, each as `GET /flights/:id` shows it |
+| `GET /unreleased-flights` | supervisor | Flights that aren't released, and are upcoming or less than 24 hours late, soonest first, each as `GET /flights/:id` shows it. `with_warnings=true` also lists the released flights that have a warning |
 | `GET /healthz` | anyone | Whether the server is up |
 
 - **Lists** have up to 100 `items`. Pass `limit` for fewer, and a page's `next` as `after` for the following page. The two lists of flights take `from` and `until`, for those that leave after the first and by the second. By default `from` is now for `/flights`, and 24 hours ago for `/unreleased-flights`.

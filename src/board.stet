@@ -2,11 +2,12 @@
 // flights have weather that has lapsed.
 import error
 import json { Json }
+import sql
 import server/db { Page, Tx }
 import server/http
 import server/owned
 import server/verbs { Verbs }
-import ./access { Login, Supervisor, User }
+import ./access { Flights, Login, Supervisor, User }
 import ./flights { Flight, Window }
 import ./reports
 import ./rules/blocking { Blocker, Warning }
@@ -28,24 +29,54 @@ data Standing is Json {
 // Unless the supervisor gives a `from`, a flight stays on the list until it's this late.
 const late_limit = 24h
 
+// A Bool would also take other words, such as "yes" and "off".
+type TrueOrFalse = Text where it == "true" or it == "false", "must be true or false"
+
+data Options is http.Query { with_warnings: TrueOrFalse = "false" }
+
 fn list_unreleased(
   supervisor: Supervisor,
   edit tx: Tx,
   window: Window,
+  options: Options,
   paging: owned.Wanted<100>,
 ) -> Page<Standing> {
   (user, now) = (supervisor.user, times.now(edit tx))
 
-  // Each of the two seats can only be signed once, so two signatures are both of them.
-  unreleased = flights.leaving(user, window, now - late_limit).where("""
+  // The database picks the flights, so that a page is full whenever enough of them qualify.
+  in_window = flights.leaving(user, window, now - late_limit)
+  listed = if options.with_warnings == "true" {
+    in_window.where("{is_unreleased(user)} or {has_lapsed_weather(user, now)}")
+  } else {
+    in_window.where("{is_unreleased(user)}")
+  }
+
+  page = tx.page<Flight>(listed, "departs_at, id", paging.page())
+  Page { items: standings(edit tx, user, page.items, now), next: page.next }
+}
+
+// Each of the two seats can only be signed once, so two signatures are both of them.
+fn is_unreleased(user: User) -> sql.Where<Flights> {
+  """
     2 > (
       select count(*) from {access.releases(user)}
       join {access.signatures(user)} on signature.release_id = release.id
       where release.flight_id = flight.id and release.version = flight.version)
-    """)
+    """
+}
 
-  page = tx.page<Flight>(unreleased, "departs_at, id", paging.page())
-  Page { items: standings(edit tx, user, page.items, now), next: page.next }
+// Of the released flights, this has to pick just those that `blocking.warnings` warns of.
+fn has_lapsed_weather(user: User, now: Moment) -> sql.Where<Flights> {
+  """
+    flight.departs_at > {now} and {now} >= (
+      select min(latest.expires_at)
+      from {access.releases(user)},
+        unnest(array[release.origin, release.destination, release.alternate]) as named (airport),
+        lateral (
+          select expires_at from {access.reports(user)}
+          where weather_report.airport = named.airport order by id desc limit 1) as latest
+      where release.flight_id = flight.id and release.version = flight.version)
+    """
 }
 
 fn show_flight(user: User, edit tx: Tx, id: Int) -> Standing {

@@ -86,6 +86,7 @@ test "an unsigned flight stays listed until it's 24 hours late, and after that o
       listed = "[{own_page.body}]"
       by_default = if late < 24h { listed } else { "[]" }
       expect sue.board().json_at("items") == by_default
+      expect sue.board("?with_warnings=true").json_at("items") == by_default
       expect sue.board("?until={at("12:00")}").json_at("items") == by_default
       expect sue.board("?from={at("09:00")}").json_at("items") == listed
       expect sue.board("?from={departs_at + late}").json_at("items") == "[]"
@@ -154,11 +155,13 @@ test "a released flight warns of withdrawn weather until there's more, and its r
     expect dee.enter_weather("KOAK", "08:00").status() == 201
     expect_released(cal.page(flight), ["KOAK"])
     expect flight_ids(sue.board()).is_empty()
+    expect sue.board("?with_warnings=true").json_at("items") == "[{cal.page(flight).body}]"
     expect cal.client.get("/flights/{flight}/releases").body == history.body
 
     expect dee.enter_weather("KOAK", "13:00").status() == 201
     expect_released(cal.page(flight), [])
     expect flight_ids(sue.board()).is_empty()
+    expect flight_ids(sue.board("?with_warnings=true")).is_empty()
     expect cal.client.get("/flights/{flight}/releases").body == history.body
   })
 }
@@ -179,6 +182,8 @@ test "warnings last from the instant that the weather expires until the departur
       stop_clock(time_of_day, plus)
       expect_released(cal.page(flight), if is_warned { ["KSEA", "KSFO"] } else { [] })
       expect flight_ids(sue.board()).is_empty()
+      expect sue.board("?with_warnings=true").json_at("items")
+        == if is_warned { "[{cal.page(flight).body}]" } else { "[]" }
     }
   })
 }
@@ -205,5 +210,29 @@ test "a waypoint whose weather has expired stops no signature, and gets no warni
     enter_lasting_weather(dee)
     expect dee.enter_weather("OED", "08:00").status() == 201
     expect_released(cal.page(dee.add_released(cal, "10:00")), [])
+    expect flight_ids(hire("sue", "supervisor").board("?with_warnings=true")).is_empty()
+  })
+}
+
+test "flights with warnings are listed on request, in the same order, window and pages" {
+  with_server(() => {
+    (dee, cal, sue) = (hire("dee", "dispatcher"), hire("cal", "captain"), hire("sue", "supervisor"))
+    enter_lasting_weather(dee)
+    _ = dee.enter_weather("KSJC", "23:00")
+    d = dee.add_flight(cal, "13:00")
+    c = dee.add_released(cal, "12:00")
+    _ = dee.add_released(cal, "11:00", alternate: "KSJC")
+    a = dee.add_flight(cal, "10:00")
+    _ = dee.enter_weather("KOAK", "08:00")
+
+    first = sue.board("?with_warnings=true&limit=2")
+    expect flight_ids(first) == [a, c]
+    expect flight_ids(sue.board("?with_warnings=true&limit=2&after={first.text_at("next")}")) == [d]
+    expect flight_ids(sue.board("?with_warnings=true&until={at("11:59")}")) == [a]
+    expect flight_ids(sue.board("?with_warnings=true&from={at("12:00")}")) == [d]
+    expect flight_ids(sue.board("?with_warnings=false")) == [a, d]
+    for value in ["maybe", "", "1", "0", "yes", "on", "TRUE"] {
+      expect (value, sue.board("?with_warnings={value}").status()) == (value, 400)
+    }
   })
 }

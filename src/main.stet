@@ -17,7 +17,7 @@
 // 7. A replaced token still works. `access.sign_in` asks the database on every request, even for
 //    ADMIN_TOKEN, and `access.hold_token` asks again in each write's transaction.
 // 8. A released flight hides its lapsed weather. `blocking.warnings` is exact, and it's worked out
-//    for each reply, so can't go stale.
+//    for each reply, so can't go stale. model.tests checks that the list picks the same flights.
 // 9. Weather alters a release. Only drafting, rescheduling and signing may write one, and
 //    `blocking.blockers` is empty just when both seats have signed, whatever the weather.
 

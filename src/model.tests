@@ -321,11 +321,17 @@ fn Game.wait_hours(edit self, hours: Int) {
 }
 
 fn Game.compare(self) {
-  listed = @flights
-    .filter(flight => @world.hour - flight.schedule.departs < 24 and not flight.is_released())
+  in_window = @flights
+    .filter(flight => @world.hour - flight.schedule.departs < 24)
     .sorted_by(flight => (flight.schedule.departs, flight.id))
+  unreleased = in_window.filter(flight => not flight.is_released())
   expect @supervisor.client.get("/unreleased-flights").json_at("items")
-    == array(listed.map(flight => flight.standing(@world)))
+    == array(unreleased.map(flight => flight.standing(@world)))
+
+  with_warnings =
+    in_window.filter(flight => not flight.is_released() or not flight.warnings(@world).is_empty())
+  expect @supervisor.client.get("/unreleased-flights?with_warnings=true").json_at("items")
+    == array(with_warnings.map(flight => flight.standing(@world)))
 
   for flight in @flights {
     (own, other) = if flight.schedule.captain == :cal {
