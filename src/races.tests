@@ -186,6 +186,56 @@ test "a signer who comes while a report is waiting for another signer goes by th
   })
 }
 
+const koak_warning: Str = `[{"reason":"weather_expired","airport":"KOAK"}]`
+
+// The list picks its flights, and then loads their fuel, and then their weather.
+test "a flight that's listed for its warning shows it, even if its weather is renewed meanwhile" {
+  with_server(() => {
+    (dee, cal, flight) = drafted_flight()
+    sue = hire("sue", "supervisor")
+    dee.enter_all_weather()
+    for signer in [dee, cal] { expect signer.sign(flight, 1).status() == 201 }
+    _ = dee.enter_weather("KOAK", "08:00")
+
+    path = "/unreleased-flights?with_warnings=true"
+    _ = tasks.map_index(3, i => {
+      wait(700ms * i)
+      match i {
+        0 => hold("lock table fuel_component in access exclusive mode")
+        1 => expect sue.client.get(path).json_at("items.0.warnings") == koak_warning
+        else => expect dee.enter_weather("KOAK", "13:00").status() == 201
+      }
+    })
+
+    expect sue.client.get(path).json_at("items") == "[]"
+  })
+}
+
+test "if the last signature races a withdrawal, the supervisor sees a blocker or a warning" {
+  set_time_limit(120s)
+  signer = each(0..2)
+  with_server(() => {
+    (dee, cal, flight) = drafted_flight()
+    sue = hire("sue", "supervisor")
+    dee.enter_all_weather()
+    expect dee.sign(flight, 1).status() == 201
+    outcomes = simulate(only: [], () => tasks.map_index(2, i => {
+      outcome(if i == signer { cal.sign(flight, 1) } else { dee.enter_weather("KOAK", "08:00") })
+    }))
+
+    expect outcomes[1 - signer] == "201"
+    listed = sue.client.get("/unreleased-flights?with_warnings=true")
+    shown = (listed.json_at("items.0.blockers"), listed.json_at("items.0.warnings"))
+    if outcomes[signer] == "201" {
+      expect shown == ("[]", koak_warning)
+    } else {
+      blockers =
+        `[{"reason":"weather_expired","airport":"KOAK"},{"reason":"unsigned","seat":"captain"}]`
+      expect outcomes[signer] == "409 weather_expired" and shown == (blockers, "[]")
+    }
+  })
+}
+
 fn with_key(person: Person, key: Str) -> Person {
   Person { id: person.id, client: person.client.with_header("idempotency-key", key) }
 }

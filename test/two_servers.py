@@ -41,7 +41,7 @@ def all_pages(token, path):
     page = ok(token, "GET", path)
     items = page["items"]
     while page.get("next"):
-        page = ok(token, "GET", f"{path}?after={page['next']}")
+        page = ok(token, "GET", f"{path}{'&' if '?' in path else '?'}after={page['next']}")
         items += page["items"]
     return items
 
@@ -184,6 +184,27 @@ def largest_inputs(desk):
     assert history[0]["route"] == largest_draft(100)["route"]
     assert len(all_pages(desk.supervisor, "/unreleased-flights")) == before + 199
     print(f"reading the largest lists took {time.monotonic() - started:.2f} s")
+    return flights[1:]
+
+
+def largest_warnings(desk, unsigned):
+    """More than a page of the largest releases get a warning for each of their airports."""
+    for flight in unsigned:
+        for token in [desk.dispatcher, desk.captain]:
+            ok(token, "POST", f"{flight}/releases/1/signatures")
+    airports = ["KSEA", "KSFO", "KOAK"]
+    for airport in airports:
+        desk.enter_weather(airport, "withdrawn", LONG_AGO)
+
+    started = time.monotonic()
+    listed = all_pages(desk.supervisor, "/unreleased-flights?with_warnings=true")
+    print(f"reading {len(listed)} flights with warnings took {time.monotonic() - started:.2f} s")
+
+    # Every flight leaves from KSEA, so none is left out.
+    assert [item["flight"] for item in listed] == all_pages(desk.supervisor, "/flights")
+    for item in listed[-len(unsigned):]:
+        assert item["is_released"], item
+        assert [warning["airport"] for warning in item["warnings"]] == airports, item
 
 
 def main():
@@ -198,7 +219,7 @@ def main():
             desk.enter_weather(airport, "CAVOK")
         races(desk)
         withdrawals()
-        largest_inputs(desk)
+        largest_warnings(desk, unsigned=largest_inputs(desk))
     finally:
         for server in servers:
             server.terminate()
