@@ -99,14 +99,9 @@ pub fn warnings(
   current = latest else return []
   if now >= departs_at or not current.is_fully_signed() { return [] }
 
-  var found = List<Warning>()
-  for airport in current.terms.airports() {
-    if weather.status(expiries, airport, now) == :expired {
-      found.push(:weather_expired(At { airport }))
-    }
-  }
-
-  found
+  current.terms.airports()
+    .filter(airport => weather.status(expiries, airport, now) == :expired)
+    .map(airport => Warning.weather_expired(At { airport }))
 }
 
 // Until a flight is due, expired weather on its release is never hidden, whoever has signed. It's a
