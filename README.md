@@ -82,9 +82,10 @@ Send `Authorization: Bearer TOKEN`. *Crew* below means dispatchers, supervisors 
 - A draft is saved with the route, alternate and fuel that were sent, and only on top of the version that it names. A new captain or departure time leaves those three as they were.
 - The view of a version has the terms and signatures that were loaded for it. Given the latest version's number, it says `released` just when it's that version and both seats have signed, and shows any other's signatures as void.
 - Given a flight's latest release and weather, its blockers are just those that apply, and there are none only when both seats have signed.
+- Given the same, it has a warning for an airport just when both seats have signed, the departure time hasn't come, and the airport is on the release and its weather has expired. So before that time, expired weather on a release is always a blocker or a warning, and never both.
 - Every write checks a token again first, in the same transaction.
 
-**The proofs stop at SQL.** They show which functions are called, in what order and with what, but not what a statement does. So it's only tested that the locks hold, that loading finds the right rows, that saving writes them, that the second check of a token refuses a replaced one, and that the supervisor's list picks the right flights. They also take it as given that sign-in found the right person and seat.
+**The proofs stop at SQL.** They show which functions are called, in what order and with what, but not what a statement does. So it's only tested that the locks hold, that loading finds the right rows, that saving writes them, that the second check of a token refuses a replaced one, and that the supervisor's list picks the right flights, including late ones and those with warnings. They also take it as given that sign-in found the right person and seat.
 
 **Checked by the database** at every commit:
 - Fuel adds up.
@@ -97,8 +98,11 @@ Send `Authorization: Bearer TOKEN`. *Crew* below means dispatchers, supervisors 
 - Who may call each route and see each flight, and that replacing a token ends the last one, even for a write that has begun.
 - That no reply to a captain depends on what another captain's release says, or on whether it's signed. Ids are given out in order, so a captain can tell roughly how many other flights and versions there are.
 - Signing at the instant that the release is changed or the weather is withdrawn, and that later signers can't get ahead of a withdrawal.
+- That each reply's blockers and warnings are worked out from that flight's own release and weather, and that each airport is warned of once, in order.
+- That weather changes no version or signature on record.
+- That a blank name, flight number or report is refused.
 - That the routes agree on the time when a server's clock is wrong. The compiler keeps them from reading that clock.
 - Retries after crashes and lost replies, and the migrations on existing rows.
-- Agreement with a plain model of three flights, on each answer, every version on record and the supervisor's list.
+- Agreement with a plain model of three flights, on each answer, every version on record and the supervisor's list, with and without warnings.
 
 test/two_servers.py races two real servers, and sends the largest inputs.
