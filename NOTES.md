@@ -5,14 +5,16 @@ None.
 
 ## Rules that must always hold
 1. The fuel components on a release add up exactly to its stated total.
-2. Nobody signs while the weather for any airport on the release is missing or expired, even if it's being withdrawn at that instant. A report only waits for those who were already signing. The record never shows a signature that's later than the report which should have stopped it.
+2. Nobody signs while the weather for any airport on the release is missing or expired, even if it's being withdrawn at that instant. A report only waits for those who were already signing or recording a departure. The record never shows a signature that's later than the report which should have stopped it.
 3. A signature never counts for a route or an alternate that its signer didn't sign. A change makes a new version and voids both signatures, even if someone is signing at that instant.
 4. An old version, and who signed it, stays on record unchanged. Nothing is added to its fuel either, not even 0 kg.
 5. A flight is released only when a dispatcher and its own captain have both signed. A captain signs for no other flight.
-6. A supervisor who gives no window is shown every unreleased flight that's upcoming or less than 24 hours late, with all that's blocking it.
+6. A supervisor who gives no window is shown every scheduled flight that's unreleased, and upcoming or less than 24 hours late, with all that's blocking it. The list never has a departed or canceled flight.
 7. A token that has been replaced no longer signs anyone in, and nothing more is saved with it, even by a request that had already begun. That includes `ADMIN_TOKEN`.
-8. On its own page and on the supervisor's list, a released flight that has yet to reach its departure time is never shown without a warning for each of its airports whose weather has expired, and never with a warning for any other.
+8. On its own page and on the supervisor's list, a released flight that's still scheduled, however late, is never shown without a warning for each of its airports whose weather has expired, and never with a warning for any other.
 9. Weather that's entered, withdrawn or left to expire never changes a version, a signature or whether a flight is released.
+10. A flight departs only on its latest version, which both had signed by the time it left. It's never both departed and canceled. That's so even if someone changes or cancels it at that instant.
+11. Once a flight has departed or been canceled, nothing on its record changes or is added, including the weather that it left on.
 
 ## Other rules
 - The report that was entered last for an airport is its weather, even if an earlier one would have lasted longer. So entering one that has already expired withdraws the weather.
@@ -22,15 +24,19 @@ None.
 - Airports aren't checked against a list.
 - Every time that the desk records, or judges a flight or a report by, is from the database's clock.
 - A flight can only be scheduled for the future. Its number needn't be unique, and it can't be renamed.
-- A flight can't be marked as gone or canceled, so the desk goes by its scheduled time. Moving one that has already flown shows the signatures that it flew on as void.
-- Once its departure time has passed, a flight can't be drafted, signed or given another captain until it's moved to a future time.
+- A flight that has flown is `scheduled` until someone records its departure. If it's moved before that, its signatures are void, and the time at which it really left can no longer be recorded.
+- On a departed or canceled flight, a request that's wrong in itself is still refused for that: 404 for a version that doesn't exist, and 400 for a malformed body, `fuel_mismatch`, `bad_alternate` or `not_a_captain`. Reusing an idempotency key for another request still gets 409 `key_reused`. A change that would change nothing gets 409 `departed` or `canceled`.
+- Any dispatcher may record a departure or cancel, including one who didn't sign.
+- A departure with no body, or with a null `departed_at`, is for now.
+- If a clock was wrong, an airport may have no report from at or before `departed_at`. The departure is still recorded, and its `weather` leaves that airport out.
+- Once its scheduled time has passed, a flight can't be drafted, signed or given another captain until it's moved to a future time.
 - An account's name and role never change, and its name needn't be unique. An account can't be closed, except by replacing its token and giving nobody the new one.
-- A new account's name, a flight's number and a report can't be all white space, which includes Unicode's spaces and zero-width spaces. An account that already has such a name keeps working.
+- A new account's name, a flight's number, a report and a cancellation's reason can't be all white space, which includes Unicode's spaces and zero-width spaces. An account that already has such a name keeps working.
 - An admin is trusted with everyone's token.
 - A captain who is taken off a flight can no longer see it.
 - Any dispatcher may plan or sign any flight, including one that another drafted. The two may sign in either order, and a signature can't be withdrawn.
 - The alternate can't be the destination, but it may be the origin.
 - A fuel component may have any name and may be 0 kg. None is compulsory, but the total can't be 0.
-- `with_warnings` is `true` or `false`. Any other value gets 400, including `1`, `TRUE` and an empty one.
+- `with_warnings` is `true` or `false`. Any other value gets 400, including `1`, `TRUE` and an empty one. An empty `state` gets 400 too.
 - A read that had signed in before its token was replaced may still be answered.
 - One account's writes take turns, and replacing its token waits for those that came first.
