@@ -180,5 +180,14 @@ pub Migrations is db.Schema {
       "new.name = old.name and new.role = old.role",
     ),
     db_rules.on_update("flight_keeps_number", "flight", "new.number = old.number"),
+
+    // An older build would show a canceled flight as released.
+    db.step(
+      "add_flight_state",
+      """
+        alter table flight add state text not null default 'scheduled'
+          check (state in ('scheduled', 'departed', 'canceled'))
+        """,
+    ).block_rollback(),
   ]
 }

@@ -142,6 +142,13 @@ test "weather that was entered before airports had locks can be signed on, and w
   })
 }
 
+test "a flight from before there were states is scheduled, even if its time is long past" {
+  rows: Sql = "insert into flight values (1, 'ST1', 1, now() - interval '30 days', 0)"
+  test_db.run(main.main, Migrations.steps[..first_release_steps], inserts: [rows], () => {
+    expect hire("sue", "supervisor").client.get("/flights/1").text_at("flight.state") == "scheduled"
+  })
+}
+
 test "a version from the first release can still be read, and can't be given more fuel" {
   rows: Sql = """
     with scheduled as (insert into flight values (1, 'ST1', 1, now(), 1)),

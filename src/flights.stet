@@ -9,6 +9,7 @@ import server/row
 import server/row_ids { Id }
 import server/verbs { Verbs }
 import ./access { Dispatcher, Flights, Login, User }
+import ./rules/states { State }
 import ./times { Time }
 
 pub fn add_routes(edit router: http.Router<Login>) {
@@ -22,6 +23,7 @@ pub data Flight is Json, Row {
   captain_id: Int,
   departs_at: Moment,
   version: Int,  // its latest release's, or 0 if it has none
+  state: State,
 }
 
 // A flight that nobody else can change or sign until this transaction ends.

@@ -33,3 +33,16 @@ test "upcoming flights are listed soonest first, and a captain sees only their o
     expect dee.client.get("/flights?from={at("09:00")}").int_at("items.size") == 2
   })
 }
+
+test "a new flight is scheduled wherever it's shown, and time alone doesn't change that" {
+  with_server(() => {
+    (dee, cal, sue) = (hire("dee", "dispatcher"), hire("cal", "captain"), hire("sue", "supervisor"))
+    expect dee.post_flight(cal, "12:00").text_at("state") == "scheduled"
+    expect dee.client.patch("/flights/1", `{}`).text_at("state") == "scheduled"
+
+    wait(4h)
+    expect cal.client.get("/flights/1").text_at("flight.state") == "scheduled"
+    expect cal.client.get("/flights?from={at("09:00")}").text_at("items.0.state") == "scheduled"
+    expect sue.client.get("/unreleased-flights").text_at("items.0.flight.state") == "scheduled"
+  })
+}

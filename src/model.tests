@@ -190,8 +190,11 @@ fn Flight.warnings(self, world: World) -> List<Text> {
 }
 
 fn Flight.standing(self, world: World) -> Text {
-  flight =
-    object("\"id\":{@id},\"number\":\"ST{@id}\",{@schedule.members()},\"version\":{@versions.size}")
+  flight = object(
+    "\"id\":{@id},\"number\":\"ST{@id}\",{@schedule.members()},\"version\":{@versions.size},"
+      + "\"state\":\"scheduled\""
+  )
+
   object(
     "\"flight\":{flight},\"is_released\":{@is_released()},\"blockers\":{array(@blockers(world))},"
       + "\"warnings\":{array(@warnings(world))}"
