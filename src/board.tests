@@ -3,26 +3,12 @@ import keys
 import time
 import server/scenarios { Reply, wait }
 import ./desk {
-  Person, at, draft, drafted_flight, hire, refusal, stop_clock, with_own_clock, with_server,
+  at, draft, drafted_flight, enter_lasting_weather, flight_ids, hire, refusal, stop_clock,
+  with_own_clock, with_server,
 }
 
 with scenarios
 with Keys, keys.KeyChecks = desk.fake_keys()
-
-fn Person.board(self, query: Str = "") -> Reply { @client.get("/unreleased-flights{query}") }
-
-fn flight_ids(board: Reply) -> List<Int> {
-  List.filled_by(board.int_at("items.size"), i => board.int_at("items.{i}.flight.id"))
-}
-
-// It lasts for two days, at the airports of `draft`.
-fn enter_lasting_weather(dispatcher: Person) {
-  for airport in ["KSEA", "KSFO", "KOAK"] {
-    report = json.object().put("airport", airport).put("report", "CAVOK")
-    body = report.put("expires_at", "2027-03-03T09:00:00Z").finish()
-    expect dispatcher.client.post("/weather", body).status() == 201
-  }
-}
 
 test "a flight is listed with its blockers until it's released, and again after a change" {
   with_server(() => {
@@ -122,16 +108,6 @@ test "each flight on a page has the blockers of its own latest version" {
 }
 
 // ## Warnings
-
-fn Person.page(self, flight: Int) -> Reply { @client.get("/flights/{flight}") }
-
-// A flight that both have signed, whose alternate's weather has to be good.
-fn Person.add_released(self, captain: Person, departs: Str, alternate: Str = "KOAK") -> Int {
-  flight = @add_flight(captain, departs)
-  expect @post_draft(flight, draft(0).replace("KOAK", alternate)).status() == 201
-  for signer in [self, captain] { expect signer.sign(flight, 1).status() == 201 }
-  flight
-}
 
 fn expect_released(page: Reply, warned_of: [Str]) {
   expect page.json_at("is_released") == "true" and page.json_at("blockers") == "[]"

@@ -114,6 +114,43 @@ pub fn Person.sign(self, flight: Int, version: Int) -> Reply {
   @client.post("/flights/{flight}/releases/{version}/signatures", "")
 }
 
+// It lasts for two days, at the airports of `draft`.
+pub fn enter_lasting_weather(dispatcher: Person) {
+  for airport in ["KSEA", "KSFO", "KOAK"] {
+    report = json.object().put("airport", airport).put("report", "CAVOK")
+    body = report.put("expires_at", "2027-03-03T09:00:00Z").finish()
+    expect dispatcher.client.post("/weather", body).status() == 201
+  }
+}
+
+// A flight that both have signed, whose alternate's weather has to be good.
+pub fn Person.add_released(self, captain: Person, departs: Str, alternate: Str = "KOAK") -> Int {
+  flight = @add_flight(captain, departs)
+  expect @post_draft(flight, draft(0).replace("KOAK", alternate)).status() == 201
+  for signer in [self, captain] { expect signer.sign(flight, 1).status() == 201 }
+  flight
+}
+
+pub fn Person.page(self, flight: Int) -> Reply { @client.get("/flights/{flight}") }
+
+pub fn Person.board(self, query: Str = "") -> Reply { @client.get("/unreleased-flights{query}") }
+
+pub fn flight_ids(board: Reply) -> List<Int> {
+  List.filled_by(board.int_at("items.size"), i => board.int_at("items.{i}.flight.id"))
+}
+
+pub fn Person.assign(self, flight: Int, captain: Person) -> Reply {
+  @client.patch("/flights/{flight}", json.object().put("captain_id", captain.id).finish())
+}
+
+pub fn Person.move(self, flight: Int, departs: Str) -> Reply {
+  @client.patch("/flights/{flight}", json.object().put("departs_at", at(departs)).finish())
+}
+
+pub fn with_key(person: Person, key: Str) -> Person {
+  Person { id: person.id, client: person.client.with_header("idempotency-key", key) }
+}
+
 // Another transaction keeps a lock, for a little less than it may sit idle.
 pub fn hold(locking: sql.Statement) {
   with db.Pool = db.new_pool(), Db = test_db.of_scene() {

@@ -4,7 +4,7 @@ import keys
 import tasks
 import time
 import server/scenarios { Reply, wait }
-import ./desk { Person, draft, drafted_flight, hire, hold, refusal, with_server }
+import ./desk { Person, draft, drafted_flight, hire, hold, refusal, with_key, with_server }
 
 with scenarios
 with Keys, keys.KeyChecks = desk.fake_keys()
@@ -234,10 +234,6 @@ test "if the last signature races a withdrawal, the supervisor sees a blocker or
       expect outcomes[signer] == "409 weather_expired" and shown == (blockers, "[]")
     }
   })
-}
-
-fn with_key(person: Person, key: Str) -> Person {
-  Person { id: person.id, client: person.client.with_header("idempotency-key", key) }
 }
 
 test "whatever fails, a change and a signature that are retried are each saved once" {

@@ -1,19 +1,10 @@
-import json
 import keys
 import tasks
-import server/scenarios { Reply, wait }
-import ./desk { Person, at, drafted_flight, hire, refusal, with_server }
+import server/scenarios { wait }
+import ./desk { at, drafted_flight, hire, refusal, with_server }
 
 with scenarios
 with Keys, keys.KeyChecks = desk.fake_keys()
-
-fn Person.assign(self, flight: Int, captain: Person) -> Reply {
-  @client.patch("/flights/{flight}", json.object().put("captain_id", captain.id).finish())
-}
-
-fn Person.move(self, flight: Int, departs: Str) -> Reply {
-  @client.patch("/flights/{flight}", json.object().put("departs_at", at(departs)).finish())
-}
 
 test "another captain means a new version, which only they can sign as captain" {
   with_server(() => {
