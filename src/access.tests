@@ -24,6 +24,8 @@ fn set_up_captain(name: Str) -> Customer {
     _ = dee.sign(flight, 2)
   }
 
+  _ = dee.cancel(dee.add_flight(captain))
+
   Customer {
     people: [captain.client],
     staff: [dee.client, sue.client, admin()],
@@ -33,6 +35,7 @@ fn set_up_captain(name: Str) -> Customer {
       "POST /flights",
       "PATCH /flights/:id",
       "POST /flights/:id/releases",
+      "POST /flights/:id/cancellation",
       "GET /unreleased-flights",
     ],
     refused: [(sue.client, "POST PATCH /*"), (admin(), "/* except /accounts/* /healthz")],

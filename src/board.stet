@@ -8,6 +8,7 @@ import server/http
 import server/owned
 import server/verbs { Verbs }
 import ./access { Flights, Login, Supervisor, User }
+import ./cancellations { Cancellation }
 import ./flights { Flight, Window }
 import ./reports
 import ./rules/blocking { Blocker, Warning }
@@ -19,12 +20,15 @@ pub fn add_routes(edit router: http.Router<Login>) {
   router.query("GET /flights/:id", show_flight)
 }
 
-data Standing is Json {
+data Standing {
   flight: Flight,
   is_released: Bool,
   blockers: List<Blocker>,
   warnings: List<Warning>,
+  cancellation: Cancellation?,
 }
+
+Standing is Json { writes_null = true }
 
 // Unless the supervisor gives a `from`, a flight stays on the list until it's this late.
 const late_limit = 24h
@@ -93,6 +97,7 @@ fn standings(edit tx: Tx, user: User, listed: [Flight], now: Moment) -> List<Sta
     latest = releases.get(flight.id.value)
     blockers = blocking.blockers(flight.departs_at, latest, expiries, now)
     warnings = blocking.warnings(flight.departs_at, latest, expiries, now)
-    Standing { flight, is_released: blockers.is_empty(), blockers, warnings }
+    cancellation = cancellations.find(edit tx, user, flight)
+    Standing { flight, is_released: blockers.is_empty(), blockers, warnings, cancellation }
   })
 }

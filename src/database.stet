@@ -189,5 +189,34 @@ pub Migrations is db.Schema {
           check (state in ('scheduled', 'departed', 'canceled'))
         """,
     ).block_rollback(),
+
+    // What became of a flight is kept in its own row, so it can only be one thing. Writing that row
+    // also makes a change that was waiting for its lock start again, and see the new state.
+    db.step(
+      "add_flight_cancellation",
+      """
+        alter table flight
+          add recorded_by bigint references account,
+          add recorded_at timestamptz,
+          add cancellation_reason text,
+          add constraint state_is_recorded check (
+            num_nonnulls(recorded_by, recorded_at) = case state when 'scheduled' then 0 else 2 end),
+          add constraint canceled_with_a_reason check (
+            (state = 'canceled') = (cancellation_reason is not null))
+        """,
+    ),
+
+    // A new version has to update its flight, so the first of these stops that too.
+    db_rules.on_update("only_scheduled_flight_changes", "flight", "old.state = 'scheduled'"),
+    db_rules.on_delete("only_scheduled_flight_is_deleted", "flight", "old.state = 'scheduled'"),
+    db_rules.on_insert(
+      "only_scheduled_flight_is_signed",
+      "signature",
+      """
+        exists (
+          select 1 from release join flight on flight.id = release.flight_id
+          where release.id = new.release_id and flight.state = 'scheduled')
+        """,
+    ),
   ]
 }

@@ -114,6 +114,37 @@ test "a signature needs the latest version, the right signer and valid weather" 
   })
 }
 
+test "a canceled flight can't be changed, drafted, signed or deleted" {
+  with_server(() => {
+    (dee, cal, flight) = drafted_flight()
+    dee.enter_all_weather()
+    expect outcome("update flight set state = 'canceled'").contains("canceled_with_a_reason")
+    expect outcome("update flight set state = 'canceled', cancellation_reason = 'No crew'")
+      .contains("state_is_recorded")
+
+    expect dee.cancel(flight).status() == 201
+    for refused in [
+      outcome("update flight set cancellation_reason = 'Fog'"),
+      outcome("""
+        update flight
+        set state = 'scheduled', cancellation_reason = null, recorded_by = null, recorded_at = null
+        """),
+      draft_directly(6_500),
+    ] {
+      expect refused.contains("only_scheduled_flight_changes")
+    }
+
+    expect sign_directly(1, "captain", cal.id).contains("only_scheduled_flight_is_signed")
+
+    undrafted = dee.add_flight(cal)
+    expect dee.cancel(undrafted).status() == 201
+    expect outcome("update flight set departs_at = now() where id = {undrafted}")
+      .contains("only_scheduled_flight_changes")
+    expect outcome("delete from flight where id = {undrafted}")
+      .contains("only_scheduled_flight_is_deleted")
+  })
+}
+
 test "whoever runs the database can bring ADMIN_TOKEN back, as README.md says" {
   with_server(() => {
     lost = with_token("first", admin().post("/accounts/1/token", "").text_at("token"))

@@ -151,6 +151,22 @@ pub fn with_key(person: Person, key: Str) -> Person {
   Person { id: person.id, client: person.client.with_header("idempotency-key", key) }
 }
 
+// A dispatcher, a captain, and their flight at 12:00, which both have signed on lasting weather.
+pub fn released_flight() -> (Person, Person, Int) {
+  (dee, cal) = (hire("dee", "dispatcher"), hire("cal", "captain"))
+  enter_lasting_weather(dee)
+  (dee, cal, dee.add_released(cal, "12:00"))
+}
+
+pub fn Person.cancel(self, flight: Int, reason: Str = "No crew") -> Reply {
+  @client.post("/flights/{flight}/cancellation", json.object().put("reason", reason).finish())
+}
+
+// The flight's page, and all of its versions.
+pub fn Person.record(self, flight: Int) -> (Text, Text) {
+  (@page(flight).body, @client.get("/flights/{flight}/releases").json_at("items"))
+}
+
 // Another transaction keeps a lock, for a little less than it may sit idle.
 pub fn hold(locking: sql.Statement) {
   with db.Pool = db.new_pool(), Db = test_db.of_scene() {

@@ -36,6 +36,15 @@ pub fn lock(edit tx: Tx, among: sql.Writable<Flights, sql.Everyone>, id: Int) ->
   Locked { flight: error.found(tx.find_for_update<Flight>(among, id)) }
 }
 
+// A departure and a cancellation are both final.
+pub fn check_still_scheduled(flight: Flight) {
+  match flight.state {
+    :scheduled => {}
+    :departed => fail error.conflict("the flight has departed", code: "departed")
+    :canceled => fail error.conflict("the flight has been canceled", code: "canceled")
+  }
+}
+
 pub fn departure_passed() -> error.Error {
   error.conflict("the flight's departure time has passed", code: "departure_passed")
 }
@@ -46,16 +55,20 @@ type FlightNumber = Text
 data NewFlight is Json { number: FlightNumber, captain_id: Int, departs_at: Time }
 
 fn add_flight(dispatcher: Dispatcher, edit tx: Tx, new: NewFlight) -> Created<Flight> {
-  check_schedule(edit tx, dispatcher, new.captain_id, new.departs_at)
+  check_captain(edit tx, dispatcher, new.captain_id)
+  check_is_future(edit tx, new.departs_at)
   Created(row.required(tx.execute_one<Flight>("""
     insert into {access.flights_to_plan(dispatcher)} (number, captain_id, departs_at)
     values ({new.number}, {new.captain_id}, {new.departs_at}) returning *
     """)))
 }
 
-pub fn check_schedule(edit tx: Tx, dispatcher: Dispatcher, captain_id: Int, departs_at: Moment) {
+pub fn check_captain(edit tx: Tx, dispatcher: Dispatcher, captain_id: Int) {
   found = tx.one<Int>("select id from {access.captains(dispatcher)} where id = {captain_id}")
   error.check(found is not none, "account {captain_id} isn't a captain's", code: "not_a_captain")
+}
+
+pub fn check_is_future(edit tx: Tx, departs_at: Moment) {
   now = times.now(edit tx)
   error.check(departs_at > now, "departs_at has to be in the future", code: "in_the_past")
 }

@@ -35,6 +35,7 @@ import ./rules/release
 import ./rules/signing
 import ./versions
 import ./board
+import ./cancellations
 import ./rescheduling
 import ./signatures
 import ./releases
@@ -98,6 +99,7 @@ claim before Db.write inside db.change { access.hold_token returned _ }
 claim never uses Db.write except [
   accounts.add_account,
   accounts.replace_token,
+  cancellations.cancel,
   flights.add_flight,
   flights.lock,
   reports.enter_report,
@@ -114,6 +116,7 @@ fn add_routes(edit router: http.Router<Login>) {
   releases.add_routes(edit router)
   signatures.add_routes(edit router)
   rescheduling.add_routes(edit router)
+  cancellations.add_routes(edit router)
   board.add_routes(edit router)
   router.health("/healthz", () => true)
 }

@@ -151,6 +151,7 @@ fn draft_version(dispatcher: Dispatcher, edit tx: Tx, id: Int, draft: Draft) -> 
   locked = flights.lock(edit tx, access.flights_to_plan(dispatcher), id)
   flight = locked.flight
   terms = draft.terms_for(flight)
+  flights.check_still_scheduled(flight)
   if draft.based_on != flight.version {
     fail error.conflict("the latest version is {flight.version}", code: "superseded")
   }

@@ -32,7 +32,9 @@ fn reschedule(dispatcher: Dispatcher, edit tx: Tx, id: Int, patch: http.Patch<Sc
   flight = locked.flight
   Schedule { captain_id, departs_at } =
     patch.applied_to(Schedule { captain_id: flight.captain_id, departs_at: flight.departs_at })
-  flights.check_schedule(edit tx, dispatcher, captain_id, departs_at)
+  flights.check_captain(edit tx, dispatcher, captain_id)
+  flights.check_still_scheduled(flight)
+  flights.check_is_future(edit tx, departs_at)
 
   if versions.latest(edit tx, dispatcher.user, flight) is some(latest) {
     terms = Terms { ..latest.release.terms, captain_id, departs_at }

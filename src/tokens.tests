@@ -19,6 +19,7 @@ table Write       | by: Writer   | method: Str | path: Str {
   add_flight      | :dispatcher  | "POST"      | "/flights"
   reschedule      | :dispatcher  | "PATCH"     | "/flights/1"
   draft           | :dispatcher  | "POST"      | "/flights/1/releases"
+  cancel          | :dispatcher  | "POST"      | "/flights/1/cancellation"
   dispatcher_sign | :dispatcher  | "POST"      | "/flights/1/releases/1/signatures"
   captain_sign    | :captain     | "POST"      | "/flights/1/releases/1/signatures"
 }
@@ -38,6 +39,7 @@ fn Write.send(self, client: TestClient) -> Reply {
       .finish()
     :reschedule => json.object().put("departs_at", at("12:30")).finish()
     :draft => draft(1).replace("OED", "LMT")
+    :cancel => json.object().put("reason", "No crew").finish()
     :replace_token | :dispatcher_sign | :captain_sign => json.object().finish()
   }
 

@@ -1,0 +1,102 @@
+import json
+import keys
+import server/scenarios { wait }
+import ./desk {
+  at, draft, drafted_flight, hire, refusal, released_flight, stop_clock, with_key, with_own_clock,
+  with_server,
+}
+
+with scenarios
+with Keys, keys.KeyChecks = desk.fake_keys()
+
+test "a dispatcher cancels a flight, and its captain sees why" {
+  with_own_clock(() => {
+    (dee, cal, flight) = released_flight()
+    expect cal.page(flight).json_at("cancellation") == "null"
+
+    stop_clock("11:00")
+    canceler = with_key(dee, "cancel")
+    canceled = canceler.cancel(flight, "Aircraft out of service")
+    expected = json.object().put("reason", "Aircraft out of service").put("recorded_by", dee.id)
+    expect canceled.status() == 201
+    expect canceled.body == expected.put("recorded_at", at("11:00")).finish()
+    expect cal.page(flight).text_at("flight.state") == "canceled"
+    expect cal.page(flight).json_at("cancellation") == canceled.body
+
+    stop_clock("11:30")
+    repeat = canceler.cancel(flight, "Aircraft out of service")
+    expect repeat.status() == 201 and repeat.body == canceled.body
+    expect refusal(dee.cancel(flight, "Aircraft out of service")) == "409 canceled"
+  })
+}
+
+test "only a dispatcher cancels, and has to give a reason of up to 500 characters" {
+  with_server(() => {
+    (dee, cal, flight) = released_flight()
+    for other in [cal, hire("sue", "supervisor"), hire("ada", "admin")] {
+      expect refusal(other.cancel(flight)) == "403 wrong_role"
+    }
+
+    expect dee.cancel(flight + 1).status() == 404
+    for body in ["", `{}`, `{"reason":null}`] {
+      expect dee.client.post("/flights/{flight}/cancellation", body).status() == 400
+    }
+
+    longest = "\u{1f6eb}".repeat(500)
+    for reason in ["", " ", "a\u{0}b", longest + "x"] {
+      expect dee.cancel(flight, reason).status() == 400
+    }
+
+    expect cal.page(flight).text_at("flight.state") == "scheduled"
+    expect dee.cancel(flight, longest).status() == 201
+    expect cal.page(flight).text_at("cancellation.reason") == longest
+  })
+}
+
+// Each of these would otherwise be accepted, or get another 409 or `in_the_past`.
+test "a canceled flight can't be changed, before its time or after" {
+  with_server(() => {
+    (dee, cal, flight) = drafted_flight()
+    kim = hire("kim", "captain")
+    dee.enter_all_weather()
+    _ = dee.post_draft(flight, draft(1).replace("OED", "LMT"))
+    signer = with_key(dee, "sign")
+    signed = signer.sign(flight, 2)
+    expect dee.cancel(flight).status() == 201
+
+    before = cal.record(flight)
+    for _ in 0..2 {
+      for reply in [
+        dee.post_draft(flight, draft(2)),
+        dee.post_draft(flight, draft(1)),
+        dee.post_draft(flight, draft(2).replace("OED", "LMT")),
+        cal.sign(flight, 2),
+        cal.sign(flight, 1),
+        dee.sign(flight, 2),
+        dee.assign(flight, kim),
+        dee.assign(flight, cal),
+        dee.move(flight, "15:00"),
+        dee.move(flight, "08:00"),
+        dee.cancel(flight, "Another reason"),
+      ] {
+        expect refusal(reply) == "409 canceled"
+      }
+
+      expect signer.sign(flight, 2).body == signed.body
+      wait(5h)
+    }
+
+    expect cal.record(flight).1 == before.1
+  })
+}
+
+test "a request that's wrong in itself is refused for that, even once its flight is canceled" {
+  with_server(() => {
+    (dee, cal, flight) = drafted_flight()
+    expect dee.cancel(flight).status() == 201
+    expect cal.sign(flight, 2).status() == 404
+    expect hire("kim", "captain").sign(flight, 1).status() == 404
+    expect refusal(dee.post_draft(flight, draft(1).replace("6500", "6501"))) == "400 fuel_mismatch"
+    expect refusal(dee.assign(flight, dee)) == "400 not_a_captain"
+  })
+}
