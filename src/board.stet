@@ -48,7 +48,7 @@ fn list_unreleased(
   (user, now) = (supervisor.user, times.now(edit tx))
 
   // The database picks the flights, so that a page is full whenever enough of them qualify.
-  in_window = flights.leaving(user, window, now - late_limit)
+  in_window = flights.leaving(user, window, now - late_limit).where("state = 'scheduled'")
   listed = if options.with_warnings == "true" {
     in_window.where("{is_unreleased(user)} or {has_lapsed_weather(user, now)}")
   } else {
@@ -95,8 +95,8 @@ fn standings(edit tx: Tx, user: User, listed: [Flight], now: Moment) -> List<Sta
   expiries = reports.expiries(edit tx, user, airports.keys())
   listed.map(flight => {
     latest = releases.get(flight.id.value)
-    blockers = blocking.blockers(flight.departs_at, latest, expiries, now)
-    warnings = blocking.warnings(flight.departs_at, latest, expiries, now)
+    blockers = blocking.blockers(flight.state, flight.departs_at, latest, expiries, now)
+    warnings = blocking.warnings(flight.state, flight.departs_at, latest, expiries, now)
     cancellation = cancellations.find(edit tx, user, flight)
     Standing { flight, is_released: blockers.is_empty(), blockers, warnings, cancellation }
   })

@@ -2,8 +2,8 @@ import json
 import keys
 import server/scenarios { wait }
 import ./desk {
-  at, draft, drafted_flight, hire, refusal, released_flight, stop_clock, with_key, with_own_clock,
-  with_server,
+  at, draft, drafted_flight, flight_ids, hire, refusal, released_flight, stop_clock, with_key,
+  with_own_clock, with_server,
 }
 
 with scenarios
@@ -53,6 +53,46 @@ test "only a dispatcher cancels, and has to give a reason of up to 500 character
   })
 }
 
+test "a canceled flight isn't released, and its signatures are void" {
+  with_server(() => {
+    (dee, cal, flight) = released_flight()
+    _ = dee.post_draft(flight, draft(1).replace("OED", "LMT"))
+    for signer in [dee, cal] { expect signer.sign(flight, 2).status() == 201 }
+    _ = dee.enter_weather("KOAK", "08:00")
+    (first, second) = (cal.release(flight, 1), cal.release(flight, 2))
+    expect dee.cancel(flight).status() == 201
+
+    page = cal.page(flight)
+    expect page.json_at("is_released") == "false" and page.int_at("flight.version") == 2
+    expect page.json_at("blockers") == `[{"reason":"canceled"}]`
+    expect page.json_at("warnings") == "[]"
+
+    voided = second.body.replace("released", "canceled").replace(`void":false`, `void":true`)
+    expect cal.release(flight, 2).body == voided
+    expect cal.record(flight).1 == "[{voided},{first.body}]"
+    expect flight_ids(hire("sue", "supervisor").board("?with_warnings=true")).is_empty()
+  })
+}
+
+test "a late flight with no release leaves the supervisor's list once it's canceled" {
+  with_server(() => {
+    (dee, cal, sue) = (hire("dee", "dispatcher"), hire("cal", "captain"), hire("sue", "supervisor"))
+    flight = dee.add_flight(cal)
+    wait(4h)
+    expect sue.board().json_at("items.0.blockers")
+      == `[{"reason":"departure_passed"},{"reason":"no_release"}]`
+
+    expect dee.cancel(flight).status() == 201
+    expect cal.page(flight).json_at("blockers") == `[{"reason":"canceled"}]`
+    from = "?from={at("09:00")}"
+    for query in ["", from, "{from}&with_warnings=true", "{from}&state=canceled"] {
+      expect flight_ids(sue.board(query)).is_empty()
+    }
+
+    expect sue.client.get("/flights{from}").text_at("items.0.state") == "canceled"
+  })
+}
+
 // Each of these would otherwise be accepted, or get another 409 or `in_the_past`.
 test "a canceled flight can't be changed, before its time or after" {
   with_server(() => {
@@ -86,7 +126,7 @@ test "a canceled flight can't be changed, before its time or after" {
       wait(5h)
     }
 
-    expect cal.record(flight).1 == before.1
+    expect cal.record(flight) == before
   })
 }
 

@@ -11,6 +11,7 @@ import ./access { Dispatcher, Login, Releases, User }
 import ./flights { Flight }
 import ./rules/fuel { Components, Fuel, TotalKg }
 import ./rules/release { Route, Seat, Terms }
+import ./rules/states { State }
 import ./rules/weather { Airport }
 import ./times
 import ./versions { Stored }
@@ -21,7 +22,7 @@ pub fn add_routes(edit router: http.Router<Login>) {
   router.query("GET /flights/:id/releases/:version", show_version)
 }
 
-type Status = awaiting_signatures | released | superseded
+type Status = awaiting_signatures | released | superseded | canceled
 
 data ShownSignature { seat: Seat, signer_id: Int, signed_at: Moment, is_void: Bool }
 
@@ -46,14 +47,17 @@ Version is row_ids.Searchable {
   skip fuel
 }
 
-fn view(stored: Stored, latest_version: Int) -> Version {
+fn view(stored: Stored, latest_version: Int, state: State) -> Version {
   spec kept = stored.release
   spec is_latest = kept.version == latest_version
+  spec stands = is_latest and state != :canceled
 
-  // An old version never looks usable, and the latest is released just when both seats have signed.
+  // An old version never looks usable, and nor does a canceled flight's. Any other is released just
+  // when both seats have signed.
   claim (result.status == :superseded) == not is_latest
+  claim (result.status == :canceled) == (is_latest and state == :canceled)
   claim (result.status == :released)
-    == (is_latest
+    == (stands
       and kept.signatures.any(signature => signature.seat == :dispatcher)
       and kept.signatures.any(signature => signature.seat == :captain))
 
@@ -65,19 +69,22 @@ fn view(stored: Stored, latest_version: Int) -> Version {
     and result.alternate == kept.terms.alternate
     and result.fuel == kept.terms.fuel
 
-  // Every signature is shown, and as void just when its version has been replaced.
+  // Every signature is shown, and as void just when its version has been replaced or its flight
+  // canceled.
   claim result.signatures.size == kept.signatures.size
   claim every i, listed in result.signatures {
     listed.seat == kept.signatures[i].seat
       and listed.signer_id == kept.signatures[i].signer_id
       and listed.signed_at == kept.signatures[i].signed_at
-      and listed.is_void == not is_latest
+      and listed.is_void == not stands
   }
 
   Stored { id, flight_id, drafted_by, drafted_at, release: shown } = stored
   Terms { captain_id, departs_at, route, alternate, fuel } = shown.terms
   status: Status = if shown.version != latest_version {
     :superseded
+  } else if state == :canceled {
+    :canceled
   } else if shown.is_fully_signed() {
     :released
   } else {
@@ -100,7 +107,7 @@ fn view(stored: Stored, latest_version: Int) -> Version {
       seat: signature.seat,
       signer_id: signature.signer_id,
       signed_at: signature.signed_at,
-      is_void: status == :superseded,
+      is_void: status is :superseded | :canceled,
     }),
   }
 }
@@ -164,16 +171,17 @@ fn draft_version(dispatcher: Dispatcher, edit tx: Tx, id: Int, draft: Draft) -> 
   versions.add(edit tx, dispatcher, locked, next)
 
   saved = row.required(versions.find(edit tx, dispatcher.user, flight, next.version))
-  Created(view(saved, next.version))
+  Created(view(saved, next.version, flight.state))
 }
 
 fn list_versions(user: User, edit tx: Tx, id: Int, paging: owned.Wanted<100>) -> Page<Version> {
   flight = error.found(tx.find<Flight>(access.flights(user), id))
   page = versions.history(edit tx, user, flight, paging.page())
-  Page { items: page.items.map(stored => view(stored, flight.version)), next: page.next }
+  items = page.items.map(stored => view(stored, flight.version, flight.state))
+  Page { items, next: page.next }
 }
 
 fn show_version(user: User, edit tx: Tx, id: Int, version: Int) -> Version {
   flight = error.found(tx.find<Flight>(access.flights(user), id))
-  view(error.found(versions.find(edit tx, user, flight, version)), flight.version)
+  view(error.found(versions.find(edit tx, user, flight, version)), flight.version, flight.state)
 }

@@ -1,12 +1,14 @@
 // What stands between a flight and a fully signed release, and what has lapsed since it got one.
 import json { Json }
 import ./release { Release, Seat }
+import ./states { State }
 import ./weather { Airport, Expiries }
 
 pub data At { airport: Airport }
 pub data For { seat: Seat }
 
 pub type Blocker =
+  | canceled
   | no_release
   | departure_passed
   | weather_missing(At)
@@ -18,27 +20,33 @@ pub Blocker is Json { tag = :member("reason") }
 // `latest` is the flight's latest release. Weather only blocks a flight that still has to be
 // signed.
 pub fn blockers(
+  state: State,
   departs_at: Moment,
   latest: Release?,
   expiries: Expiries,
   now: Moment,
 ) -> List<Blocker> {
-  spec is_released =
+  spec is_canceled = state == :canceled
+  spec is_signed =
     latest is some(signed) and has_signed(signed, :dispatcher) and has_signed(signed, :captain)
+  spec is_waiting = not is_canceled and not is_signed
 
-  // No flight looks ready without both signatures, and one that has them isn't reported.
-  claim result.is_empty() == is_released
+  // No flight looks ready if it's canceled or lacks a signature, and no other is reported.
+  claim result.is_empty() == (is_signed and not is_canceled)
 
   // Each blocker is listed just when it applies.
-  claim result.has(:no_release) == (latest is none)
-  claim result.has(:departure_passed) == (not is_released and departs_at <= now)
+  claim result.has(:canceled) == is_canceled
+  claim if is_canceled { result.size == 1 }
+  claim result.has(:no_release) == (is_waiting and latest is none)
+  claim result.has(:departure_passed) == (is_waiting and departs_at <= now)
   claim every seat: Seat {
-    result.has(:unsigned(For { seat })) == (latest is some(open) and not has_signed(open, seat))
+    result.has(:unsigned(For { seat }))
+      == (is_waiting and latest is some(open) and not has_signed(open, seat))
   }
 
   claim every at: At {
     result.has(:weather_missing(at))
-      == (not is_released
+      == (is_waiting
         and latest is some(open)
         and open.terms.names(at.airport)
         and not expiries.has(at.airport))
@@ -46,12 +54,13 @@ pub fn blockers(
 
   claim every at: At {
     result.has(:weather_expired(at))
-      == (not is_released
+      == (is_waiting
         and latest is some(open)
         and open.terms.names(at.airport)
         and weather.has_expired(expiries, at.airport, now))
   }
 
+  if state == :canceled { return [:canceled] }
   if latest is some(signed) and signed.is_fully_signed() { return [] }
 
   var found = List<Blocker>()
@@ -81,6 +90,7 @@ pub Warning is Json { tag = :member("reason") }
 // Weather that lapses once both have signed doesn't undo the release, but people are told of it
 // until the flight's departure time.
 pub fn warnings(
+  state: State,
   departs_at: Moment,
   latest: Release?,
   expiries: Expiries,
@@ -88,7 +98,8 @@ pub fn warnings(
 ) -> List<Warning> {
   claim every at: At {
     result.has(:weather_expired(at))
-      == (now < departs_at
+      == (state == :scheduled
+        and now < departs_at
         and latest is some(signed)
         and has_signed(signed, :dispatcher)
         and has_signed(signed, :captain)
@@ -97,7 +108,7 @@ pub fn warnings(
   }
 
   current = latest else return []
-  if now >= departs_at or not current.is_fully_signed() { return [] }
+  if state != :scheduled or now >= departs_at or not current.is_fully_signed() { return [] }
 
   current.terms.airports()
     .filter(airport => weather.status(expiries, airport, now) == :expired)
@@ -115,8 +126,8 @@ pub proof fn expired_weather_is_shown(
 ) {
   require now < departs_at, latest.terms.names(at.airport)
   require weather.has_expired(expiries, at.airport, now)
-  claim blockers(departs_at, latest, expiries, now).has(:weather_expired(at))
-    != warnings(departs_at, latest, expiries, now).has(:weather_expired(at))
+  claim blockers(:scheduled, departs_at, latest, expiries, now).has(:weather_expired(at))
+    != warnings(:scheduled, departs_at, latest, expiries, now).has(:weather_expired(at))
 }
 
 spec fn has_signed(version: Release, seat: Seat) -> Bool {

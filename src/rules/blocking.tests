@@ -1,13 +1,15 @@
 import ./samples { captain_id, good_weather, noon, signed_by }
 import ./signing { Signer }
 
-expect blockers(noon + 2h, none, Map(), noon) == [:no_release]
-expect blockers(noon, none, Map(), noon) == [:departure_passed, :no_release]
-expect blockers(noon + 2h, signed_by([:dispatcher, :captain]), Map(), noon + 3h).is_empty()
+expect blockers(:scheduled, noon + 2h, none, Map(), noon) == [:no_release]
+expect blockers(:scheduled, noon, none, Map(), noon) == [:departure_passed, :no_release]
+
+expect blockers(:scheduled, noon + 2h, signed_by([:dispatcher, :captain]), Map(), noon + 3h)
+  .is_empty()
 
 test "everything that blocks a flight is listed together" {
   expiries: Expiries = Map.of_pairs([("KSEA", noon + 1h), ("KOAK", noon)])
-  expect blockers(noon + 2h, signed_by([:dispatcher]), expiries, noon) == [
+  expect blockers(:scheduled, noon + 2h, signed_by([:dispatcher]), expiries, noon) == [
     :weather_missing(At { airport: "KSFO" }),
     :weather_expired(At { airport: "KOAK" }),
     :unsigned(For { seat: :captain }),
@@ -28,7 +30,7 @@ test "the captain can sign just when nothing but their signature is listed" {
     false
   }
 
-  listed = blockers(current.terms.departs_at, current, expiries, now)
+  listed = blockers(:scheduled, current.terms.departs_at, current, expiries, now)
   expect can_sign == (listed == [:unsigned(For { seat: :captain })])
 }
 
@@ -43,6 +45,6 @@ test "each airport is warned of once, in the order origin, destination, alternat
   var current = signed_by([:captain, :dispatcher])
   current.terms.route.destination = destination
   current.terms.alternate = alternate
-  expect warnings(noon + 2h, current, good_weather(), noon + 1h)
+  expect warnings(:scheduled, noon + 2h, current, good_weather(), noon + 1h)
     == expected.words().map(airport => Warning.weather_expired(At { airport }))
 }
