@@ -111,7 +111,7 @@ pub Supervisor is verbs.Caller<Login> {
   }
 }
 
-// A dispatcher or a captain, who signs in the seat of that name.
+// A dispatcher or a captain, who signs in the seat of that name, and may record a departure.
 pub check Cosigner { pub readonly user: User, pub readonly seat: Seat }
 
 pub Cosigner is verbs.Caller<Login> {

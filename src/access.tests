@@ -25,6 +25,7 @@ fn set_up_captain(name: Str) -> Customer {
   }
 
   _ = dee.cancel(dee.add_flight(captain))
+  _ = captain.depart(dee.add_released(captain, "12:00"), 1)
 
   Customer {
     people: [captain.client],
@@ -69,6 +70,7 @@ test "a captain can't tell what another's release says, or whether it's signed" 
     for version in 0..=3 {
       _ = kim.release(flight, version)
       _ = kim.sign(flight, version)
+      _ = kim.depart(flight, version)
     }
 
     worlds.also_get(["/flights?limit=1"])

@@ -9,6 +9,7 @@ import server/owned
 import server/verbs { Verbs }
 import ./access { Flights, Login, Supervisor, User }
 import ./cancellations { Cancellation }
+import ./departures { Departure }
 import ./flights { Flight, Window }
 import ./reports
 import ./rules/blocking { Blocker, Warning }
@@ -25,6 +26,7 @@ data Standing {
   is_released: Bool,
   blockers: List<Blocker>,
   warnings: List<Warning>,
+  departure: Departure?,
   cancellation: Cancellation?,
 }
 
@@ -97,7 +99,15 @@ fn standings(edit tx: Tx, user: User, listed: [Flight], now: Moment) -> List<Sta
     latest = releases.get(flight.id.value)
     blockers = blocking.blockers(flight.state, flight.departs_at, latest, expiries, now)
     warnings = blocking.warnings(flight.state, flight.departs_at, latest, expiries, now)
+    departure = departures.find(edit tx, user, flight)
     cancellation = cancellations.find(edit tx, user, flight)
-    Standing { flight, is_released: blockers.is_empty(), blockers, warnings, cancellation }
+    Standing {
+      flight,
+      is_released: blockers.is_empty(),
+      blockers,
+      warnings,
+      departure,
+      cancellation,
+    }
   })
 }

@@ -27,6 +27,8 @@ test "a dispatcher cancels a flight, and its captain sees why" {
     repeat = canceler.cancel(flight, "Aircraft out of service")
     expect repeat.status() == 201 and repeat.body == canceled.body
     expect refusal(dee.cancel(flight, "Aircraft out of service")) == "409 canceled"
+    expect refusal(cal.depart(flight, 1)) == "409 canceled"
+    expect cal.page(flight).json_at("departure") == "null"
   })
 }
 
@@ -117,6 +119,8 @@ test "a canceled flight can't be changed, before its time or after" {
         dee.assign(flight, cal),
         dee.move(flight, "15:00"),
         dee.move(flight, "08:00"),
+        cal.depart(flight, 2),
+        cal.depart(flight, 1),
         dee.cancel(flight, "Another reason"),
       ] {
         expect refusal(reply) == "409 canceled"
@@ -134,7 +138,7 @@ test "a request that's wrong in itself is refused for that, even once its flight
   with_server(() => {
     (dee, cal, flight) = drafted_flight()
     expect dee.cancel(flight).status() == 201
-    expect cal.sign(flight, 2).status() == 404
+    expect cal.sign(flight, 2).status() == 404 and cal.depart(flight, 2).status() == 404
     expect hire("kim", "captain").sign(flight, 1).status() == 404
     expect refusal(dee.post_draft(flight, draft(1).replace("6500", "6501"))) == "400 fuel_mismatch"
     expect refusal(dee.assign(flight, dee)) == "400 not_a_captain"

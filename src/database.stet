@@ -218,5 +218,30 @@ pub Migrations is db.Schema {
           where release.id = new.release_id and flight.state = 'scheduled')
         """,
     ),
+
+    // A departed flight's `version` can't change, so that's the one that it left on.
+    db.step(
+      "add_flight_departure",
+      """
+        alter table flight
+          add departed_at timestamptz,
+          add departure_report_ids bigint[],
+          add constraint departed_with_a_record check (
+            num_nonnulls(departed_at, departure_report_ids)
+              = case state when 'departed' then 2 else 0 end),
+          add constraint departure_is_not_foretold check (departed_at <= recorded_at)
+        """,
+    ),
+    db_rules.on_insert("new_flight_is_scheduled", "flight", "new.state = 'scheduled'"),
+    db_rules.on_update(
+      "departed_after_both_signed",
+      "flight",
+      """
+        new.state <> 'departed' or 2 = (
+          select count(*) from release join signature on signature.release_id = release.id
+          where release.flight_id = new.id and release.version = new.version
+            and signature.signed_at <= new.departed_at)
+        """,
+    ),
   ]
 }

@@ -2,9 +2,11 @@
 import keys
 import sql
 import server/db { Db, Tx }
-import server/scenarios
+import server/scenarios { wait }
 import server/test_db
-import ./desk { admin, draft, drafted_flight, hire, refusal, with_server, with_token }
+import ./desk {
+  admin, draft, drafted_flight, hire, refusal, released_flight, with_server, with_token,
+}
 import ./main
 
 with scenarios
@@ -142,6 +144,42 @@ test "a canceled flight can't be changed, drafted, signed or deleted" {
       .contains("only_scheduled_flight_changes")
     expect outcome("delete from flight where id = {undrafted}")
       .contains("only_scheduled_flight_is_deleted")
+  })
+}
+
+// The departure is `ago` before it's recorded.
+fn depart_directly(ago: Duration = 0s) -> Text {
+  outcome("""
+    update flight set state = 'departed', departed_at = now() - {ago},
+      departure_report_ids = array[1, 2, 3], recorded_by = captain_id, recorded_at = now()
+    """)
+}
+
+test "a departure needs both signatures on the latest version by its time, and is final" {
+  with_server(() => {
+    (dee, cal, flight) = released_flight()
+    _ = dee.post_draft(flight, draft(1).replace("OED", "LMT"))
+    for signer in [dee, cal] {
+      expect depart_directly().contains("departed_after_both_signed")
+      wait(1h)
+      expect signer.sign(flight, 2).status() == 201
+    }
+
+    expect depart_directly(ago: 1m).contains("departed_after_both_signed")
+    expect depart_directly(ago: -1m).contains("departure_is_not_foretold")
+    expect outcome("update flight set state = 'departed'").contains("departed_with_a_record")
+    expect depart_directly() == "saved"
+
+    expect outcome("update flight set departure_report_ids = array[1]")
+      .contains("only_scheduled_flight_changes")
+    expect outcome("update flight set cancellation_reason = 'Fog'")
+      .contains("canceled_with_a_reason")
+    expect outcome("""
+      insert into flight (number, captain_id, departs_at, state, departed_at, departure_report_ids,
+        recorded_by, recorded_at)
+      values ('ST2', {cal.id}, now(), 'departed', now(), array[1], {cal.id}, now())
+      """)
+      .contains("new_flight_is_scheduled")
   })
 }
 

@@ -158,6 +158,15 @@ pub fn released_flight() -> (Person, Person, Int) {
   (dee, cal, dee.add_released(cal, "12:00"))
 }
 
+pub fn Person.depart(self, flight: Int, version: Int) -> Reply {
+  @client.post("/flights/{flight}/releases/{version}/departure", "")
+}
+
+pub fn Person.depart_at(self, flight: Int, version: Int, departed_at: Str) -> Reply {
+  body = json.object().put("departed_at", departed_at).finish()
+  @client.post("/flights/{flight}/releases/{version}/departure", body)
+}
+
 pub fn Person.cancel(self, flight: Int, reason: Str = "No crew") -> Reply {
   @client.post("/flights/{flight}/cancellation", json.object().put("reason", reason).finish())
 }

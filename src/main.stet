@@ -36,6 +36,7 @@ import ./rules/signing
 import ./versions
 import ./board
 import ./cancellations
+import ./departures
 import ./rescheduling
 import ./signatures
 import ./releases
@@ -100,10 +101,11 @@ claim never uses Db.write except [
   accounts.add_account,
   accounts.replace_token,
   cancellations.cancel,
+  departures.save,
   flights.add_flight,
   flights.lock,
   reports.enter_report,
-  reports.hold_expiries,
+  reports.hold_airports,
   rescheduling.reschedule,
   versions.add,
   versions.add_signature,
@@ -116,6 +118,7 @@ fn add_routes(edit router: http.Router<Login>) {
   releases.add_routes(edit router)
   signatures.add_routes(edit router)
   rescheduling.add_routes(edit router)
+  departures.add_routes(edit router)
   cancellations.add_routes(edit router)
   board.add_routes(edit router)
   router.health("/healthz", () => true)

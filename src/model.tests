@@ -197,7 +197,7 @@ fn Flight.standing(self, world: World) -> Text {
 
   object(
     "\"flight\":{flight},\"is_released\":{@is_released()},\"blockers\":{array(@blockers(world))},"
-      + "\"warnings\":{array(@warnings(world))},\"cancellation\":null"
+      + "\"warnings\":{array(@warnings(world))},\"departure\":null,\"cancellation\":null"
   )
 }
 

@@ -20,7 +20,7 @@ type ReportText = Text where not it.is_blank() and it.size <= 10_000, "must be 1
 
 data NewReport is Json { airport: Airport, report: ReportText, expires_at: Time }
 
-data Report is Json, Row {
+pub data Report is Json, Row {
   id: Id<Reports>,
   airport: Text,
   report: Text,
@@ -75,6 +75,26 @@ fn show_latest(user: User, edit tx: Tx, airport: Airport) -> Report {
   )
 }
 
+// Returns the last report for each of these airports that was entered by `time`, in their order.
+pub fn as_of(edit tx: Tx, user: User, airports: [Airport], time: Moment) -> List<Report> {
+  tx.all<Report>("""
+    select latest.*
+    from unnest({airports}::text[]) with ordinality as wanted (airport, place), lateral (
+      select * from {access.reports(user)}
+      where weather_report.airport = wanted.airport and entered_at <= {time}
+      order by id desc limit 1) as latest
+    order by wanted.place
+    """)
+}
+
+// Returns the reports that have these ids, in their order.
+pub fn with_ids(edit tx: Tx, user: User, ids: [Int]) -> List<Report> {
+  tx.all<Report>("""
+    select * from {access.reports(user)} where id = any({ids})
+    order by array_position({ids}::bigint[], id)
+    """)
+}
+
 data Expiry is Row { airport: Airport, expires_at: Moment }
 
 // Returns when the latest report for each of these airports expires.
@@ -94,17 +114,18 @@ pub fn expiries(edit tx: Tx, user: User, airports: [Airport]) -> Expiries {
 // record shows as earlier.
 pub fn hold_expiries(edit tx: Tx, cosigner: Cosigner, airports: [Airport]) -> Expiries {
   claim before expiries(_, _, wanted) {
-    wanted == airports and lock_to_sign(airports: airports) returned _
+    wanted == airports and hold_airports(airports: airports) returned _
   }
 
   claim if succeeds { last expiries returned found and found == result }
 
-  lock_to_sign(edit tx, cosigner, airports)
+  hold_airports(edit tx, cosigner, airports)
   expiries(edit tx, cosigner.user, airports)
 }
 
-// Waits for any report that's being entered for these airports, but not for other signers.
-fn lock_to_sign(edit tx: Tx, cosigner: Cosigner, airports: [Airport]) {
+// Waits for any report that's being entered for these airports, and holds off others until this
+// transaction ends. Signatures and departures don't wait for each other.
+pub fn hold_airports(edit tx: Tx, cosigner: Cosigner, airports: [Airport]) {
   tx.execute("""
     select pg_advisory_xact_lock_shared({queue_key}) from unnest({airports.sorted()}::text[]) as code
     """)

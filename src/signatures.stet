@@ -62,7 +62,7 @@ fn sign(cosigner: Cosigner, edit tx: Tx, id: Int, version: Int) -> Created<Signe
 fn to_error(refusal: Refusal) -> error.Error {
   match refusal {
     :not_their_flight => error.not_found()
-    :superseded => error.conflict("a later version has replaced that one", code: "superseded")
+    :superseded => versions.superseded()
     :departure_passed => flights.departure_passed()
     :already_signed => error.conflict("that seat has signed already", code: "already_signed")
     :weather_missing(airport) =>

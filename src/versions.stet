@@ -1,4 +1,5 @@
 // Loads and saves the versions of a release, and their signatures. Both are only ever added.
+import error
 import sql { Row }
 import server/db { Page, Tx }
 import server/row
@@ -53,6 +54,10 @@ pub fn latest(edit tx: Tx, user: User, flight: Flight) -> Stored? {
   }
 
   find(edit tx, user, flight, flight.version)
+}
+
+pub fn superseded() -> error.Error {
+  error.conflict("a later version has replaced that one", code: "superseded")
 }
 
 // Returns the latest release of each of these flights that has one, by the flight's id.
