@@ -71,10 +71,11 @@ fn is_unreleased(user: User) -> sql.Where<Flights> {
     """
 }
 
-// Of the released flights, this has to pick just those that `blocking.warnings` warns of.
+// Of the released flights that are still scheduled, this has to pick just those that
+// `blocking.warnings` warns of.
 fn has_lapsed_weather(user: User, now: Moment) -> sql.Where<Flights> {
   """
-    flight.departs_at > {now} and {now} >= (
+    {now} >= (
       select min(latest.expires_at)
       from {access.releases(user)},
         unnest(array[release.origin, release.destination, release.alternate]) as named (airport),
@@ -98,7 +99,7 @@ fn standings(edit tx: Tx, user: User, listed: [Flight], now: Moment) -> List<Sta
   listed.map(flight => {
     latest = releases.get(flight.id.value)
     blockers = blocking.blockers(flight.state, flight.departs_at, latest, expiries, now)
-    warnings = blocking.warnings(flight.state, flight.departs_at, latest, expiries, now)
+    warnings = blocking.warnings(flight.state, latest, expiries, now)
     departure = departures.find(edit tx, user, flight)
     cancellation = cancellations.find(edit tx, user, flight)
     Standing {

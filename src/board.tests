@@ -142,7 +142,7 @@ test "a released flight warns of withdrawn weather until there's more, and its r
   })
 }
 
-test "warnings last from the instant that the weather expires until the departure time" {
+test "warnings last from the instant that the weather expires, and on past the scheduled time" {
   with_own_clock(() => {
     (dee, cal, sue) = (hire("dee", "dispatcher"), hire("cal", "captain"), hire("sue", "supervisor"))
     for airport in ["KSFO", "KSEA"] { _ = dee.enter_weather(airport, "09:10") }
@@ -152,8 +152,9 @@ test "warnings last from the instant that the weather expires until the departur
       ("09:10", -1us, false),
       ("09:10", 0s, true),
       ("10:00", -1us, true),
-      ("10:00", 0s, false),
-      ("10:00", 1h, false),
+      ("10:00", 0s, true),
+      ("10:00", 1h, true),
+      ("10:00", 24h - 1us, true),
     ] {
       stop_clock(time_of_day, plus)
       expect_released(cal.page(flight), if is_warned { ["KSEA", "KSFO"] } else { [] })
@@ -161,6 +162,33 @@ test "warnings last from the instant that the weather expires until the departur
       expect sue.board("?with_warnings=true").json_at("items")
         == if is_warned { "[{cal.page(flight).body}]" } else { "[]" }
     }
+
+    // The list still begins 24 hours ago.
+    stop_clock("10:00", plus: 24h)
+    expect_released(cal.page(flight), ["KSEA", "KSFO"])
+    expect flight_ids(sue.board("?with_warnings=true")).is_empty()
+    expect flight_ids(sue.board("?with_warnings=true&from={at("09:00")}")) == [flight]
+  })
+}
+
+test "a late flight has its warning until it departs, which expired weather doesn't stop" {
+  with_server(() => {
+    (dee, cal, sue) = (hire("dee", "dispatcher"), hire("cal", "captain"), hire("sue", "supervisor"))
+    enter_lasting_weather(dee)
+    lapsing = dee.enter_weather("KOAK", "12:10")
+    wait(1h)
+    flight = dee.add_released(cal, "12:00")
+
+    wait(2h + 20m)
+    expect cal.page(flight).text_at("flight.state") == "scheduled"
+    expect_released(cal.page(flight), ["KOAK"])
+    expect flight_ids(sue.board()).is_empty()
+    expect flight_ids(sue.board("?with_warnings=true")) == [flight]
+
+    departed = dee.depart(flight, 1)
+    expect departed.int_at("weather.size") == 3 and departed.json_at("weather.2") == lapsing.body
+    expect_released(cal.page(flight), [])
+    expect flight_ids(sue.board("?with_warnings=true")).is_empty()
   })
 }
 

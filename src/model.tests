@@ -183,7 +183,7 @@ fn Flight.blockers(self, world: World) -> List<Text> {
 }
 
 fn Flight.warnings(self, world: World) -> List<Text> {
-  if not @is_released() or @schedule.departs <= world.hour { return [] }
+  if not @is_released() { return [] }
   world.bad_weather(@versions[@versions.size - 1].plan).map(((reason, place)) => {
     json.object().put("reason", reason).put("airport", place.code).finish()
   })

@@ -78,7 +78,7 @@ test "every route agrees on whether a flight's time has passed, whatever the ser
   })
 }
 
-test "a warning starts and ends by the database's clock, whatever the server's says" {
+test "a warning starts by the database's clock, whatever the server's says" {
   ahead = each(1h, -1h)
   with_clocks_apart(ahead, () => {
     (dee, cal, flight) = drafted_flight()
@@ -88,7 +88,7 @@ test "a warning starts and ends by the database's clock, whatever the server's s
 
     // The database's clock says 10:30, then 11:30, and then 12:30.
     wait(90m - ahead)
-    for is_warned in [false, true, false] {
+    for is_warned in [false, true, true] {
       warnings = cal.client.get("/flights/{flight}").int_at("warnings.size")
       listed = sue.client.get("/unreleased-flights?with_warnings=true").int_at("items.size")
       expect (warnings, listed) == if is_warned { (3, 1) } else { (0, 0) }

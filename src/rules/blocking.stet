@@ -88,18 +88,11 @@ pub type Warning = | weather_expired(At)
 pub Warning is Json { tag = :member("reason") }
 
 // Weather that lapses once both have signed doesn't undo the release, but people are told of it
-// until the flight's departure time.
-pub fn warnings(
-  state: State,
-  departs_at: Moment,
-  latest: Release?,
-  expiries: Expiries,
-  now: Moment,
-) -> List<Warning> {
+// until the flight departs or is canceled, however late that is.
+pub fn warnings(state: State, latest: Release?, expiries: Expiries, now: Moment) -> List<Warning> {
   claim every at: At {
     result.has(:weather_expired(at))
       == (state == :scheduled
-        and now < departs_at
         and latest is some(signed)
         and has_signed(signed, :dispatcher)
         and has_signed(signed, :captain)
@@ -108,15 +101,15 @@ pub fn warnings(
   }
 
   current = latest else return []
-  if state != :scheduled or now >= departs_at or not current.is_fully_signed() { return [] }
+  if state != :scheduled or not current.is_fully_signed() { return [] }
 
   current.terms.airports()
     .filter(airport => weather.status(expiries, airport, now) == :expired)
     .map(airport => Warning.weather_expired(At { airport }))
 }
 
-// Until a flight is due, expired weather on its release is never hidden, whoever has signed. It's a
-// blocker or a warning, and never both.
+// While a flight could still leave, expired weather on its release is never hidden, whoever has
+// signed and whatever the time. It's a blocker or a warning, and never both.
 pub proof fn expired_weather_is_shown(
   departs_at: Moment,
   latest: Release,
@@ -124,10 +117,10 @@ pub proof fn expired_weather_is_shown(
   now: Moment,
   at: At,
 ) {
-  require now < departs_at, latest.terms.names(at.airport)
+  require latest.terms.names(at.airport)
   require weather.has_expired(expiries, at.airport, now)
   claim blockers(:scheduled, departs_at, latest, expiries, now).has(:weather_expired(at))
-    != warnings(:scheduled, departs_at, latest, expiries, now).has(:weather_expired(at))
+    != warnings(:scheduled, latest, expiries, now).has(:weather_expired(at))
 }
 
 spec fn has_signed(version: Release, seat: Seat) -> Bool {

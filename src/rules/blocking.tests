@@ -45,6 +45,6 @@ test "each airport is warned of once, in the order origin, destination, alternat
   var current = signed_by([:captain, :dispatcher])
   current.terms.route.destination = destination
   current.terms.alternate = alternate
-  expect warnings(:scheduled, noon + 2h, current, good_weather(), noon + 1h)
+  expect warnings(:scheduled, current, good_weather(), noon + 1h)
     == expected.words().map(airport => Warning.weather_expired(At { airport }))
 }
