@@ -81,12 +81,19 @@ pub fn leaving(user: User, window: Window, default_from: Moment) -> sql.Rows<Fli
   if window.until is some(until) { later.where("departs_at <= {until}") } else { later }
 }
 
+// An empty `state` is refused like any other unknown one, and doesn't mean all of them.
+data Filter { state: State? = none }
+Filter is http.Query { null_is_none = false }
+
 fn list_flights(
   user: User,
   edit tx: Tx,
   window: Window,
+  filter: Filter,
   paging: owned.Wanted<100>,
 ) -> Page<Flight> {
   now = times.now(edit tx)
-  tx.page<Flight>(leaving(user, window, now), "departs_at, id", paging.page())
+  var listed = leaving(user, window, now)
+  if filter.state is some(state) { listed = listed.where("state = {state}") }
+  tx.page<Flight>(listed, "departs_at, id", paging.page())
 }

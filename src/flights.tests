@@ -1,6 +1,6 @@
 import keys
-import server/scenarios { wait }
-import ./desk { at, hire, refusal, with_server }
+import server/scenarios { Reply, wait }
+import ./desk { at, flight_ids, hire, refusal, with_server }
 
 with scenarios
 with Keys, keys.KeyChecks = desk.fake_keys()
@@ -44,5 +44,40 @@ test "a new flight is scheduled wherever it's shown, and time alone doesn't chan
     expect cal.client.get("/flights/1").text_at("flight.state") == "scheduled"
     expect cal.client.get("/flights?from={at("09:00")}").text_at("items.0.state") == "scheduled"
     expect sue.client.get("/unreleased-flights").text_at("items.0.flight.state") == "scheduled"
+  })
+}
+
+fn ids(page: Reply) -> List<Int> {
+  List.filled_by(page.int_at("items.size"), i => page.int_at("items.{i}.id"))
+}
+
+test "flights of every state are listed unless one is picked, and pages stay full" {
+  with_server(() => {
+    (dee, cal, sue) = (hire("dee", "dispatcher"), hire("cal", "captain"), hire("sue", "supervisor"))
+    dee.enter_all_weather()
+    (a, b) = (dee.add_flight(cal, "12:00"), dee.add_released(cal, "12:10"))
+    [c, d, e] = ["12:20", "12:30", "12:40"].map(departs => dee.add_flight(cal, departs))
+      else panic("there are three")
+    expect cal.depart(b, 1).status() == 201 and dee.cancel(c).status() == 201
+
+    wait(2h)
+    expect ids(cal.client.get("/flights")) == [a, b, c, d, e]
+    expect ids(cal.client.get("/flights?state=departed")) == [b]
+    expect ids(cal.client.get("/flights?state=canceled")) == [c]
+    expect ids(cal.client.get("/flights?state=canceled&until={at("12:10")}")).is_empty()
+    expect ids(hire("kim", "captain").client.get("/flights?state=departed")).is_empty()
+
+    path = "/flights?state=scheduled&limit=2"
+    first = cal.client.get(path)
+    expect ids(first) == [a, d]
+    expect ids(cal.client.get("{path}&after={first.text_at("next")}")) == [e]
+
+    board = sue.board("?limit=2")
+    expect flight_ids(board) == [a, d]
+    expect flight_ids(sue.board("?limit=2&after={board.text_at("next")}")) == [e]
+
+    for value in ["gone", "", "0", "Departed", "cancelled", "departed,canceled"] {
+      expect (value, cal.client.get("/flights?state={value}").status()) == (value, 400)
+    }
   })
 }
