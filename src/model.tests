@@ -1,5 +1,5 @@
 // Compares the server with a plain model of three flights, which calls none of the server's code.
-// After each step, every flight's whole history and the supervisor's list have to match.
+// After each step, every flight's whole history and both lists of flights have to match.
 import json
 import keys
 import server/scenarios { Reply, wait }
@@ -53,7 +53,7 @@ data Schedule { captain: Who, departs: Int }
 
 // The server chooses these, so they're noted when it first shows them, and mustn't change later.
 data Stamp { id: Int = 0, at: Text = "" }
-data Signed { by: Who, at: Text = "" }
+data Signed { by: Who, hour: Int, at: Text = "" }
 
 data Version {
   plan: Plan,
@@ -63,10 +63,28 @@ data Version {
   signed: List<Signed> = [],
 }
 
-data Flight { id: Int, schedule: Schedule, versions: List<Version> = [] }
-data World { hour: Int = 9, expiries: Map<Place, Int> = Map() }
+// A departure and a cancellation are kept as they should be shown.
+data Flight {
+  id: Int,
+  schedule: Schedule,
+  versions: List<Version> = [],
+  departure: Text? = none,
+  cancellation: Text? = none,
+}
 
-fn Flight.is_released(self) -> Bool { @versions.last() is some(latest) and latest.signed.size == 2 }
+data Report { place: Place, hour: Int, shown: Text }
+data World { hour: Int = 9, expiries: Map<Place, Int> = Map(), reports: List<Report> = [] }
+
+fn Flight.state(self) -> Str {
+  if @departure is not none { return "departed" }
+  if @cancellation is not none { "canceled" } else { "scheduled" }
+}
+
+fn Flight.is_final(self) -> Bool { @state() != "scheduled" }
+
+fn Flight.is_released(self) -> Bool {
+  @cancellation is none and @versions.last() is some(latest) and latest.signed.size == 2
+}
 
 fn Version.has_signed(self, seat: Str) -> Bool { @signed.any(signed => signed.by.seat == seat) }
 
@@ -83,10 +101,22 @@ fn World.bad_weather(self, plan: Plan) -> List<(Text, Place)> {
   found
 }
 
-// This and the next two return what the server should answer.
+fn World.weather_by(self, hour: Int, plan: Plan) -> List<Text> {
+  var found = List<Text>()
+  for place in [plan.origin, plan.destination, plan.alternate] {
+    report = @reports.last_where(report => report.place == place and report.hour <= hour)
+      else panic("both signed on a report")
+    found.push_unique(report.shown)
+  }
+
+  found
+}
+
+// This and the next three return what the server should answer.
 fn Flight.draft(edit self, world: World, by: Who, based_on: Int, plan: Plan) -> Text {
   if plan.load == :short { return "400 fuel_mismatch" }
   if plan.alternate == plan.destination { return "400 bad_alternate" }
+  if @is_final() { return "409 {@state()}" }
   if based_on != @versions.size { return "409 superseded" }
   if @schedule.departs <= world.hour { return "409 departure_passed" }
   if @versions.last()?.plan == plan { return "409 unchanged" }
@@ -96,6 +126,7 @@ fn Flight.draft(edit self, world: World, by: Who, based_on: Int, plan: Plan) -> 
 
 fn Flight.reschedule(edit self, world: World, by: Who, schedule: Schedule) -> Text {
   if schedule.captain.seat != "captain" { return "400 not_a_captain" }
+  if @is_final() { return "409 {@state()}" }
   if schedule.departs <= world.hour { return "400 in_the_past" }
   if schedule != @schedule and @versions.last()?.plan is some(plan) {
     @versions.push(Version { plan, schedule, by })
@@ -107,12 +138,26 @@ fn Flight.reschedule(edit self, world: World, by: Who, schedule: Schedule) -> Te
 
 fn Flight.sign(edit self, world: World, by: Who, version: Int) -> Text {
   if version < 1 or (by.seat == "captain" and by != @schedule.captain) { return "404" }
+  if @is_final() { return "409 {@state()}" }
   if version != @versions.size { return "409 superseded" }
   if @schedule.departs <= world.hour { return "409 departure_passed" }
   edit latest = @versions[version - 1]
   if latest.has_signed(by.seat) { return "409 already_signed" }
   if world.bad_weather(latest.plan).first() is some((reason, _)) { return "409 {reason}" }
-  latest.signed.push(Signed { by })
+  latest.signed.push(Signed { by, hour: world.hour })
+  "201"
+}
+
+// `stated` is an hour, and the departure is then said to be at half past it.
+fn Flight.may_depart(self, world: World, by: Who, version: Int, stated: Int?) -> Text {
+  if version < 1 or (by.seat == "captain" and by != @schedule.captain) { return "404" }
+  if @is_final() { return "409 {@state()}" }
+  if version != @versions.size { return "409 superseded" }
+  if not @is_released() { return "409 not_released" }
+  if stated is some(hour) and not @versions[version - 1].signed[1].hour <= hour < world.hour {
+    return "400 bad_departure_time"
+  }
+
   "201"
 }
 
@@ -140,9 +185,11 @@ fn Schedule.members(self) -> Text {
 
 fn Flight.shown_version(self, number: Int) -> Text {
   version = @versions[number - 1]
-  is_void = number < @versions.size
-  status = if is_void {
+  is_void = number < @versions.size or @cancellation is not none
+  status = if number < @versions.size {
     "superseded"
+  } else if @cancellation is not none {
+    "canceled"
   } else if @is_released() {
     "released"
   } else {
@@ -166,6 +213,7 @@ fn Flight.history(self) -> Text {
 }
 
 fn Flight.blockers(self, world: World) -> List<Text> {
+  if @cancellation is not none { return [`{"reason":"canceled"}`] }
   if @is_released() { return [] }
   var found = List<Text>()
   if @schedule.departs <= world.hour { found.push(`{"reason":"departure_passed"}`) }
@@ -183,21 +231,25 @@ fn Flight.blockers(self, world: World) -> List<Text> {
 }
 
 fn Flight.warnings(self, world: World) -> List<Text> {
-  if not @is_released() { return [] }
+  if not @is_released() or @is_final() { return [] }
   world.bad_weather(@versions[@versions.size - 1].plan).map(((reason, place)) => {
     json.object().put("reason", reason).put("airport", place.code).finish()
   })
 }
 
-fn Flight.standing(self, world: World) -> Text {
-  flight = object(
-    "\"id\":{@id},\"number\":\"ST{@id}\",{@schedule.members()},\"version\":{@versions.size},"
-      + "\"state\":\"scheduled\""
-  )
-
+fn Flight.shown(self) -> Text {
   object(
-    "\"flight\":{flight},\"is_released\":{@is_released()},\"blockers\":{array(@blockers(world))},"
-      + "\"warnings\":{array(@warnings(world))},\"departure\":null,\"cancellation\":null"
+    "\"id\":{@id},\"number\":\"ST{@id}\",{@schedule.members()},\"version\":{@versions.size},"
+      + "\"state\":\"{@state()}\""
+  )
+}
+
+fn Flight.standing(self, world: World) -> Text {
+  (departure, cancellation) = (@departure else "null", @cancellation else "null")
+  object(
+    "\"flight\":{@shown()},\"is_released\":{@is_released()},\"blockers\":{array(@blockers(world))},"
+      + "\"warnings\":{array(@warnings(world))},"
+      + "\"departure\":{departure},\"cancellation\":{cancellation}"
   )
 }
 
@@ -228,6 +280,10 @@ type Step =
   | sign(Which, Who)
   | sign_previous(Which, Who)
   | cosign(Which)
+  | depart(Which, Who)
+  | depart_previous(Which)
+  | depart_hours_ago(Which, Hours)
+  | cancel(Which)
   | wait_an_hour
   | wait_most_of_a_day
 
@@ -279,6 +335,41 @@ fn Game.sign(edit self, which: Which, by: Who, behind: Int = 0) {
   }
 }
 
+fn Game.depart(edit self, which: Which, by: Who, behind: Int = 0, stated: Int? = none) {
+  edit flight = @flights[Int(which)]
+  (person, version) = (@people[Int(by)], flight.versions.size - behind)
+  stated_at = stated.map(hour => time_text(hour).replace(":00:00", ":30:00"))
+  reply = if stated_at is some(time) {
+    person.depart_at(flight.id, version, time)
+  } else {
+    person.depart(flight.id, version)
+  }
+
+  expect answer(reply) == flight.may_depart(@world, by, version, stated)
+  if reply.status() != 201 { return }
+
+  now = @world.this_hour(reply.text_at("recorded_at"))
+  weather = @world.weather_by(stated else @world.hour, flight.versions[version - 1].plan)
+  flight.departure = object(
+    "\"version\":{version},\"departed_at\":\"{stated_at else now}\",\"recorded_by\":{by.id},"
+      + "\"recorded_at\":\"{now}\",\"weather\":{array(weather)}"
+  )
+  expect flight.departure == reply.body
+}
+
+fn Game.cancel(edit self, which: Which) {
+  edit flight = @flights[Int(which)]
+  reason = "No crew for ST{flight.id}"
+  reply = @people[Int(Who.don)].cancel(flight.id, reason)
+  expect answer(reply) == if flight.is_final() { "409 {flight.state()}" } else { "201" }
+  if reply.status() != 201 { return }
+
+  shown = json.object().put("reason", reason).put("recorded_by", Who.don.id)
+  now = @world.this_hour(reply.text_at("recorded_at"))
+  flight.cancellation = shown.put("recorded_at", now).finish()
+  expect flight.cancellation == reply.body
+}
+
 fn Flight.stamp_latest(edit self, world: World, shown: Reply) {
   stamp = Stamp { id: shown.int_at("id"), at: world.this_hour(shown.text_at("drafted_at")) }
   @versions[@versions.size - 1].stamp = stamp
@@ -305,7 +396,9 @@ fn Game.play(edit self, step: Step) {
       @world.expiries[place] = @world.hour + hours
       report = json.object().put("airport", place.code).put("report", "CAVOK")
       body = report.put("expires_at", time_text(@world.hour + hours)).finish()
-      expect @people[0].client.post("/weather", body).status() == 201
+      entered = @people[0].client.post("/weather", body)
+      expect entered.status() == 201
+      @world.reports.push(Report { place, hour: @world.hour, shown: entered.body })
     }
     :sign(which, by) => @sign(which, by)
     :sign_previous(which, by) => @sign(which, by, behind: 1)
@@ -313,6 +406,10 @@ fn Game.play(edit self, step: Step) {
       captain = @flights[Int(which)].schedule.captain
       for by in [captain, :dee] { @sign(which, by) }
     }
+    :depart(which, by) => @depart(which, by)
+    :depart_previous(which) => @depart(which, :dee, behind: 1)
+    :depart_hours_ago(which, hours) => @depart(which, :don, stated: @world.hour - hours)
+    :cancel(which) => @cancel(which)
     :wait_an_hour => @wait_hours(1)
     :wait_most_of_a_day => @wait_hours(23)
   }
@@ -324,9 +421,14 @@ fn Game.wait_hours(edit self, hours: Int) {
 }
 
 fn Game.compare(self) {
-  in_window = @flights
-    .filter(flight => @world.hour - flight.schedule.departs < 24)
-    .sorted_by(flight => (flight.schedule.departs, flight.id))
+  in_order = @flights.sorted_by(flight => (flight.schedule.departs, flight.id))
+  for state in ["scheduled", "departed", "canceled"] {
+    expect @supervisor.client.get("/flights?from={time_text(0)}&state={state}").json_at("items")
+      == array(in_order.filter(flight => flight.state() == state).map(flight => flight.shown()))
+  }
+
+  in_window =
+    in_order.filter(flight => not flight.is_final() and @world.hour - flight.schedule.departs < 24)
   unreleased = in_window.filter(flight => not flight.is_released())
   expect @supervisor.client.get("/unreleased-flights").json_at("items")
     == array(unreleased.map(flight => flight.standing(@world)))
@@ -451,4 +553,43 @@ test "the server agrees with the model as released flights' weather lapses and i
   }
 
   agree_on(steps + [:wait_an_hour, :wait_an_hour, :move(:first, 1)])
+}
+
+test "the server agrees with the model as flights leave or are canceled, and afterwards" {
+  ending: Step = each(
+    :depart(:first, :cal),
+    :depart_hours_ago(:first, 1),
+    :depart_hours_ago(:first, 2),
+    :cancel(:first),
+  )
+
+  agree_on([
+    :depart(:first, :dee),
+    :cosign(:first),
+    :change(:first, :origin(:oakland)),
+    :sign(:first, :dee),
+    :wait_an_hour,
+    :sign(:first, :cal),
+    :cosign(:second),
+    :wait_an_hour,
+    :enter_weather(:oakland, 1),
+    :wait_an_hour,
+    :enter_weather(:san_francisco, 0),
+    :depart(:first, :kim),
+    :depart_previous(:first),
+    :depart_hours_ago(:first, 0),
+    :depart_hours_ago(:first, 3),
+    ending,
+    :enter_weather(:oakland, 3),
+    :change(:first, :via(:direct)),
+    :assign(:first, :kim),
+    :move(:first, 0),
+    :cosign(:first),
+    :depart(:first, :dee),
+    :cancel(:first),
+    :cancel(:third),
+    :change(:third, :via(:direct)),
+    :depart(:second, :kim),
+    :wait_most_of_a_day,
+  ])
 }
