@@ -4,7 +4,9 @@ import keys
 import tasks
 import time
 import server/scenarios { Reply, wait }
-import ./desk { Person, draft, drafted_flight, hire, hold, refusal, with_key, with_server }
+import ./desk {
+  Person, draft, drafted_flight, hire, hold, refusal, released_flight, with_key, with_server,
+}
 
 with scenarios
 with Keys, keys.KeyChecks = desk.fake_keys()
@@ -253,5 +255,134 @@ test "whatever fails, a change and a signature that are retried are each saved o
 
     history = cal.client.get("/flights/{flight}/releases")
     expect history.int_at("items.size") == 2 and history.int_at("items.0.signatures.size") == 1
+  })
+}
+
+// ## Departures and cancellations
+
+// What a dispatcher may do to a released flight, and the state or the version that it leads to.
+table Rival | state: Str  | version: Int | refuses_departure: Str {
+  cancel    | "canceled"  | 1            | "409 canceled"
+  depart    | "departed"  | 1            | "409 departed"
+  reroute   | "scheduled" | 2            | "409 superseded"
+  move      | "scheduled" | 2            | "409 superseded"
+}
+
+fn Rival.send(self, dispatcher: Person, flight: Int) -> Reply {
+  match self {
+    :cancel => dispatcher.cancel(flight)
+    :depart => dispatcher.depart(flight, 1)
+    :reroute => dispatcher.post_draft(flight, draft(1).replace("OED", "LMT"))
+    :move => dispatcher.move(flight, "15:00")
+  }
+}
+
+test "of a departure and another write at that instant, one wins and the other is told why" {
+  set_time_limit(120s)
+  (rival, captain) = (each(Rival.all), each(0..2))
+  with_server(() => {
+    (dee, cal, flight) = released_flight()
+    replies = simulate(only: [], () => tasks.map_index(2, i => {
+      if i == captain { cal.depart(flight, 1) } else { rival.send(dee, flight) }
+    }))
+
+    (departed, other, page) = (replies[captain], replies[1 - captain], cal.page(flight))
+    shown = (page.text_at("flight.state"), page.int_at("flight.version"))
+    if departed.status() == 201 {
+      expect refusal(other) == "409 departed" and shown == ("departed", 1)
+      expect page.json_at("departure") == departed.body and page.json_at("cancellation") == "null"
+    } else {
+      expect other.status() == if rival == :move { 200 } else { 201 }
+      expect refusal(departed) == rival.refuses_departure and shown == (rival.state, rival.version)
+      expect page.json_at("departure") == if rival == :depart { other.body } else { "null" }
+    }
+  })
+}
+
+// This stalls the next write to a flight, when it has taken its own locks.
+fn hold_flight_writes() { hold("lock table flight in share mode") }
+
+test "whoever waits for a flight that's departing or being canceled is then refused" {
+  (first, second) = (each(Rival.cancel, Rival.depart), each(Rival.all))
+  with_server(() => {
+    (dee, cal, flight) = released_flight()
+    don = hire("don", "dispatcher")
+    _ = tasks.map_index(4, i => {
+      wait(500ms * i)
+      match i {
+        0 => hold_flight_writes()
+        1 => expect first.send(dee, flight).status() == 201
+        2 => expect refusal(second.send(don, flight)) == "409 {first.state}"
+        else => expect refusal(cal.sign(flight, 1)) == "409 {first.state}"
+      }
+    })
+  })
+}
+
+test "when the captain signs as the flight is canceled, no signature is later than that" {
+  set_time_limit(120s)
+  signer = each(0..2)
+  with_server(() => {
+    (dee, cal, flight) = drafted_flight()
+    dee.enter_all_weather()
+    replies = simulate(only: [], () => tasks.map_index(2, i => {
+      if i == signer { cal.sign(flight, 1) } else { dee.cancel(flight) }
+    }))
+
+    (signed, canceled_at) = (replies[signer], time_at(replies[1 - signer], "recorded_at"))
+    saved = cal.release(flight, 1).int_at("signatures.size")
+    if signed.status() == 201 {
+      expect saved == 1 and time_at(signed, "signed_at") < canceled_at
+    } else {
+      expect saved == 0 and refusal(signed) == "409 canceled"
+    }
+  })
+}
+
+test "a departure waits for a report that's being saved, since that came before it" {
+  (place, airport) = each((0, "KSEA"), (1, "KSFO"), (2, "KOAK"))
+  with_server(() => {
+    (dee, cal, flight) = released_flight()
+    _ = tasks.map_index(3, i => {
+      wait(700ms * i)
+      match i {
+        0 => hold_reports()
+        1 => expect dee.enter_weather(airport, "08:00").status() == 201
+        else => expect cal.depart(flight, 1).status() == 201
+      }
+    })
+
+    expect cal.page(flight).json_at("departure.weather.{place}")
+      == cal.client.get("/weather/{airport}").body
+  })
+}
+
+test "a departure has a report from that instant just when the report's time isn't later" {
+  set_time_limit(120s)
+  captain = each(0..2)
+  with_server(() => {
+    (dee, cal, flight) = released_flight()
+    earlier = cal.client.get("/weather/KOAK")
+    replies = simulate(only: [], () => tasks.map_index(2, i => {
+      if i == captain { cal.depart(flight, 1) } else { dee.enter_weather("KOAK", "08:00") }
+    }))
+
+    (departed, report) = (replies[captain], replies[1 - captain])
+    is_in_time = time_at(report, "entered_at") <= time_at(departed, "departed_at")
+    expect departed.json_at("weather.2") == if is_in_time { report.body } else { earlier.body }
+    expect cal.page(flight).json_at("departure") == departed.body
+  })
+}
+
+test "whatever fails, a departure or a cancellation that's retried gets the reply that's on record" {
+  set_time_limit(5m)
+  (write, field) = each((Rival.depart, "departure"), (Rival.cancel, "cancellation"))
+  with_server(() => {
+    (dee, cal, flight) = released_flight()
+    writer = with_key(dee, "once")
+    simulate(() => { _ = write.send(writer, flight) })
+
+    retried = write.send(writer, flight)
+    expect retried.status() == 201 and cal.page(flight).json_at(field) == retried.body
   })
 }

@@ -22,6 +22,7 @@ table Write       | by: Writer   | method: Str | path: Str {
   cancel          | :dispatcher  | "POST"      | "/flights/1/cancellation"
   dispatcher_sign | :dispatcher  | "POST"      | "/flights/1/releases/1/signatures"
   captain_sign    | :captain     | "POST"      | "/flights/1/releases/1/signatures"
+  depart          | :captain     | "POST"      | "/flights/1/releases/1/departure"
 }
 
 fn Write.send(self, client: TestClient) -> Reply {
@@ -40,7 +41,7 @@ fn Write.send(self, client: TestClient) -> Reply {
     :reschedule => json.object().put("departs_at", at("12:30")).finish()
     :draft => draft(1).replace("OED", "LMT")
     :cancel => json.object().put("reason", "No crew").finish()
-    :replace_token | :dispatcher_sign | :captain_sign => json.object().finish()
+    :replace_token | :dispatcher_sign | :captain_sign | :depart => json.object().finish()
   }
 
   client.call(@method, @path, body)
@@ -51,10 +52,14 @@ fn Write.success(self) -> Int {
 }
 
 // Returns the writer, and another admin who will replace their token.
-fn set_up(writer: Writer) -> (Person, Person) {
-  (dee, cal, _) = drafted_flight()
+fn set_up(write: Write) -> (Person, Person) {
+  (dee, cal, flight) = drafted_flight()
   dee.enter_all_weather()
-  person = match writer {
+  if write == :depart {
+    for signer in [dee, cal] { expect signer.sign(flight, 1).status() == 201 }
+  }
+
+  person = match write.by {
     :first_admin => Person { id: 1, client: admin() }
     :admin => hire("ada", "admin")
     :dispatcher => dee
@@ -80,7 +85,7 @@ fn record() -> List<List<Text?>> {
 test "a write that's slow to arrive is refused just when its token was replaced meanwhile" {
   (write, is_replaced) = (each(Write.all), each(false, true))
   with_server(() => {
-    (writer, abe) = set_up(write.by)
+    (writer, abe) = set_up(write)
     before = record()
     _ = tasks.map_index(2, i => {
       if i == 0 {
@@ -99,7 +104,7 @@ test "a write that's slow to arrive is refused just when its token was replaced 
 test "a replacement waits for a write that's being saved, and a later write can't overtake it" {
   write = each(Write.all.filter(write => write.by is :dispatcher | :captain))
   with_server(() => {
-    (writer, abe) = set_up(write.by)
+    (writer, abe) = set_up(write)
     before = record()
     _ = tasks.map_index(4, i => {
       wait(500ms * i)
