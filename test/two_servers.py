@@ -7,6 +7,7 @@ import subprocess
 import time
 import urllib.error
 import urllib.request
+from collections import Counter
 from concurrent.futures import ThreadPoolExecutor
 from datetime import datetime
 
@@ -207,6 +208,63 @@ def largest_warnings(desk, unsigned):
         assert [warning["airport"] for warning in item["warnings"]] == airports, item
 
 
+def depart_in_a_race(turn):
+    """The captain departs on one server, as the other cancels or reroutes, and weather comes in."""
+    desk, reporter = Desk(), Desk()
+    alternate = f"D{turn:03}"
+    earlier = desk.enter_weather(alternate, "CAVOK")
+    flight = desk.drafted_flight(draft(0, alternate))
+    for token in [desk.dispatcher, desk.captain]:
+        ok(token, "POST", f"{flight}/releases/1/signatures")
+
+    path, body, state, refusal = [
+        ("cancellation", {"reason": "No crew"}, "canceled", "canceled"),
+        ("releases", draft(1), "scheduled", "superseded"),
+    ][turn % 2]
+    with ThreadPoolExecutor(3) as pool:
+        weather = pool.submit(reporter.enter_weather, alternate, "FOG")
+        departing = pool.submit(call, desk.captain, "POST", f"{flight}/releases/1/departure", None, 1)
+        time.sleep(turn % 5 / 2000)
+        rival = pool.submit(call, desk.dispatcher, "POST", f"{flight}/{path}", body)
+
+    (status, departure), (rival_status, rival_reply) = departing.result(), rival.result()
+    page = ok(desk.captain, "GET", flight)
+    if status != 201:
+        assert (status, departure.get("code"), rival_status) == (409, refusal, 201), departure
+        assert (page["flight"]["state"], page["departure"]) == (state, None), page
+        return "lost"
+
+    assert (rival_status, rival_reply.get("code")) == (409, "departed"), rival_reply
+    assert (page["flight"]["state"], page["flight"]["version"]) == ("departed", 1), page
+    assert (page["departure"], page["cancellation"]) == (departure, None), page
+    report = weather.result()
+    entered_at = datetime.fromisoformat(report["entered_at"])
+    is_in_time = entered_at <= datetime.fromisoformat(departure["departed_at"])
+    assert departure["weather"][2] == (report if is_in_time else earlier), (departure, report)
+    return "new weather" if is_in_time else "old weather"
+
+
+def departures():
+    with ThreadPoolExecutor(4) as pool:
+        print("departures in a race:", dict(Counter(pool.map(depart_in_a_race, range(200)))))
+
+
+def largest_endings(desk):
+    """The largest release leaves on the longest reports, and another gets the longest reason."""
+    reports = [desk.enter_weather(airport, "\x01" * 10_000) for airport in ["KSEA", "KSFO", "KOAK"]]
+    departed, canceled = (desk.drafted_flight(largest_draft(0)) for _ in range(2))
+    for token in [desk.dispatcher, desk.captain]:
+        signed_at = ok(token, "POST", f"{departed}/releases/1/signatures")["signed_at"]
+
+    departure = ok(desk.captain, "POST", f"{departed}/releases/1/departure", {"departed_at": signed_at})
+    assert (departure["departed_at"], departure["weather"]) == (signed_at, reports)
+    assert ok(desk.captain, "GET", departed)["departure"] == departure
+
+    reason = "\U0001F6EB" * 500
+    ok(desk.dispatcher, "POST", f"{canceled}/cancellation", {"reason": reason})
+    assert ok(desk.captain, "GET", canceled)["cancellation"]["reason"] == reason
+
+
 def main():
     servers = []
     try:
@@ -220,6 +278,8 @@ def main():
         races(desk)
         withdrawals()
         largest_warnings(desk, unsigned=largest_inputs(desk))
+        largest_endings(desk)
+        departures()
     finally:
         for server in servers:
             server.terminate()
