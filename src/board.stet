@@ -50,11 +50,15 @@ fn list_unreleased(
   (user, now) = (supervisor.user, times.now(edit tx))
 
   // The database picks the flights, so that a page is full whenever enough of them qualify.
-  in_window = flights.leaving(user, window, now - late_limit).where("state = 'scheduled'")
+  // If `state` were a condition by itself, it would expect few rows, and judge the whole window
+  // instead of stopping at the end of the page.
+  in_window = flights.leaving(user, window, now - late_limit)
   listed = if options.with_warnings == "true" {
-    in_window.where("{is_unreleased(user)} or {has_lapsed_weather(user, now)}")
+    in_window.where("""
+      case state when 'scheduled' then {is_unreleased(user)} or {has_lapsed_weather(user, now)} end
+      """)
   } else {
-    in_window.where("{is_unreleased(user)}")
+    in_window.where("case state when 'scheduled' then {is_unreleased(user)} end")
   }
 
   page = tx.page<Flight>(listed, "departs_at, id", paging.page())
