@@ -30,6 +30,11 @@ fn cancel(
   id: Int,
   new: NewCancellation,
 ) -> Created<Cancellation> {
+  claim before flights.lock(_, _, locked_id) { locked_id == id }
+  claim if succeeds {
+    last flights.lock returned locked and locked.flight.state == :scheduled
+  }
+
   flight = flights.lock(edit tx, access.flights_to_plan(dispatcher), id).flight
   flights.check_still_scheduled(flight)
 

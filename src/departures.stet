@@ -35,6 +35,50 @@ fn depart(
   body: http.Body,
   new: http.Later<NewDeparture>,
 ) -> Created<Departure> {
+  // It's saved for the request's flight, which was still scheduled once it was locked.
+  claim before flights.lock(_, _, locked_id) { locked_id == id }
+  claim before save(_, _, saved_for, _) {
+    last flights.lock returned locked
+      and locked.flight == saved_for
+      and saved_for.state == :scheduled
+  }
+
+  // The rule allowed it, for that flight's latest release and the version in the request.
+  claim before save(_, _, saved_for, saved) {
+    last versions.latest(_, _, loaded_for) returned some(stored)
+      and loaded_for == saved_for
+      and last departing.depart(current, asked, _, read_at) returned approved
+      and current == stored.release
+      and asked == version
+      and saved.version == version
+      and saved.departed_at == approved
+      and saved.recorded_at == read_at
+      and saved.recorded_by == cosigner.user.id
+  }
+
+  // The clock is read once the release's airports are locked, and their weather after that.
+  claim before departing.depart(current, _, _, read_at) {
+    last reports.hold_airports(_, _, held) returned _
+      and held == current.terms.airports()
+      and after reports.hold_airports returned _ { times.now returned _ }
+      and last times.now returned clock
+      and clock == read_at
+  }
+
+  claim before save(_, _, _, saved) {
+    last reports.hold_airports(_, _, held) returned _
+      and after reports.hold_airports returned _ { reports.as_of returned _ }
+      and last reports.as_of(_, _, wanted, time) returned found
+      and wanted == held
+      and time == saved.departed_at
+      and found == saved.weather
+  }
+
+  // Nobody is told of a departure other than the one that's saved.
+  claim if succeeds {
+    last save(_, _, _, saved) returned _ and saved == result.value
+  }
+
   // Like a signature, it may be sent with no body at all.
   stated = if body.bytes.is_empty() { none } else { new.read().departed_at }
 

@@ -38,6 +38,8 @@ pub fn lock(edit tx: Tx, among: sql.Writable<Flights, sql.Everyone>, id: Int) ->
 
 // A departure and a cancellation are both final.
 pub fn check_still_scheduled(flight: Flight) {
+  claim succeeds == (flight.state == :scheduled)
+
   match flight.state {
     :scheduled => {}
     :departed => fail error.conflict("the flight has departed", code: "departed")

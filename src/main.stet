@@ -19,7 +19,13 @@
 // 8. A released flight hides its lapsed weather. `blocking.warnings` is exact, and it's worked out
 //    for each reply, so can't go stale. model.tests checks that the list picks the same flights.
 // 9. Weather alters a release. Only drafting, rescheduling and signing may write one, and
-//    `blocking.blockers` is empty just when both seats have signed, whatever the weather.
+//    `blocking.blockers` is empty just when both seats have signed, whatever the weather,
+//    unless the flight is canceled.
+// 10. A flight leaves unsigned, or is both departed and canceled. `departing.depart` refuses, and
+//    so does `departed_after_both_signed`. A flight has one state, and each write locks it.
+// 11. A departed or canceled flight is altered. Each write calls `flights.check_still_scheduled`,
+//    and the database's `only_scheduled_flight_…` rules refuse too. A departure locks its airports,
+//    and keeps its reports by id.
 
 import cores
 import keys
@@ -88,9 +94,17 @@ claim before versions.add(_, _, locked, next) inside db.change {
     }
 }
 
+// A version or a signature is only added to a flight that was still scheduled once it was locked.
+claim before versions.add(_, _, locked, _) inside db.change { locked.flight.state == :scheduled }
+
+claim before versions.add_signature inside db.change {
+  last flights.lock returned locked and locked.flight.state == :scheduled
+}
+
 // These handlers' own claims tie what they save to the request.
 claim never uses versions.add_signature except [signatures.sign]
 claim never uses versions.add except [releases.draft_version, rescheduling.reschedule]
+claim never uses departures.save except [departures.depart]
 claim never uses access.reports_to_enter except [reports.enter_report]
 
 // Whatever the route, a change only writes while it holds its caller's token.

@@ -19,6 +19,9 @@ data Schedule is Json { captain_id: Int, departs_at: Time }
 
 fn reschedule(dispatcher: Dispatcher, edit tx: Tx, id: Int, patch: http.Patch<Schedule>) -> Flight {
   claim before flights.lock(_, _, locked_id) { locked_id == id }
+  claim if succeeds {
+    last flights.lock returned found and found.flight.state == :scheduled
+  }
 
   // The route, the alternate and the fuel are carried over as they were.
   claim before versions.add(_, _, _, next) {

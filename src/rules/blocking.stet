@@ -70,7 +70,18 @@ pub fn blockers(
     return found
   }
 
-  for airport in current.terms.airports() {
+  airports = current.terms.airports()
+  for done, airport in airports {
+    invariant every at: At {
+      found.has(:weather_missing(at))
+        == (airports[..done].has(at.airport) and not expiries.has(at.airport))
+    }
+
+    invariant every at: At {
+      found.has(:weather_expired(at))
+        == (airports[..done].has(at.airport) and weather.has_expired(expiries, at.airport, now))
+    }
+
     match weather.status(expiries, airport, now) {
       :valid => {}
       :missing => found.push(:weather_missing(At { airport }))
