@@ -25,7 +25,7 @@ None.
 - Every time that the desk records, or judges a flight or a report by, is from the database's clock.
 - A flight can only be scheduled for the future. Its number needn't be unique, and it can't be renamed.
 - A flight that has flown is `scheduled` until someone records its departure. If it's moved before that, its signatures are void, and the time at which it really left can no longer be recorded.
-- On a departed or canceled flight, a request that's wrong in itself is still refused for that: 404 for a version that doesn't exist, and 400 for a malformed body, `fuel_mismatch`, `bad_alternate` or `not_a_captain`. Reusing an idempotency key for another request still gets 409 `key_reused`. A change that would change nothing gets 409 `departed` or `canceled`.
+- On a departed or canceled flight, a request that's wrong in itself is still refused for that: 404 for a version that doesn't exist, and 400 for a malformed body, `fuel_mismatch`, `bad_alternate` or `not_a_captain`. Reusing an idempotency key for another request still gets 409 `key_reused`. A `PATCH` that would change nothing gets 409 `departed` or `canceled`.
 - Any dispatcher may record a departure or cancel, including one who didn't sign.
 - A departure with no body, or with a null `departed_at`, is for now.
 - If a clock was wrong, an airport may have no report from at or before `departed_at`. The departure is still recorded, and its `weather` leaves that airport out.
