@@ -27,6 +27,9 @@ fn set_up_captain(name: Str) -> Customer {
   _ = dee.cancel(dee.add_flight(captain))
   _ = captain.depart(dee.add_released(captain, "12:00"), 1)
 
+  // Generated requests seldom release a flight, so this one is left ready to depart.
+  _ = dee.add_released(captain, "12:00")
+
   Customer {
     people: [captain.client],
     staff: [dee.client, sue.client, admin()],
