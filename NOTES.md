@@ -1,7 +1,7 @@
 # Notes
 
 ## Open questions for the owner
-None.
+- Should a signer be able to take a signature back from an old version, or from a flight that has departed or been canceled? The ticket makes no exception for those, but rules 4 and 11 forbid it. So it's refused, with 409 `superseded`, `departed` or `canceled`.
 
 ## Rules that must always hold
 1. The fuel components on a release add up exactly to its stated total.
@@ -13,8 +13,10 @@ None.
 7. A token that has been replaced no longer signs anyone in, and nothing more is saved with it, even by a request that had already begun. That includes `ADMIN_TOKEN`.
 8. On its own page and on the supervisor's list, a released flight that's still scheduled, however late, is never shown without a warning for each of its airports whose weather has expired, and never with a warning for any other.
 9. Weather that's entered, withdrawn or left to expire never changes a version, a signature or whether a flight is released.
-10. A flight departs only on its latest version, which both had signed by the time it left. It's never both departed and canceled. That's so even if someone changes or cancels it at that instant.
+10. A flight departs only on its latest version, which both had signed by the time it left. It's never both departed and canceled. That's so even if someone changes it, cancels it or takes a signature back at that instant.
 11. Once a flight has departed or been canceled, nothing on its record changes or is added, including the weather that it left on.
+12. Only the person who gave a signature can take it back.
+13. A signature that was taken back never counts toward a release, and the record still shows who gave it and when.
 
 ## Other rules
 - The report that was entered last for an airport is its weather, even if an earlier one would have lasted longer. So entering one that has already expired withdraws the weather.
@@ -24,7 +26,7 @@ None.
 - Airports aren't checked against a list.
 - Every time that the desk records, or judges a flight or a report by, is from the database's clock.
 - A flight can only be scheduled for the future. Its number needn't be unique, and it can't be renamed.
-- A flight that has flown is `scheduled` until someone records its departure. If it's moved before that, its signatures are void, and the time at which it really left can no longer be recorded.
+- A flight that has flown is `scheduled` until someone records its departure. If it's moved before that, or a signature is taken back, the time at which it really left can no longer be recorded.
 - On a departed or canceled flight, a request that's wrong in itself is still refused for that: 404 for a version that doesn't exist, and 400 for a malformed body, `fuel_mismatch`, `bad_alternate` or `not_a_captain`. Reusing an idempotency key for another request still gets 409 `key_reused`. A `PATCH` that would change nothing gets 409 `departed` or `canceled`.
 - Any dispatcher may record a departure or cancel, including one who didn't sign.
 - A departure with no body, or with a null `departed_at`, is for now.
@@ -34,7 +36,10 @@ None.
 - A new account's name, a flight's number, a report and a cancellation's reason can't be all white space, which includes Unicode's spaces and zero-width spaces. An account that already has such a name keeps working.
 - An admin is trusted with everyone's token.
 - A captain who is taken off a flight can no longer see it.
-- Any dispatcher may plan or sign any flight, including one that another drafted. The two may sign in either order, and a signature can't be withdrawn.
+- Any dispatcher may plan or sign any flight, including one that another drafted. The two may sign in either order.
+- A version's `withdrawals` are in the order of `withdrawn_at`, whichever was signed first.
+- Someone with no signature to take back gets `not_signed` on an old version too. On a departed or canceled flight they get `departed` or `canceled`, as any write does.
+- A retry of a signature that has since been taken back gets its first reply, and doesn't sign again. Signing again needs a new idempotency key, or none.
 - The alternate can't be the destination, but it may be the origin.
 - A fuel component may have any name and may be 0 kg. None is compulsory, but the total can't be 0.
 - `with_warnings` is `true` or `false`. Any other value gets 400, including `1`, `TRUE` and an empty one. An empty `state` gets 400 too.
