@@ -65,13 +65,14 @@ fn list_unreleased(
   Page { items: standings(edit tx, user, page.items, now), next: page.next }
 }
 
-// Each of the two seats can only be signed once, so two signatures are both of them.
+// Only one signature can stand in each of the two seats, so two that stand are both of them.
 fn is_unreleased(user: User) -> sql.Where<Flights> {
   """
     2 > (
       select count(*) from {access.releases(user)}
       join {access.signatures(user)} on signature.release_id = release.id
-      where release.flight_id = flight.id and release.version = flight.version)
+      where release.flight_id = flight.id and release.version = flight.version
+        and signature.withdrawn_at is null)
     """
 }
 

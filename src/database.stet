@@ -243,5 +243,53 @@ pub Migrations is db.Schema {
             and signature.signed_at <= new.departed_at)
         """,
     ),
+
+    // A signature that's taken back keeps its row, so a seat may have many, of which one stands.
+    // An older build would count them all.
+    //
+    // Keep this the only index on `release_id`. Of two who sign a seat at once, Postgres only has
+    // the loser start again if they read the signatures through the index that refuses theirs.
+    db.step(
+      "add_signature_withdrawal",
+      """
+        alter table signature add withdrawn_at timestamptz, drop constraint signature_pkey;
+        create unique index one_signature_stands_per_seat
+          on signature (release_id, (case when withdrawn_at is null then seat end))
+          include (withdrawn_at)
+        """,
+    ).block_rollback(),
+    db_rules.on_update(
+      "signature_is_only_withdrawn",
+      "signature",
+      """
+        old.withdrawn_at is null and new.withdrawn_at is not null
+        and new.release_id = old.release_id and new.seat = old.seat
+        and new.signer_id = old.signer_id and new.signed_at = old.signed_at
+        """,
+    ),
+    db_rules.on_update(
+      "withdrawn_from_version_in_use",
+      "signature",
+      """
+        exists (
+          select 1 from release join flight on flight.id = release.flight_id
+          where release.id = new.release_id and release.version = flight.version
+            and flight.state = 'scheduled')
+        """,
+    ),
+    db_rules.on_update(
+      "departed_on_standing_signatures",
+      "flight",
+      """
+        new.state <> 'departed' or 2 = (
+          select count(*) from release join signature on signature.release_id = release.id
+          where release.flight_id = new.id and release.version = new.version
+            and signature.signed_at <= new.departed_at and signature.withdrawn_at is null)
+        """,
+    ),
+
+    // The last three rules take the place of these.
+    db_rules.drop("signature_is_final"),
+    db_rules.drop("departed_after_both_signed"),
   ]
 }

@@ -29,7 +29,7 @@ test "what's on record can't be changed or deleted" {
 
     expect outcome("update release set alternate = 'KSJC'").contains("release_is_final")
     expect outcome("update fuel_component set name = name || '_2'").contains("component_is_final")
-    expect outcome("update signature set signed_at = now()").contains("signature_is_final")
+    expect outcome("update signature set signed_at = now()").contains("signature_is_only_withdrawn")
     expect outcome("delete from signature").contains("signature_is_kept")
     expect outcome("update weather_report set report = ''").contains("weather_report_is_final")
     expect outcome("delete from weather_report").contains("weather_report_is_kept")
@@ -160,12 +160,12 @@ test "a departure needs both signatures on the latest version by its time, and i
     (dee, cal, flight) = released_flight()
     _ = dee.post_draft(flight, draft(1).replace("OED", "LMT"))
     for signer in [dee, cal] {
-      expect depart_directly().contains("departed_after_both_signed")
+      expect depart_directly().contains("departed_on_standing_signatures")
       wait(1h)
       expect signer.sign(flight, 2).status() == 201
     }
 
-    expect depart_directly(ago: 1m).contains("departed_after_both_signed")
+    expect depart_directly(ago: 1m).contains("departed_on_standing_signatures")
     expect depart_directly(ago: -1m).contains("departure_is_not_foretold")
     expect outcome("update flight set state = 'departed'").contains("departed_with_a_record")
     expect depart_directly() == "saved"
@@ -180,6 +180,69 @@ test "a departure needs both signatures on the latest version by its time, and i
       values ('ST2', {cal.id}, now(), 'departed', now(), array[1], {cal.id}, now())
       """)
       .contains("new_flight_is_scheduled")
+  })
+}
+
+fn withdraw_directly(seat: Str) -> Text {
+  outcome("update signature set withdrawn_at = now() where seat = {seat} and withdrawn_at is null")
+}
+
+test "a signature is withdrawn once and for all, and keeps who gave it and when" {
+  with_server(() => {
+    (dee, cal, _) = released_flight()
+    _ = dee.post_draft(dee.add_flight(cal), draft(0))
+    for refused in [
+      outcome("update signature set withdrawn_at = now(), release_id = 2"),
+      outcome("update signature set withdrawn_at = now(), seat = 'captain'"),
+      outcome("update signature set withdrawn_at = now(), signer_id = 1"),
+      outcome("update signature set withdrawn_at = now(), signed_at = now() - {1h}"),
+    ] {
+      expect refused.contains("signature_is_only_withdrawn")
+    }
+
+    expect withdraw_directly("captain") == "saved"
+    for refused in [
+      outcome("update signature set withdrawn_at = null where seat = 'captain'"),
+      outcome("update signature set withdrawn_at = now() + {1h} where seat = 'captain'"),
+    ] {
+      expect refused.contains("signature_is_only_withdrawn")
+    }
+
+    expect outcome("delete from signature where seat = 'captain'").contains("signature_is_kept")
+  })
+}
+
+test "a withdrawn signature frees its seat, and doesn't count for a release or a departure" {
+  with_server(() => {
+    (_, cal, flight) = released_flight()
+    sue = hire("sue", "supervisor")
+    for count in 1..=2 {
+      expect sign_directly(1, "captain", cal.id).contains("one_signature_stands_per_seat")
+      expect withdraw_directly("captain") == "saved"
+
+      shown = cal.release(flight, 1)
+      expect shown.int_at("signatures.size") == 1 and shown.int_at("withdrawals.size") == count
+      expect sue.board().json_at("items.0.is_released") == "false"
+      expect depart_directly().contains("departed_on_standing_signatures")
+      expect sign_directly(1, "captain", cal.id) == "saved"
+    }
+
+    expect depart_directly() == "saved"
+  })
+}
+
+test "a signature can't be withdrawn from an old version, or a departed or canceled flight" {
+  ending = each(0..3)
+  with_server(() => {
+    (dee, _, flight) = released_flight()
+    ended = match ending {
+      0 => dee.post_draft(flight, draft(1).replace("OED", "LMT"))
+      1 => dee.depart(flight, 1)
+      else => dee.cancel(flight)
+    }
+
+    expect ended.status() == 201
+    expect withdraw_directly("captain").contains("withdrawn_from_version_in_use")
   })
 }
 
@@ -230,5 +293,26 @@ test "a version from the first release can still be read, and can't be given mor
     expect outcome("insert into fuel_component values (9, 'late', 0)")
       .contains("fuel_comes_with_its_release")
     expect hire("sue", "supervisor").release(1, 1).json_at("fuel.components") == `{"trip":70}`
+  })
+}
+
+test "a signature from the first release still stands, and can be withdrawn" {
+  rows: Sql = """
+    with hired as (insert into account values (8, 'dee', 'dispatcher'), (9, 'cal', 'captain')),
+    reported as (insert into weather_report values (1, 'KSEA', 'CAVOK', now() + '1 day', 8, now())),
+    scheduled as (insert into flight values (1, 'ST1', 9, now() + '1 day', 1)),
+    drafted as (
+      insert into release
+      values (9, 1, 1, 9, now() + '1 day', 'KSEA', array['OED'], 'KSEA', 'KSEA', 70, 8, now())),
+    fueled as (insert into fuel_component values (9, 'trip', 70))
+    insert into signature values (9, 'dispatcher', 8, now()), (9, 'captain', 9, now())
+    """
+
+  test_db.run(main.main, Migrations.steps[..first_release_steps], inserts: [rows], () => {
+    sue = hire("sue", "supervisor")
+    shown = sue.release(1, 1)
+    expect shown.text_at("status") == "released" and shown.json_at("withdrawals") == "[]"
+    expect withdraw_directly("captain") == "saved"
+    expect sue.release(1, 1).int_at("withdrawals.0.signer_id") == 9
   })
 }

@@ -7,8 +7,8 @@
 // 2. Someone signs on bad weather. `signing.sign` refuses, and so does `signed_on_valid_weather`.
 //    A signature and a report both lock the airport, so neither can overtake the other.
 // 3. A signature outlives a change. It belongs to one version, and both writes lock the flight.
-// 4. The record is altered. The database refuses to update or delete a version or a signature, or
-//    to add fuel to a version that's on record.
+// 4. The record is altered. The database refuses to update or delete a version or an old version's
+//    signature, or to add fuel to a version that's on record.
 // 5. The wrong person signs. A captain only reaches their own flights, `signing.sign` refuses any
 //    other, and so does `signer_has_the_seat`.
 // 6. The supervisor isn't told of a blocker, or loses sight of a late flight. `blocking.blockers`
@@ -22,7 +22,7 @@
 //    `blocking.blockers` is empty just when both seats have signed, whatever the weather,
 //    unless the flight is canceled.
 // 10. A flight leaves unsigned, or is both departed and canceled. `departing.depart` refuses, and
-//    so does `departed_after_both_signed`. A flight has one state, and each write locks it.
+//    so does `departed_on_standing_signatures`. A flight has one state, and each write locks it.
 // 11. A departed or canceled flight is altered. Each write calls `flights.check_still_scheduled`,
 //    and the database's `only_scheduled_flight_…` rules refuse too. A departure locks its airports,
 //    and keeps its reports by id.

@@ -204,7 +204,8 @@ fn Flight.shown_version(self, number: Int) -> Text {
   object(
     "\"id\":{version.stamp.id},\"flight_id\":{@id},\"version\":{number},\"status\":\"{status}\","
       + "{version.schedule.members()},{version.plan.members()},\"drafted_by\":{version.by.id},"
-      + "\"drafted_at\":\"{version.stamp.at}\",\"signatures\":{array(signatures)}"
+      + "\"drafted_at\":\"{version.stamp.at}\",\"signatures\":{array(signatures)},"
+      + "\"withdrawals\":[]"
   )
 }
 

@@ -10,7 +10,7 @@ import server/verbs { Verbs }
 import ./access { Dispatcher, Login, Releases, User }
 import ./flights { Flight }
 import ./rules/fuel { Components, Fuel, TotalKg }
-import ./rules/release { Route, Seat, Terms }
+import ./rules/release { Route, Seat, Terms, Withdrawal }
 import ./rules/states { State }
 import ./rules/weather { Airport }
 import ./times
@@ -39,6 +39,7 @@ data Version is Json {
   drafted_by: Int,
   drafted_at: Moment,
   signatures: List<ShownSignature>,
+  withdrawals: List<Withdrawal>,
 }
 
 // These two are part of the row that `id` names.
@@ -79,7 +80,7 @@ fn view(stored: Stored, latest_version: Int, state: State) -> Version {
       and listed.is_void == not stands
   }
 
-  Stored { id, flight_id, drafted_by, drafted_at, release: shown } = stored
+  Stored { id, flight_id, drafted_by, drafted_at, release: shown, withdrawals } = stored
   Terms { captain_id, departs_at, route, alternate, fuel } = shown.terms
   status: Status = if shown.version != latest_version {
     :superseded
@@ -109,6 +110,7 @@ fn view(stored: Stored, latest_version: Int, state: State) -> Version {
       signed_at: signature.signed_at,
       is_void: status is :superseded | :canceled,
     }),
+    withdrawals,
   }
 }
 

@@ -7,7 +7,7 @@ import server/row_ids { Id }
 import ./access { Cosigner, Dispatcher, Releases, User }
 import ./flights { Flight, Locked }
 import ./rules/fuel { ComponentName, Components, Fuel, Kg, TotalKg }
-import ./rules/release { Release, Route, Signature, Terms, Waypoints }
+import ./rules/release { Release, Route, Signature, Terms, Waypoints, Withdrawal }
 import ./rules/weather { Airport }
 import ./times
 
@@ -17,6 +17,7 @@ pub data Stored {
   drafted_by: Int,
   drafted_at: Moment,
   release: Release,
+  withdrawals: List<Withdrawal>,
 }
 
 data ReleaseRow is Row {
@@ -36,7 +37,7 @@ data ReleaseRow is Row {
 
 data Component is Row { name: ComponentName, kg: Kg }
 data ComponentRow is Row { release_id: Int, component: Component }
-data SignatureRow is Row { release_id: Int, signature: Signature }
+data SignatureRow is Row { release_id: Int, signature: Signature, withdrawn_at: Moment? }
 
 pub fn find(edit tx: Tx, user: User, flight: Flight, version: Int) -> Stored? {
   rows = tx.all<ReleaseRow>(
@@ -84,9 +85,11 @@ fn with_parts(edit tx: Tx, user: User, rows: [ReleaseRow]) -> List<Stored> {
     "select * from {access.fuel(user)} where release_id = any({ids}) order by name"
   ).group_by(part => part.release_id)
 
-  signatures = tx.all<SignatureRow>(
-    "select * from {access.signatures(user)} where release_id = any({ids}) order by signed_at, seat"
-  ).group_by(part => part.release_id)
+  signatures = tx.all<SignatureRow>("""
+    select * from {access.signatures(user)} where release_id = any({ids})
+    order by withdrawn_at, signed_at, seat
+    """)
+    .group_by(part => part.release_id)
 
   rows.map(found => {
     id = found.id.value
@@ -114,8 +117,9 @@ fn assemble(found: ReleaseRow, components: [ComponentRow], signed: [SignatureRow
     release: Release {
       version: found.version,
       terms,
-      signatures: signed.map(part => part.signature),
+      signatures: signed.filter(part => part.withdrawn_at is none).map(part => part.signature),
     },
+    withdrawals: signed.filter_map(part => part.signature.withdrawn(try part.withdrawn_at)),
   }
 }
 

@@ -37,6 +37,13 @@ pub Seat is Row
 
 pub data Signature is Json, Row { seat: Seat, signer_id: Int, signed_at: Moment }
 
+// A signature that its signer took back. It's no part of a `Release`, so no rule can count it.
+pub data Withdrawal is Json { seat: Seat, signer_id: Int, signed_at: Moment, withdrawn_at: Moment }
+
+pub fn Signature.withdrawn(self, withdrawn_at: Moment) -> Withdrawal {
+  Withdrawal { seat: @seat, signer_id: @signer_id, signed_at: @signed_at, withdrawn_at }
+}
+
 // A signature belongs to one version, and only counts while that is its flight's latest. So there's
 // no step that voids one, which a signer could slip past.
 pub data Release { version: Int, terms: Terms, signatures: List<Signature> }
