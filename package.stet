@@ -8,6 +8,7 @@ limits src/main.stet
   // One file says which rows a statement can reach. Plain SQL can reach any (stet doc POSTGRES).
   only src/access may use server/tables
   only src/versions may use src/access.releases_to_draft, src/access.fuel_to_draft, src/access.signatures_to_add
+  only src/versions may use src/access.signatures_to_withdraw
   nobody may use db.unchecked
 
   // Servers' clocks may disagree, so the desk goes by the database's, which is src/times.now.

@@ -266,3 +266,14 @@ pub fn signatures(user: User) -> sql.Rows<Signatures> {
 pub fn signatures_to_add(cosigner: Cosigner, release_id: Id<Releases>) -> sql.Writable<Signatures> {
   Signatures.under(releases_of(cosigner.user).as_parents()).writable().under_parent(release_id)
 }
+
+// A cosigner reaches only the signatures that they gave.
+pub fn signatures_to_withdraw(
+  cosigner: Cosigner,
+  release_id: Id<Releases>,
+) -> sql.Writable<Signatures> {
+  Signatures.under(releases_of(cosigner.user).as_parents())
+    .writable()
+    .under_parent(release_id)
+    .where("signer_id = {cosigner.user.id}")
+}

@@ -22,6 +22,8 @@ fn set_up_captain(name: Str) -> Customer {
     _ = captain.sign(flight, 1)
     _ = dee.post_draft(flight, draft(1).replace("OED", "LMT"))
     _ = dee.sign(flight, 2)
+    _ = captain.sign(flight, 2)
+    _ = captain.withdraw(flight, 2)
   }
 
   _ = dee.cancel(dee.add_flight(captain))
@@ -73,6 +75,7 @@ test "a captain can't tell what another's release says, or whether it's signed" 
     for version in 0..=3 {
       _ = kim.release(flight, version)
       _ = kim.sign(flight, version)
+      _ = kim.withdraw(flight, version)
       _ = kim.depart(flight, version)
     }
 

@@ -114,6 +114,10 @@ pub fn Person.sign(self, flight: Int, version: Int) -> Reply {
   @client.post("/flights/{flight}/releases/{version}/signatures", "")
 }
 
+pub fn Person.withdraw(self, flight: Int, version: Int) -> Reply {
+  @client.post("/flights/{flight}/releases/{version}/withdrawals", "")
+}
+
 // It lasts for two days, at the airports of `draft`.
 pub fn enter_lasting_weather(dispatcher: Person) {
   for airport in ["KSEA", "KSFO", "KOAK"] {

@@ -18,14 +18,19 @@
 //    ADMIN_TOKEN, and `access.hold_token` asks again in each write's transaction.
 // 8. A released flight hides its lapsed weather. `blocking.warnings` is exact, and it's worked out
 //    for each reply, so can't go stale. model.tests checks that the list picks the same flights.
-// 9. Weather alters a release. Only drafting, rescheduling and signing may write one, and
-//    `blocking.blockers` is empty just when both seats have signed, whatever the weather,
-//    unless the flight is canceled.
+// 9. Weather alters a release. Only drafting, rescheduling, signing and taking a signature back may
+//    write one, and `blocking.blockers` is empty just when both seats have signed, whatever the
+//    weather, unless the flight is canceled.
 // 10. A flight leaves unsigned, or is both departed and canceled. `departing.depart` refuses, and
 //    so does `departed_on_standing_signatures`. A flight has one state, and each write locks it.
 // 11. A departed or canceled flight is altered. Each write calls `flights.check_still_scheduled`,
 //    and the database's `only_scheduled_flight_…` rules refuse too. A departure locks its airports,
 //    and keeps its reports by id.
+// 12. Someone takes back another's signature. `withdrawing.withdraw` refuses, and
+//    `access.signatures_to_withdraw` only reaches their own.
+// 13. A withdrawn signature counts, or is forgotten. `versions.assemble` keeps it out of the
+//    `Release` that the rules see, and `departed_on_standing_signatures` doesn't count it. Its row
+//    stays, and `signature_is_only_withdrawn` lets nothing else in it change.
 
 import cores
 import keys
@@ -49,6 +54,7 @@ import ./releases
 import ./flights
 import ./reports
 import ./times
+import ./withdrawals
 
 // A signature is only saved as the rule for signing gave it, for that version and for the caller.
 claim before versions.add_signature(_, cosigner, stored, signature) inside db.change {
@@ -123,6 +129,7 @@ claim never uses Db.write except [
   rescheduling.reschedule,
   versions.add,
   versions.add_signature,
+  versions.withdraw_signature,
 ]
 
 fn add_routes(edit router: http.Router<Login>) {
@@ -131,6 +138,7 @@ fn add_routes(edit router: http.Router<Login>) {
   flights.add_routes(edit router)
   releases.add_routes(edit router)
   signatures.add_routes(edit router)
+  withdrawals.add_routes(edit router)
   rescheduling.add_routes(edit router)
   departures.add_routes(edit router)
   cancellations.add_routes(edit router)

@@ -1,4 +1,4 @@
-// Loads and saves the versions of a release, and their signatures. Both are only ever added.
+// Loads and saves the versions of a release, and their signatures. Neither is ever removed.
 import error
 import sql { Row }
 import server/db { Page, Tx }
@@ -147,4 +147,12 @@ pub fn add(edit tx: Tx, dispatcher: Dispatcher, locked: Locked, next: Release) {
 
 pub fn add_signature(edit tx: Tx, cosigner: Cosigner, stored: Stored, signature: Signature) {
   tx.insert(access.signatures_to_add(cosigner, stored.id), signature)
+}
+
+pub fn withdraw_signature(edit tx: Tx, cosigner: Cosigner, stored: Stored, withdrawal: Withdrawal) {
+  tx.must_change("""
+    update {access.signatures_to_withdraw(cosigner, stored.id)}
+    set withdrawn_at = {withdrawal.withdrawn_at}
+    where seat = {withdrawal.seat} and withdrawn_at is null
+    """)
 }
