@@ -54,6 +54,7 @@ data Schedule { captain: Who, departs: Int }
 // The server chooses these, so they're noted when it first shows them, and mustn't change later.
 data Stamp { id: Int = 0, at: Text = "" }
 data Signed { by: Who, hour: Int, at: Text = "" }
+data TakenBack { signed: Signed, at: Text = "" }
 
 data Version {
   plan: Plan,
@@ -61,6 +62,7 @@ data Version {
   by: Who,
   stamp: Stamp = Stamp {},
   signed: List<Signed> = [],
+  taken_back: List<TakenBack> = [],
 }
 
 // A departure and a cancellation are kept as they should be shown.
@@ -112,7 +114,7 @@ fn World.weather_by(self, hour: Int, plan: Plan) -> List<Text> {
   found
 }
 
-// This and the next three return what the server should answer.
+// This and the next four return what the server should answer.
 fn Flight.draft(edit self, world: World, by: Who, based_on: Int, plan: Plan) -> Text {
   if plan.load == :short { return "400 fuel_mismatch" }
   if plan.alternate == plan.destination { return "400 bad_alternate" }
@@ -145,6 +147,17 @@ fn Flight.sign(edit self, world: World, by: Who, version: Int) -> Text {
   if latest.has_signed(by.seat) { return "409 already_signed" }
   if world.bad_weather(latest.plan).first() is some((reason, _)) { return "409 {reason}" }
   latest.signed.push(Signed { by, hour: world.hour })
+  "201"
+}
+
+fn Flight.withdraw(edit self, by: Who, version: Int) -> Text {
+  if version < 1 or (by.seat == "captain" and by != @schedule.captain) { return "404" }
+  if @is_final() { return "409 {@state()}" }
+  own = @versions[version - 1].signed.find_where(signed => signed.by == by)
+    else return "409 not_signed"
+  if version != @versions.size { return "409 superseded" }
+  edit latest = @versions[version - 1]
+  latest.taken_back.push(TakenBack { signed: latest.signed.remove(own) })
   "201"
 }
 
@@ -201,11 +214,16 @@ fn Flight.shown_version(self, number: Int) -> Text {
     signer.put("signed_at", signed.at).put("is_void", is_void).finish()
   })
 
+  withdrawals = version.taken_back.map(taken => {
+    signer = json.object().put("seat", taken.signed.by.seat).put("signer_id", taken.signed.by.id)
+    signer.put("signed_at", taken.signed.at).put("withdrawn_at", taken.at).finish()
+  })
+
   object(
     "\"id\":{version.stamp.id},\"flight_id\":{@id},\"version\":{number},\"status\":\"{status}\","
       + "{version.schedule.members()},{version.plan.members()},\"drafted_by\":{version.by.id},"
       + "\"drafted_at\":\"{version.stamp.at}\",\"signatures\":{array(signatures)},"
-      + "\"withdrawals\":[]"
+      + "\"withdrawals\":{array(withdrawals)}"
   )
 }
 
@@ -281,6 +299,8 @@ type Step =
   | sign(Which, Who)
   | sign_previous(Which, Who)
   | cosign(Which)
+  | withdraw(Which, Who)
+  | withdraw_previous(Which, Who)
   | depart(Which, Who)
   | depart_previous(Which)
   | depart_hours_ago(Which, Hours)
@@ -333,6 +353,17 @@ fn Game.sign(edit self, which: Which, by: Who, behind: Int = 0) {
   if reply.status() == 201 {
     edit signed = flight.versions[version - 1].signed
     signed[signed.size - 1].at = @world.this_hour(reply.text_at("signed_at"))
+  }
+}
+
+fn Game.withdraw(edit self, which: Which, by: Who, behind: Int = 0) {
+  edit flight = @flights[Int(which)]
+  version = flight.versions.size - behind
+  reply = @people[Int(by)].withdraw(flight.id, version)
+  expect answer(reply) == flight.withdraw(by, version)
+  if reply.status() == 201 {
+    edit taken_back = flight.versions[version - 1].taken_back
+    taken_back[taken_back.size - 1].at = @world.this_hour(reply.text_at("withdrawn_at"))
   }
 }
 
@@ -407,6 +438,8 @@ fn Game.play(edit self, step: Step) {
       captain = @flights[Int(which)].schedule.captain
       for by in [captain, :dee] { @sign(which, by) }
     }
+    :withdraw(which, by) => @withdraw(which, by)
+    :withdraw_previous(which, by) => @withdraw(which, by, behind: 1)
     :depart(which, by) => @depart(which, by)
     :depart_previous(which) => @depart(which, :dee, behind: 1)
     :depart_hours_ago(which, hours) => @depart(which, :don, stated: @world.hour - hours)
@@ -592,5 +625,38 @@ test "the server agrees with the model as flights leave or are canceled, and aft
     :change(:third, :via(:direct)),
     :depart(:second, :kim),
     :wait_most_of_a_day,
+  ])
+}
+
+test "the server agrees with the model as signatures are taken back and given again" {
+  ending: Step = each(:depart(:first, :kim), :cancel(:first))
+  agree_on([
+    :withdraw(:third, :dee),
+    :cosign(:first),
+    :cosign(:second),
+    :withdraw(:first, :don),
+    :withdraw(:first, :dee),
+    :withdraw(:first, :cal),
+    :cosign(:first),
+    :assign(:first, :kim),
+    :withdraw_previous(:first, :cal),
+    :withdraw_previous(:first, :kim),
+    :withdraw_previous(:first, :dee),
+    :withdraw(:first, :dee),
+    :cosign(:first),
+    :wait_an_hour,
+    :withdraw(:first, :dee),
+    :depart_hours_ago(:first, 1),
+    :sign(:first, :don),
+    :depart_hours_ago(:first, 1),
+    :wait_an_hour,
+    :withdraw(:second, :kim),
+    :sign(:second, :kim),
+    ending,
+    :withdraw(:first, :kim),
+    :withdraw_previous(:first, :dee),
+    :wait_most_of_a_day,
+    :wait_an_hour,
+    :withdraw(:second, :dee),
   ])
 }
