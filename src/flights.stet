@@ -36,6 +36,13 @@ pub fn lock(edit tx: Tx, among: sql.Writable<Flights, sql.Everyone>, id: Int) ->
   Locked { flight: error.found(tx.find_for_update<Flight>(among, id)) }
 }
 
+// A transaction that has waited for the lock still sees the signatures as they were before. Writing
+// the row, even with no change, makes this one start again if it has missed a signature, and does
+// the same to any that are waiting for it.
+pub fn touch(edit tx: Tx, among: sql.Writable<Flights, sql.Everyone>, flight: Flight) {
+  tx.must_change("update {among} set state = state where id = {flight.id}")
+}
+
 // A departure and a cancellation are both final.
 pub fn check_still_scheduled(flight: Flight) {
   claim succeeds == (flight.state == :scheduled)

@@ -124,6 +124,7 @@ claim never uses Db.write except [
   departures.save,
   flights.add_flight,
   flights.lock,
+  flights.touch,
   reports.enter_report,
   reports.hold_airports,
   rescheduling.reschedule,

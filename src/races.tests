@@ -1,5 +1,5 @@
 // Callers who act on one flight at the same time, and a server that fails while they do. One
-// person's writes take turns, so each caller in a race is someone else.
+// person's writes take turns, so those who race are different people, unless a test says so.
 import keys
 import tasks
 import time
@@ -126,7 +126,7 @@ test "a signer waits for a report that's being saved, and goes by it" {
   })
 }
 
-test "a withdrawal isn't answered until a signature that's being saved is on record" {
+test "withdrawing weather isn't answered until a signature that's being saved is on record" {
   with_server(() => {
     (dee, cal, flight) = drafted_flight()
     dee.enter_all_weather()
@@ -213,7 +213,7 @@ test "a flight that's listed for its warning shows it, even if its weather is re
   })
 }
 
-test "if the last signature races a withdrawal, the supervisor sees a blocker or a warning" {
+test "if the last signature races an expired report, the supervisor sees a blocker or a warning" {
   set_time_limit(120s)
   signer = each(0..2)
   with_server(() => {
@@ -261,7 +261,7 @@ test "whatever fails, a change and a signature that are retried are each saved o
 // ## Departures and cancellations
 
 // What a dispatcher may do to a released flight, and the state or the version that it leads to.
-table Rival | state: Str  | version: Int | refuses_departure: Str {
+table Rival | state: Str  | version: Int | refuses_others: Str {
   cancel    | "canceled"  | 1            | "409 canceled"
   depart    | "departed"  | 1            | "409 departed"
   reroute   | "scheduled" | 2            | "409 superseded"
@@ -293,7 +293,7 @@ test "of a departure and another write at that instant, one wins and the other i
       expect page.json_at("departure") == departed.body and page.json_at("cancellation") == "null"
     } else {
       expect other.status() == if rival == :move { 200 } else { 201 }
-      expect refusal(departed) == rival.refuses_departure and shown == (rival.state, rival.version)
+      expect refusal(departed) == rival.refuses_others and shown == (rival.state, rival.version)
       expect page.json_at("departure") == if rival == :depart { other.body } else { "null" }
     }
   })
@@ -384,5 +384,99 @@ test "whatever fails, a departure or a cancellation that's retried gets the repl
 
     retried = write.send(writer, flight)
     expect retried.status() == 201 and cal.page(flight).json_at(field) == retried.body
+  })
+}
+
+// ## Taking a signature back
+
+test "of a withdrawal and another write at that instant, the later one goes by the earlier" {
+  set_time_limit(120s)
+  (rival, captain) = (each(Rival.all), each(0..2))
+  with_server(() => {
+    (dee, cal, flight) = released_flight()
+    replies = simulate(only: [], () => tasks.map_index(2, i => {
+      if i == captain { cal.withdraw(flight, 1) } else { rival.send(dee, flight) }
+    }))
+
+    (withdrawn, other, page) = (replies[captain], replies[1 - captain], cal.page(flight))
+    saved = cal.release(flight, 1).json_at("withdrawals")
+    if withdrawn.status() == 201 {
+      expect saved == "[{withdrawn.body}]"
+    } else {
+      expect saved == "[]" and refusal(withdrawn) == rival.refuses_others
+    }
+
+    shown = (page.text_at("flight.state"), page.int_at("flight.version"))
+    if withdrawn.status() == 201 and rival == :depart {
+      expect refusal(other) == "409 not_released" and shown == ("scheduled", 1)
+    } else {
+      expect other.status() == if rival == :move { 200 } else { 201 }
+      expect shown == (rival.state, rival.version)
+    }
+  })
+}
+
+test "whoever waits for a withdrawal that's being saved finds the seat unsigned" {
+  waiter = each(0..3)
+  with_server(() => {
+    (dee, cal, flight) = released_flight()
+    don = hire("don", "dispatcher")
+    _ = tasks.map_index(3, i => {
+      wait(700ms * i)
+      match (i, waiter) {
+        (0, _) => hold_signatures()
+        (1, _) => expect outcome(dee.withdraw(flight, 1)) == "201"
+        (_, 0) => expect outcome(cal.depart(flight, 1)) == "409 not_released"
+        (_, 1) => expect outcome(dee.withdraw(flight, 1)) == "409 not_signed"
+        else => expect outcome(don.sign(flight, 1)) == "201"
+      }
+    })
+
+    expect cal.release(flight, 1).int_at("withdrawals.size") == 1
+  })
+}
+
+test "a withdrawal that waits for its own signature to be saved takes it back" {
+  with_server(() => {
+    (dee, cal, flight) = drafted_flight()
+    dee.enter_all_weather()
+    _ = tasks.map_index(3, i => {
+      wait(700ms * i)
+      match i {
+        0 => hold_signatures()
+        1 => expect outcome(cal.sign(flight, 1)) == "201"
+        else => expect outcome(cal.withdraw(flight, 1)) == "201"
+      }
+    })
+
+    expect cal.release(flight, 1).json_at("signatures") == "[]"
+  })
+}
+
+test "a withdrawal that waits for a change, a departure or a cancellation is then refused" {
+  rival = each(Rival.all)
+  with_server(() => {
+    (dee, cal, flight) = released_flight()
+    _ = tasks.map_index(3, i => {
+      wait(700ms * i)
+      match i {
+        0 => hold_flight_writes()
+        1 => expect rival.send(dee, flight).status() == if rival == :move { 200 } else { 201 }
+        else => expect refusal(cal.withdraw(flight, 1)) == rival.refuses_others
+      }
+    })
+  })
+}
+
+test "whatever fails, a withdrawal that's retried is saved once" {
+  set_time_limit(5m)
+  with_server(() => {
+    (_, cal, flight) = released_flight()
+    retrier = with_key(cal, "once")
+    simulate(() => { _ = retrier.withdraw(flight, 1) })
+
+    retried = retrier.withdraw(flight, 1)
+    expect retried.status() == 201
+    expect cal.release(flight, 1).json_at("withdrawals") == "[{retried.body}]"
   })
 }

@@ -23,6 +23,7 @@ table Write       | by: Writer   | method: Str | path: Str {
   dispatcher_sign | :dispatcher  | "POST"      | "/flights/1/releases/1/signatures"
   captain_sign    | :captain     | "POST"      | "/flights/1/releases/1/signatures"
   depart          | :captain     | "POST"      | "/flights/1/releases/1/departure"
+  withdraw        | :captain     | "POST"      | "/flights/1/releases/1/withdrawals"
 }
 
 fn Write.send(self, client: TestClient) -> Reply {
@@ -41,7 +42,8 @@ fn Write.send(self, client: TestClient) -> Reply {
     :reschedule => json.object().put("departs_at", at("12:30")).finish()
     :draft => draft(1).replace("OED", "LMT")
     :cancel => json.object().put("reason", "No crew").finish()
-    :replace_token | :dispatcher_sign | :captain_sign | :depart => json.object().finish()
+    :replace_token | :dispatcher_sign | :captain_sign | :depart | :withdraw =>
+      json.object().finish()
   }
 
   client.call(@method, @path, body)
@@ -55,7 +57,7 @@ fn Write.success(self) -> Int {
 fn set_up(write: Write) -> (Person, Person) {
   (dee, cal, flight) = drafted_flight()
   dee.enter_all_weather()
-  if write == :depart {
+  if write is :depart | :withdraw {
     for signer in [dee, cal] { expect signer.sign(flight, 1).status() == 201 }
   }
 
@@ -77,7 +79,7 @@ fn Person.replace_token(self, of: Person) {
 fn record() -> List<List<Text?>> {
   test_db.rows("""
     select (select count(*) from weather_report)::text, (select count(*) from release)::text,
-      (select count(*) from signature)::text,
+      (select count(*) from signature)::text, (select count(withdrawn_at) from signature)::text,
       (select string_agg(flight::text, ' ' order by id) from flight)
     """)
 }

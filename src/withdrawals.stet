@@ -16,9 +16,11 @@ pub fn add_routes(edit router: http.Router<Login>) {
 
 fn withdraw(cosigner: Cosigner, edit tx: Tx, id: Int, version: Int) -> Created<Withdrawal> {
   flight = flights.lock(edit tx, access.flights_to_sign(cosigner), id).flight
-  stored = error.found(versions.find(edit tx, cosigner.user, flight, version))
+  if not 1 <= version <= flight.version { fail error.not_found() }
   flights.check_still_scheduled(flight)
+  flights.touch(edit tx, access.flights_to_sign(cosigner), flight)
 
+  stored = error.found(versions.find(edit tx, cosigner.user, flight, version))
   now = times.now(edit tx)
   withdrawal = withdrawing.withdraw(
     stored.release, flight.version, cosigner.user.id, now,
