@@ -109,6 +109,7 @@ claim before versions.add_signature inside db.change {
 
 // These handlers' own claims tie what they save to the request.
 claim never uses versions.add_signature except [signatures.sign]
+claim never uses versions.withdraw_signature except [withdrawals.withdraw]
 claim never uses versions.add except [releases.draft_version, rescheduling.reschedule]
 claim never uses departures.save except [departures.depart]
 claim never uses access.reports_to_enter except [reports.enter_report]

@@ -80,6 +80,9 @@ fn view(stored: Stored, latest_version: Int, state: State) -> Version {
       and listed.is_void == not stands
   }
 
+  // So is every signature that was taken back, whatever became of the version or the flight.
+  claim result.withdrawals == stored.withdrawals
+
   Stored { id, flight_id, drafted_by, drafted_at, release: shown, withdrawals } = stored
   Terms { captain_id, departs_at, route, alternate, fuel } = shown.terms
   status: Status = if shown.version != latest_version {

@@ -98,6 +98,24 @@ fn with_parts(edit tx: Tx, user: User, rows: [ReleaseRow]) -> List<Stored> {
 }
 
 fn assemble(found: ReleaseRow, components: [ComponentRow], signed: [SignatureRow]) -> Stored {
+  // Only a signature that hasn't been taken back can count toward a release.
+  claim every counted in result.release.signatures {
+    any part in signed { part.signature == counted and part.withdrawn_at is none }
+  }
+
+  // None is lost. One that was taken back still says who gave it and when.
+  claim every part in signed {
+    match part.withdrawn_at {
+      none => result.release.signatures.has(part.signature)
+      some(withdrawn_at) => any kept in result.withdrawals {
+        kept.seat == part.signature.seat
+          and kept.signer_id == part.signature.signer_id
+          and kept.signed_at == part.signature.signed_at
+          and kept.withdrawn_at == withdrawn_at
+      }
+    }
+  }
+
   amounts: Components = Map.of(components, part => (part.component.name, part.component.kg))
   terms = Terms {
     captain_id: found.captain_id,

@@ -15,6 +15,35 @@ pub fn add_routes(edit router: http.Router<Login>) {
 }
 
 fn withdraw(cosigner: Cosigner, edit tx: Tx, id: Int, version: Int) -> Created<Withdrawal> {
+  // It's taken from the request's version and flight, which was still scheduled once it was locked.
+  claim before flights.lock(_, _, locked_id) { locked_id == id }
+  claim before versions.withdraw_signature(_, _, taken_from, _) {
+    last flights.lock returned locked
+      and locked.flight.state == :scheduled
+      and last versions.find(_, _, loaded_for, asked) returned some(found)
+      and loaded_for == locked.flight
+      and asked == version
+      and found == taken_from
+  }
+
+  // What's saved is the caller's own signature, on that flight's latest version, as it was given.
+  claim before versions.withdraw_signature(_, caller, taken_from, saved) {
+    last flights.lock returned locked
+      and taken_from.release.version == locked.flight.version
+      and caller == cosigner
+      and saved.signer_id == cosigner.user.id
+      and taken_from.release.signatures.any(given => {
+        given.signer_id == saved.signer_id
+          and given.seat == saved.seat
+          and given.signed_at == saved.signed_at
+      })
+  }
+
+  // Nobody is told that they've taken a signature back unless that withdrawal is saved.
+  claim if succeeds {
+    last versions.withdraw_signature(_, _, _, saved) returned _ and saved == result.value
+  }
+
   flight = flights.lock(edit tx, access.flights_to_sign(cosigner), id).flight
   if not 1 <= version <= flight.version { fail error.not_found() }
   flights.check_still_scheduled(flight)
