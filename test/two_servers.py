@@ -127,7 +127,7 @@ def races(desk):
     assert len(all_pages(desk.supervisor, "/unreleased-flights")) == 120
 
 
-def withdraw_while_signing(turn):
+def withdraw_weather_while_signing(turn):
     """Both sign, one on each server, while a report that has expired is entered for the alternate."""
     desk = Desk()
     alternate = f"W{turn:03}"
@@ -154,10 +154,10 @@ def withdraw_while_signing(turn):
     return len(accepted)
 
 
-def withdrawals():
+def weather_withdrawals():
     with ThreadPoolExecutor(4) as pool:
-        counts = list(pool.map(withdraw_while_signing, range(300)))
-    print("withdrawals that 0, 1 and 2 signed before:", [counts.count(n) for n in range(3)])
+        counts = list(pool.map(withdraw_weather_while_signing, range(300)))
+    print("expired reports that 0, 1 and 2 signed before:", [counts.count(n) for n in range(3)])
 
 
 def largest_draft(based_on):
@@ -265,6 +265,72 @@ def largest_endings(desk):
     assert ok(desk.captain, "GET", canceled)["cancellation"]["reason"] == reason
 
 
+def take_back_in_a_race(turn):
+    """The dispatcher withdraws on one server, as the other takes a departure and a new signature."""
+    desk = Desk()
+    flight = desk.drafted_flight(draft(0))
+    version = f"{flight}/releases/1"
+    given = [ok(token, "POST", f"{version}/signatures") for token in [desk.dispatcher, desk.captain]]
+
+    def send(token, path, server, delay):
+        time.sleep(delay / 1000)
+        status, reply = call(token, "POST", f"{version}/{path}", None, server)
+        assert status in (201, 409), (path, status, reply)
+        return reply.get("code", "saved"), reply
+
+    with ThreadPoolExecutor(3) as pool:
+        sent = [
+            pool.submit(send, desk.dispatcher, "withdrawals", 0, turn % 3),
+            pool.submit(send, desk.planner, "signatures", 1, turn % 5),
+            pool.submit(send, desk.captain, "departure", 1, turn % 7),
+        ]
+
+    codes, (withdrawal, signature, departure) = zip(*(request.result() for request in sent))
+    assert codes in [
+        ("saved", "saved", "saved"),
+        ("saved", "saved", "not_released"),
+        ("saved", "already_signed", "not_released"),
+        ("departed", "already_signed", "saved"),
+        ("departed", "departed", "saved"),
+    ], codes
+
+    is_withdrawn, is_signed_again, has_left = (code == "saved" for code in codes)
+    standing = (given[1:] if is_withdrawn else given) + ([signature] if is_signed_again else [])
+    shown = ok(desk.captain, "GET", version)
+    assert shown["withdrawals"] == ([withdrawal] if is_withdrawn else []), shown
+    assert [s["signer_id"] for s in shown["signatures"]] == [s["signer_id"] for s in standing], shown
+    assert ok(desk.captain, "GET", flight)["departure"] == (departure if has_left else None)
+    if is_signed_again:
+        times = [withdrawal["withdrawn_at"], signature["signed_at"]]
+        times += [departure["departed_at"]] if has_left else []
+        assert times == sorted(times, key=datetime.fromisoformat), times
+    return " ".join(codes)
+
+
+def signature_withdrawals():
+    with ThreadPoolExecutor(4) as pool:
+        counts = Counter(pool.map(take_back_in_a_race, range(105)))
+    print("withdrawal, signature and departure in a race:", dict(counts))
+
+
+def many_withdrawals(desk):
+    """Nothing limits how often a seat is signed and taken back, even on the largest release."""
+    flight = desk.drafted_flight(largest_draft(0))
+    version = f"{flight}/releases/1"
+    ok(desk.dispatcher, "POST", f"{version}/signatures")
+
+    started, made = time.monotonic(), []
+    for _ in range(200):
+        ok(desk.captain, "POST", f"{version}/signatures")
+        made.append(ok(desk.captain, "POST", f"{version}/withdrawals"))
+    print(f"signing and withdrawing {len(made)} times took {time.monotonic() - started:.2f} s")
+
+    assert ok(desk.captain, "GET", version)["withdrawals"] == made
+    listed = all_pages(desk.supervisor, "/unreleased-flights")[-1]
+    assert listed == ok(desk.captain, "GET", flight), listed
+    assert listed["blockers"] == [{"reason": "unsigned", "seat": "captain"}], listed
+
+
 def main():
     servers = []
     try:
@@ -276,10 +342,12 @@ def main():
         for airport in ["KSEA", "KSFO", "KOAK", "KSJC"]:
             desk.enter_weather(airport, "CAVOK")
         races(desk)
-        withdrawals()
+        weather_withdrawals()
         largest_warnings(desk, unsigned=largest_inputs(desk))
         largest_endings(desk)
         departures()
+        signature_withdrawals()
+        many_withdrawals(desk)
     finally:
         for server in servers:
             server.terminate()
