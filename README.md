@@ -4,6 +4,8 @@ An HTTP service on Postgres, where a dispatcher and a captain cosign each flight
 
 **Any change makes a new version and voids both signatures,** whether it's to the route, the alternate, the fuel, the captain or the departure time. The old version stays on record. Weather voids nothing: if it lapses after both have signed, the flight stays released and shows a warning. NOTES.md has the smaller rules.
 
+**A signer can take their own signature back,** from the latest version of a flight that's still scheduled, however late it is and whatever the weather. That seat is then unsigned, so the flight isn't released until it's signed again. No version is made, the other signature stands, and the one that was taken back stays on record.
+
 **A departure or a cancellation is final.** A flight is `scheduled` until someone records that it has `departed` or been `canceled`, and time alone never changes that. From then on, nothing on its record changes, even if it was recorded by mistake. To fly it after all, add a new flight.
 
 Two things to know before you use it:
@@ -12,7 +14,7 @@ Two things to know before you use it:
 
 ## Running it
 
-Build it with `stet release`, which writes the program to out/. It needs Postgres 14 or later, and creates its own tables. Any number of copies can share the database. When you upgrade from a release that had no flight states, stop its servers first: they would show a canceled flight as released, and won't start again. The flights on record become `scheduled`, including those that have flown.
+Build it with `stet release`, which writes the program to out/. It needs Postgres 14 or later, and creates its own tables. Any number of copies can share the database. When you upgrade from a release that couldn't take a signature back, stop its servers first: they would still count such a signature, and won't start again. If it had no flight states either, the flights on record become `scheduled`, including those that have flown.
 
 | Setting | |
 |-|-|
@@ -62,8 +64,9 @@ Send `Authorization: Bearer TOKEN`. *Crew* below means dispatchers, supervisors 
 | `GET /flights/:id` | crew | The `flight`, `is_released`, its `blockers` and `warnings`, and its `departure` and `cancellation`, each null until there is one |
 | `POST /flights/:id/releases` | dispatcher | Drafts the next version. `based_on` is the latest version, or 0 for the first |
 | `GET /flights/:id/releases` | crew | Every version, newest first |
-| `GET /flights/:id/releases/:version` | crew | One version and its signatures. Its `status` is `awaiting_signatures`, `released`, `superseded` or `canceled` |
+| `GET /flights/:id/releases/:version` | crew | One version, with its `signatures` and `withdrawals`. Its `status` is `awaiting_signatures`, `released`, `superseded` or `canceled` |
 | `POST /flights/:id/releases/:version/signatures` | dispatcher, captain | Signs that version, if it's still the latest |
+| `POST /flights/:id/releases/:version/withdrawals` | dispatcher, captain | Takes back the caller's own signature on that version, if it's still the latest |
 | `POST /flights/:id/releases/:version/departure` | dispatcher, captain | Records that the flight left on that version, which has to be the latest and signed by both. It may take a `departed_at`, from the later signature up to now, which is the default |
 | `POST /flights/:id/cancellation` | dispatcher | Cancels a scheduled flight. Takes a `reason` of up to 500 characters |
 | `GET /unreleased-flights` | supervisor | Scheduled flights that aren't released, and are upcoming or less than 24 hours late, soonest first, each as `GET /flights/:id` shows it. `with_warnings=true` also lists the released flights that have a warning |
@@ -72,9 +75,10 @@ Send `Authorization: Bearer TOKEN`. *Crew* below means dispatchers, supervisors 
 - **Lists** have up to 100 `items`. Pass `limit` for fewer, and a page's `next` as `after` for the following page. The two lists of flights take `from` and `until`, for those whose scheduled time is after the first and by the second. By default `from` is now for `/flights`, and 24 hours ago for `/unreleased-flights`.
 - **A blocker's** `reason` is `no_release`, `departure_passed`, `weather_missing` or `weather_expired` with an `airport`, or `unsigned` with a `seat`. A canceled flight's only blocker is `canceled`.
 - **A warning** has the `reason` `weather_expired` and an `airport`. Until it departs or is canceled, however late that is, a released flight has one for each of its airports whose latest report has expired, in the order origin, destination, alternate. Fresh weather clears it. Any other flight's `warnings` is empty.
+- **A withdrawal** has the `seat`, `signer_id`, `signed_at` and `withdrawn_at`. The signature leaves its version's `signatures`, and `withdrawals` lists those that were taken back, oldest first. The seat can be signed again under the usual rules, so a late flight has to be moved first.
 - **A departure** has the `version`, `departed_at`, `recorded_by`, `recorded_at` and `weather`. That's the last report entered at or before `departed_at` for each airport, in the order origin, destination, alternate, even if it had expired. The flight stays released, and `departs_at` stays its scheduled time.
 - **A cancellation** has the `reason`, `recorded_by` and `recorded_at`. The flight is no longer released. Its latest version is `canceled`, with its signatures void.
-- **A refusal** has an `error`, and these have a `code`. 400: `fuel_mismatch`, `bad_alternate`, `not_a_captain`, `in_the_past`, `bad_departure_time`. 403: `wrong_role`. 409: `superseded`, `unchanged`, `already_signed`, `not_released`, `departure_passed`, and `weather_missing` or `weather_expired` with the airport in `field`. A write to a flight that has departed or been canceled gets 409 `departed` or `canceled`, ahead of those 409s and of `in_the_past`.
+- **A refusal** has an `error`, and these have a `code`. 400: `fuel_mismatch`, `bad_alternate`, `not_a_captain`, `in_the_past`, `bad_departure_time`. 403: `wrong_role`. 409: `superseded`, `unchanged`, `already_signed`, `not_signed`, `not_released`, `departure_passed`, and `weather_missing` or `weather_expired` with the airport in `field`. A write to a flight that has departed or been canceled gets 409 `departed` or `canceled`, ahead of those 409s and of `in_the_past`.
 - **To retry a write safely,** send it with an `idempotency-key` header. A repeat gets the first reply, or 409 if that had a token. Replacing a token ignores the key.
 - **Values.** Times are RFC 3339. An airport is 3 or 4 capital letters or digits. Fuel is in whole kilograms, up to 1,000,000, with up to 50 components whose names are in lower case. A route has up to 500 waypoints in capitals, and a report up to 10,000 bytes.
 
@@ -84,39 +88,45 @@ Send `Authorization: Bearer TOKEN`. *Crew* below means dispatchers, supervisors 
 - The fuel in any release that the program builds adds up exactly to its total, and the rule for fuel accepts any that does.
 - The rule for signing gives a signature just when the weather for the origin, the destination and the alternate is there and unexpired, the version asked for is the one that it was given as the latest, the seat is unsigned, the departure time hasn't come, and a captain is the release's own.
 - A signature is only saved if that rule gave it in the same transaction. The rule was given the caller, the version in the request, the release that was loaded as the latest once the request's flight was locked, the weather that was loaded once that release's airports were locked, and a time that was read after those locks. Nobody is told that they've signed unless that signature was sent to be saved.
+- The rule for taking a signature back allows it just when the caller has a signature on that version, and it's the one that the rule was given as the latest.
+- A withdrawal is only saved for the caller's own signature, with its seat and time as they were loaded. It's on the version in the request, which was the latest once the request's flight was locked. The reply is the withdrawal that was sent to be saved.
+- Of the signatures that were loaded for a version, its release has just those that weren't taken back. Each of the others is among its withdrawals, with who gave it and when.
 - A report's time is read after its airport is locked.
 - A version is only saved with no signatures, and as the next after the one that was loaded as its locked flight's latest. Every draft that's accepted makes one. That a new captain or departure time does too isn't proved, but the database checks it.
 - A draft is saved with the route, alternate and fuel that were sent, and only on top of the version that it names. A new captain or departure time leaves those three as they were.
-- The view of a version has the terms and signatures that were loaded for it. Given the flight's state and its latest version's number, it says `released` just when it's that version, both seats have signed and the flight isn't canceled. It shows signatures as void just when the version is an older one or the flight is canceled.
+- The view of a version has the terms, signatures and withdrawals that were loaded for it. Given the flight's state and its latest version's number, it says `released` just when it's that version, both seats have signed and the flight isn't canceled. It shows signatures as void just when the version is an older one or the flight is canceled.
 - Given a flight's state, latest release and weather, its blockers are just those that apply, and there are none only when both seats have signed and it isn't canceled.
 - Given the same, it has a warning for an airport just when both seats have signed, it's still scheduled, and the airport is on the release and its weather has expired. So while it's scheduled, expired weather on a release is always a blocker or a warning, and never both.
 - The rule for departing allows it just when the version asked for is the one that it was given as the latest, both seats have signed, and the time is neither before a signature nor in the future.
 - A departure is only saved if that rule allowed it, for the version in the request and the release that was loaded as the latest once the request's flight was locked. Its weather is what was loaded for that release's airports and its time, once those airports were locked. The reply is the departure that was sent to be saved.
-- No draft, signature, change of captain or time, departure or cancellation is accepted unless the flight was loaded as `scheduled` when it was locked.
+- No draft, signature, withdrawal, change of captain or time, departure or cancellation is accepted unless the flight was loaded as `scheduled` when it was locked.
 - Every write checks a token again first, in the same transaction.
 
-**The proofs stop at SQL.** They show which functions are called, in what order and with what, but not what a statement does. So it's only tested that the locks hold, that loading finds the right rows, that saving writes them, that the second check of a token refuses a replaced one, that a departure gets the last reports entered by its time and keeps them, and that both lists pick the right flights, including by state, late ones and those with warnings. They also take it as given that sign-in found the right person and seat.
+**The proofs stop at SQL.** They show which functions are called, in what order and with what, but not what a statement does. So it's only tested that the locks hold, that loading finds the right rows, that saving writes them, that the second check of a token refuses a replaced one, that a departure gets the last reports entered by its time and keeps them, and that both lists pick the right flights, including by state, late ones, those with warnings and those whose signature was taken back. They also take it as given that sign-in found the right person and seat.
 
 **Checked by the database** at every commit:
 - Fuel adds up.
 - A flight's latest version has its captain and departure time.
 - A new signature is on the latest version, by the right person, and states a time at which the latest weather hadn't expired. The database doesn't check that this time is true.
-- No version, fuel component, signature or report is changed or deleted, and no component is added to a version on record.
-- A flight is never both departed and canceled. A departure's time isn't before either signature on the latest version, or after the time that it states it was recorded.
+- No version, fuel component, signature or report is deleted, and no component is added to a version on record. None is changed either, except that a signature can be marked as taken back, once, on a scheduled flight's latest version. The database doesn't check who did that.
+- Only one signature stands in each seat of a version.
+- A flight is never both departed and canceled. A departure needs two signatures that stand on the latest version. Its time isn't before either, or after the time that it states it was recorded.
 - A departed or canceled flight isn't changed or deleted, and gets no new version or signature.
 - No account's name or role changes, and no flight's number.
 
 **Only tested:**
 - Who may call each route and see each flight, and that replacing a token ends the last one, even for a write that has begun.
 - That no reply to a captain depends on what another captain's release says, or on whether it's signed. Ids are given out in order, so a captain can tell roughly how many other flights and versions there are.
-- Signing at the instant that the release is changed or the weather is withdrawn, and that later signers can't get ahead of a withdrawal.
+- Signing at the instant that the release is changed or the weather is withdrawn, and that later signers can't get ahead of that report.
 - Departing at the instant that the flight is changed or canceled, or a report is entered.
+- Taking a signature back at the instant that the flight departs, is changed or is canceled, or the seat is signed.
+- A withdrawal's time, and the order of a version's `withdrawals`.
 - That the rule for departing is given the request's `departed_at`, and which refusal comes first.
 - That each reply's blockers and warnings are worked out from that flight's own release and weather, and that each airport is warned of once, in order.
 - That weather changes no version or signature on record.
 - That a blank name, flight number, report or reason is refused.
 - That the routes agree on the time when a server's clock is wrong. The compiler keeps them from reading that clock.
 - Retries after crashes and lost replies, and the migrations on existing rows.
-- Agreement with a plain model of three flights, on each answer, every version, departure and cancellation on record, the flights in each state, and the supervisor's list, with and without warnings.
+- Agreement with a plain model of three flights, on each answer, every version, withdrawal, departure and cancellation on record, the flights in each state, and the supervisor's list, with and without warnings.
 
 test/two_servers.py races two real servers, and sends the largest inputs.
