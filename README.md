@@ -84,25 +84,42 @@ Send `Authorization: Bearer TOKEN`. *Crew* below means dispatchers, supervisors 
 
 ## What's proved, and what isn't
 
-**Proved,** for every input:
-- The fuel in any release that the program builds adds up exactly to its total, and the rule for fuel accepts any that does.
-- The rule for signing gives a signature just when the weather for the origin, the destination and the alternate is there and unexpired, the version asked for is the one that it was given as the latest, the seat is unsigned, the departure time hasn't come, and a captain is the release's own.
-- A signature is only saved if that rule gave it in the same transaction. The rule was given the caller, the version in the request, the release that was loaded as the latest once the request's flight was locked, the weather that was loaded once that release's airports were locked, and a time that was read after those locks. Nobody is told that they've signed unless that signature was sent to be saved.
-- The rule for taking a signature back allows it just when the caller has a signature on that version, and it's the one that the rule was given as the latest.
-- A withdrawal is only saved for the caller's own signature, with its seat and time as they were loaded. It's on the version in the request, which was the latest once the request's flight was locked. The reply is the withdrawal that was sent to be saved.
-- Of the signatures that were loaded for a version, its release has just those that weren't taken back. Each of the others is among its withdrawals, with who gave it and when.
-- A report's time is read after its airport is locked.
-- A version is only saved with no signatures, and as the next after the one that was loaded as its locked flight's latest. Every draft that's accepted makes one. That a new captain or departure time does too isn't proved, but the database checks it.
-- A draft is saved with the route, alternate and fuel that were sent, and only on top of the version that it names. A new captain or departure time leaves those three as they were.
-- The view of a version has the terms, signatures and withdrawals that were loaded for it. Given the flight's state and its latest version's number, it says `released` just when it's that version, both seats have signed and the flight isn't canceled. It shows signatures as void just when the version is an older one or the flight is canceled.
-- Given a flight's state, latest release and weather, its blockers are just those that apply, and there are none only when both seats have signed and it isn't canceled.
-- Given the same, it has a warning for an airport just when both seats have signed, it's still scheduled, and the airport is on the release and its weather has expired. So while it's scheduled, expired weather on a release is always a blocker or a warning, and never both.
-- The rule for departing allows it just when the version asked for is the one that it was given as the latest, both seats have signed, and the time is neither before a signature nor in the future.
-- A departure is only saved if that rule allowed it, for the version in the request and the release that was loaded as the latest once the request's flight was locked. Its weather is what was loaded for that release's airports and its time, once those airports were locked. The reply is the departure that was sent to be saved.
-- No draft, signature, withdrawal, change of captain or time, departure or cancellation is accepted unless the flight was loaded as `scheduled` when it was locked.
-- Every write checks a token again first, in the same transaction.
+**Proved,** for every input. These are about what the program decides from what it has loaded, and what it then asks the database to save.
 
-**The proofs stop at SQL.** They show which functions are called, in what order and with what, but not what a statement does. So it's only tested that the locks hold, that loading finds the right rows, that saving writes them, that the second check of a token refuses a replaced one, that a departure gets the last reports entered by its time and keeps them, and that both lists pick the right flights, including by state, late ones, those with warnings and those whose signature was taken back. They also take it as given that sign-in found the right person and seat.
+*Every write*
+- Only a scheduled flight can be drafted, signed, moved, given another captain, recorded as departed or canceled, or have a signature taken back.
+- Before anything is saved, a token is checked again in the same transaction.
+
+*Releases*
+- The fuel on a release adds up exactly to its total, and the check on fuel accepts any that does.
+- An accepted draft makes a new version with the route, alternate and fuel that were sent. It's only accepted if `based_on` is the latest version.
+- A new version has the next number, and no signatures.
+- A new captain or departure time leaves the route, alternate and fuel as they were. That it makes a new version isn't proved, but the database checks it.
+
+*Signing*
+- The rule for signing allows it just when the version is the latest, the seat is unsigned, the departure time hasn't come, and the origin, destination and alternate all have unexpired weather. A captain also has to be the one on the release.
+- No other signature is saved. It's in the caller's name and on the version that they asked for, and the reply is what was saved.
+- A signature goes by what's true once its turn has come. The release is read after the flight is locked, and the weather and the time after the airports are too. A new report also gets its time after its airport is locked.
+
+*Taking a signature back*
+- The rule allows it just when the caller has a signature on that version, and the version is the latest.
+- No other withdrawal is saved. It has the signature's own seat, signer and time, and the reply is what was saved.
+- A signature that was taken back is left out when a version is loaded, so no rule counts it. It's kept among the version's withdrawals, with who gave it and when. Every other signature is counted.
+
+*Departing*
+- The rule for departing allows it just when the version is the latest, both seats have signed, and its time is neither before a signature nor in the future.
+- No other departure is saved, and the reply is what was saved. Its weather is looked up for the release's airports and the time that it left, after those airports are locked.
+
+*What's shown*
+- A version is `released` just when it's the latest, both seats have signed and the flight isn't canceled. Its signatures are void just when it's an older version or the flight is canceled. Its terms, signatures and withdrawals are shown as they were loaded.
+- A flight has just the blockers that apply. It has none just when both seats have signed and it isn't canceled.
+- A flight has a warning for an airport on its release just when it's scheduled, both seats have signed and that airport's weather has expired. So on a scheduled flight, expired weather is always a blocker or a warning, and never both.
+
+**The proofs stop short in four places,** which are only tested:
+- **The database.** That the locks hold, that loading finds the right rows and reads each column into the right field, and that saving writes what it was asked to. This includes which reports a departure gets and keeps, which flights each list picks, and that the second check of a token refuses a replaced one.
+- **Putting a reply together.** That a version's status and a flight's blockers and warnings are worked out from that flight's own state, latest version and weather, at the present time. Also that `is_released` is true just when there are no blockers.
+- **Accepting a good request.** That a route refuses nothing more than its rules do. For example, that a signature can still be taken back from a late flight.
+- **Sign-in.** That it finds the right person and seat.
 
 **Checked by the database** at every commit:
 - Fuel adds up.
@@ -114,15 +131,15 @@ Send `Authorization: Bearer TOKEN`. *Crew* below means dispatchers, supervisors 
 - A departed or canceled flight isn't changed or deleted, and gets no new version or signature.
 - No account's name or role changes, and no flight's number.
 
-**Only tested:**
+**Also only tested:**
 - Who may call each route and see each flight, and that replacing a token ends the last one, even for a write that has begun.
 - That no reply to a captain depends on what another captain's release says, or on whether it's signed. Ids are given out in order, so a captain can tell roughly how many other flights and versions there are.
 - Signing at the instant that the release is changed or the weather is withdrawn, and that later signers can't get ahead of that report.
 - Departing at the instant that the flight is changed or canceled, or a report is entered.
 - Taking a signature back at the instant that the flight departs, is changed or is canceled, or the seat is signed.
 - A withdrawal's time, and the order of a version's `withdrawals`.
-- That the rule for departing is given the request's `departed_at`, and which refusal comes first.
-- That each reply's blockers and warnings are worked out from that flight's own release and weather, and that each airport is warned of once, in order.
+- That a departure uses the `departed_at` that was sent, and which refusal comes first.
+- That each airport is warned of once, in order.
 - That weather changes no version or signature on record.
 - That a blank name, flight number, report or reason is refused.
 - That the routes agree on the time when a server's clock is wrong. The compiler keeps them from reading that clock.
