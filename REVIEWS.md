@@ -1,5 +1,37 @@
 # Reviews
 
+## 2027-01-07, a second look, at 0828637
+
+No code has changed since the review below, so its two bugs and its questions still stand. This one looked elsewhere.
+
+### Bugs, worst first
+
+**1. A retry of a refused request is run afresh, and can release a flight whose captain took their signature back.**
+- Input: a dispatcher has signed. The captain taps twice, which sends a signing with `idempotency-key: k1` and another with `k2`. The first gets 201. The second gets 409 `already_signed`, but say that its reply is lost. The captain takes the signature back, and gets 201. The device then retries `k2`.
+- Right answer: 409 `already_signed` again, with the flight still unreleased. README.md says that "a repeat gets the first reply", and only excepts replies with a token. The last thing that the captain chose to do was to withdraw.
+- What it did: 201 with a new signature, and `is_released` became true. It all took under a second, so this isn't the day-old retry of the review below.
+- A withdrawal does the same, though the ticket says that its retry "gets its first reply". One that had got 409 `not_signed` was retried after the captain signed, and took that signature back. And a signing that had got 409 `weather_expired` was retried after a thunderstorm was reported, and released the flight.
+
+**2. Nobody can take a signature back while the database's tables are published for logical replication.**
+- Input: on Postgres 15, run `create publication audit for table …` with the desk's tables, as one does to feed a warehouse or to move to a newer Postgres. No subscriber is needed. Both sign a flight, and then each tries to withdraw.
+- Right answer: 201, and the flight is unreleased. README.md only asks for Postgres 14 or later, and every other kind of write worked on that database.
+- What it did: 500 `it failed` for both, and the log had Postgres's error 55000. The flight stayed released, and its departure was then accepted. Withdrawals work on the same tables without the publication.
+
+### For the owner to decide
+- **Should a query option that a route doesn't know be refused?** An unknown field in a body gets 400, but one in the query is ignored. `with_warning=true`, without its `s`, got 200 and left out a flight that had a warning. A departure sent with `?departed_at=…` got 201 with the present time and a later weather report, and that's final.
+- **Should a retry of a token's replacement end the token that was just given out?** README.md says that it ignores the key. A repeat with the same key made the captain's new token get 401. An admin who replaces their own token and loses the reply is locked out, since the retry gets 401.
+- **Should the supervisor be told when a flight moves while they're paging?** With four unreleased flights and `limit=2`, the last was moved to the front after page one was read. Neither page had it, though it was unreleased throughout and was now the first to leave.
+
+### What was tried, and held
+- Changes that change nothing: the same time with nanoseconds, an offset or a leap second, an empty `PATCH`, and the same fuel in another order. None voided a signature.
+- A retry of each kind of accepted write after its flight had changed captain and departed, 40 copies of one keyed request at once, and empty, long and non-ASCII keys.
+- Bursts of up to 200 writes, by one person and by 120, with no 5xx. Replacing a token took under 0.1 s while 150 callers wrote with it.
+- A late signer behind up to four waiting reports, 150 times. None got ahead of the report that withdrew the weather.
+- Postgres crashing three times while eight captains signed and withdrew, with retries. The record had just the 1,233 withdrawals that were answered.
+- An upgrade from the first release's build by two servers at once, with its signatures and stored retries. That build then refused to start.
+- A dump and restore, README.md's example and its way to bring back `ADMIN_TOKEN`, and admin tokens with spaces, commas and accents.
+- Each write on a flight, weather reports, and the reads, with 300,000 flights and a million reports loaded by SQL. With every airport recently reported, the slowest took 0.2 s.
+
 ## 2027-01-07, at b7e4010
 
 ### Bugs, worst first
