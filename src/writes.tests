@@ -1,0 +1,74 @@
+// One request of each kind that writes, for the tests of what they all have to do.
+import json
+import server/scenarios { Reply, TestClient }
+import server/test_db
+import ./desk { Person, admin, at, draft, drafted_flight, hire }
+
+pub type Writer = first_admin | admin | dispatcher | captain
+
+pub table Write   | by: Writer   | method: Str | path: Str {
+  first_hire      | :first_admin | "POST"      | "/accounts"
+  hire            | :admin       | "POST"      | "/accounts"
+  replace_token   | :admin       | "POST"      | "/accounts/3/token"
+  enter_weather   | :dispatcher  | "POST"      | "/weather"
+  add_flight      | :dispatcher  | "POST"      | "/flights"
+  reschedule      | :dispatcher  | "PATCH"     | "/flights/1"
+  draft           | :dispatcher  | "POST"      | "/flights/1/releases"
+  cancel          | :dispatcher  | "POST"      | "/flights/1/cancellation"
+  dispatcher_sign | :dispatcher  | "POST"      | "/flights/1/releases/1/signatures"
+  captain_sign    | :captain     | "POST"      | "/flights/1/releases/1/signatures"
+  depart          | :captain     | "POST"      | "/flights/1/releases/1/departure"
+  withdraw        | :captain     | "POST"      | "/flights/1/releases/1/withdrawals"
+}
+
+pub fn Write.send(self, client: TestClient) -> Reply {
+  body = match self {
+    :first_hire | :hire => json.object().put("name", "eve").put("role", "admin").finish()
+    :enter_weather => json.object()
+      .put("airport", "KSEA")
+      .put("report", "NIL")
+      .put("expires_at", at("08:00"))
+      .finish()
+    :add_flight => json.object()
+      .put("number", "ST2")
+      .put("captain_id", 3)
+      .put("departs_at", at("12:00"))
+      .finish()
+    :reschedule => json.object().put("departs_at", at("12:30")).finish()
+    :draft => draft(1).replace("OED", "LMT")
+    :cancel => json.object().put("reason", "No crew").finish()
+    :replace_token | :dispatcher_sign | :captain_sign | :depart | :withdraw =>
+      json.object().finish()
+  }
+
+  client.call(@method, @path, body)
+}
+
+pub fn Write.success(self) -> Int {
+  if @method == "PATCH" { 200 } else { 201 }
+}
+
+// Gets the desk ready to accept this write, and returns who should send it.
+pub fn Write.set_up(self) -> Person {
+  (dee, cal, flight) = drafted_flight()
+  dee.enter_all_weather()
+  if self is :depart | :withdraw {
+    for signer in [dee, cal] { expect signer.sign(flight, 1).status() == 201 }
+  }
+
+  match @by {
+    :first_admin => Person { id: 1, client: admin() }
+    :admin => hire("ada", "admin")
+    :dispatcher => dee
+    :captain => cal
+  }
+}
+
+// What the crew's writes can change.
+pub fn record() -> List<List<Text?>> {
+  test_db.rows("""
+    select (select count(*) from weather_report)::text, (select count(*) from release)::text,
+      (select count(*) from signature)::text, (select count(withdrawn_at) from signature)::text,
+      (select string_agg(flight::text, ' ' order by id) from flight)
+    """)
+}
