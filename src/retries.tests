@@ -1,0 +1,104 @@
+// A write that's sent again with its idempotency key.
+import json
+import keys
+import server/scenarios { Reply, kill, start, wait }
+import ./desk { Person, draft, hire, refusal, with_key, with_server }
+
+with scenarios
+with Keys, keys.KeyChecks = desk.fake_keys()
+
+// The clock starts on the first of the month, so a report that lasts until 1 has expired.
+fn Person.report_until(self, airport: Str, day: Int) -> Reply {
+  report = json.object().put("airport", airport).put("report", "CAVOK")
+  @client.post("/weather", report.put("expires_at", "2027-03-0{day}T09:00:00Z").finish())
+}
+
+// A flight that's due in four days, which a dispatcher has signed on weather that lasts for five.
+fn half_signed_flight() -> (Person, Person, Int) {
+  (dee, cal) = (hire("dee", "dispatcher"), hire("cal", "captain"))
+  new = json.object().put("number", "ST1").put("captain_id", cal.id)
+  flight =
+    dee.client.post("/flights", new.put("departs_at", "2027-03-05T09:00:00Z").finish()).int_at("id")
+  expect dee.post_draft(flight, draft(0)).status() == 201
+  for airport in ["KSEA", "KSFO", "KOAK"] { expect dee.report_until(airport, 6).status() == 201 }
+  expect dee.sign(flight, 1).status() == 201
+  (dee, cal, flight)
+}
+
+fn is_same(retried: Reply, first: Reply) -> Bool {
+  retried.status() == first.status() and retried.body == first.body
+}
+
+test "neither tap of a captain who has since withdrawn signs again, however late it's retried" {
+  with_server(() => {
+    (_, cal, flight) = half_signed_flight()
+    (k1, k2) = (with_key(cal, "k1"), with_key(cal, "k2"))
+    (signed, refused) = (k1.sign(flight, 1), k2.sign(flight, 1))
+    expect signed.status() == 201 and refusal(refused) == "409 already_signed"
+    expect cal.withdraw(flight, 1).status() == 201
+
+    for pause in [0s, 25h, 24h * 400] {
+      wait(pause)
+      if pause == 25h {
+        kill()
+        start([])
+      }
+
+      expect is_same(k2.sign(flight, 1), refused) and is_same(k1.sign(flight, 1), signed)
+      expect cal.page(flight).json_at("is_released") == "false"
+      shown = cal.release(flight, 1)
+      expect shown.int_at("signatures.size") == 1 and shown.int_at("withdrawals.size") == 1
+    }
+  })
+}
+
+test "a withdrawal and a departure that came too early stay refused, and use up their keys" {
+  with_server(() => {
+    (dee, cal, flight) = half_signed_flight()
+    (k1, k2) = (with_key(cal, "k1"), with_key(dee, "k2"))
+    (withdrawn, departed) = (k1.withdraw(flight, 1), k2.depart(flight, 1))
+    expect refusal(withdrawn) == "409 not_signed" and refusal(departed) == "409 not_released"
+    expect cal.sign(flight, 1).status() == 201
+
+    expect is_same(k1.withdraw(flight, 1), withdrawn) and is_same(k2.depart(flight, 1), departed)
+    page = cal.page(flight)
+    expect page.json_at("is_released") == "true" and page.text_at("flight.state") == "scheduled"
+
+    expect refusal(k1.sign(flight, 1)) == "409 key_reused"
+    expect with_key(cal, "k3").withdraw(flight, 1).status() == 201
+  })
+}
+
+test "a signing stays refused once there's fresh weather, or the version that it named" {
+  with_server(() => {
+    (dee, cal, flight) = half_signed_flight()
+    (k1, k2) = (with_key(cal, "k1"), with_key(cal, "k2"))
+    expect dee.report_until("KSFO", 1).status() == 201
+    expired = k1.sign(flight, 1)
+    expect refusal(expired) == "409 weather_expired" and expired.text_at("field") == "KSFO"
+    expect dee.report_until("KSFO", 6).status() == 201
+    expect is_same(k1.sign(flight, 1), expired)
+    expect cal.page(flight).json_at("is_released") == "false"
+
+    missing = k2.sign(flight, 2)
+    expect missing.status() == 404
+    expect dee.post_draft(flight, draft(1).replace("OED", "LMT")).status() == 201
+    expect is_same(k2.sign(flight, 2), missing)
+    expect cal.release(flight, 2).json_at("signatures") == "[]"
+    expect with_key(cal, "k3").sign(flight, 2).status() == 201
+  })
+}
+
+test "a report that's retried a day later doesn't bring back weather that was withdrawn" {
+  with_server(() => {
+    (dee, cal, flight) = half_signed_flight()
+    k1 = with_key(dee, "k1")
+    (entered, withdrawn) = (k1.report_until("KOAK", 3), dee.report_until("KOAK", 1))
+    expect entered.status() == 201
+
+    wait(25h)
+    expect is_same(k1.report_until("KOAK", 3), entered)
+    expect cal.client.get("/weather/KOAK").body == withdrawn.body
+    expect refusal(cal.sign(flight, 1)) == "409 weather_expired"
+  })
+}

@@ -1,0 +1,92 @@
+// A database from the last release whose idempotency keys expired.
+import keys
+import sql
+import server/scenarios { wait }
+import server/test_db
+import ./database
+import ./desk { Person, refusal, with_key, with_token }
+import ./main
+import ./writes { record }
+
+with scenarios
+with Keys, keys.KeyChecks = desk.fake_keys()
+
+// How many of the migrations that release had.
+const its_steps = 40
+
+// Both have signed a flight, and the captain has then withdrawn.
+const its_record: Sql = """
+  with hired as (
+    insert into account values
+      (2, 'dee', 'dispatcher', sha256('the-token-that-dee-was-given')),
+      (3, 'cal', 'captain', sha256('the-token-that-cal-was-given'))),
+  known as (insert into airport values ('KSEA'), ('KSFO')),
+  reported as (
+    insert into weather_report (airport, report, expires_at, entered_by, entered_at)
+    select code, 'CAVOK', '2099-01-01Z', 2, now() from unnest(array['KSEA', 'KSFO']) as code),
+  scheduled as (insert into flight values (1, 'ST1', 3, '2099-01-01Z', 1)),
+  drafted as (
+    insert into release
+    values (1, 1, 1, 3, '2099-01-01Z', 'KSEA', array['OED'], 'KSFO', 'KSEA', 70, 2, now(), 1)),
+  fueled as (insert into fuel_component values (1, 'trip', 70))
+  insert into signature values (1, 'dispatcher', 2, now(), null), (1, 'captain', 3, now(), now())
+  """
+
+// These are the rows that its build saved for KSEA's report, and for the captain's signing and
+// withdrawal. By the table's default, they last for a day.
+const its_keys: Sql = """
+  insert into acted_once (who, rank, key, sum, status, response)
+  select who, rank, chr(10) || chr(10) || key, decode(sum, 'hex'), 201, decode(response, 'base64')
+  from (values
+    ('2', 1, 'b67fe242cb632cce34802c75c3c8f870e12a2a83acc4e59918893f0cb28a61b7',
+      '0683d56423a7a2c56e4532936fa575da56799853906f62564260cbbb4e340269', '
+      a2VwdDGltFoHl1LygYdBVraiMS2Po97p/7vy15N+hPYSwpItq4GVD/FHelIkMsnSU1pvfBZfrw9RhZro1eCPd3Za
+      TgxjoKgBzJqtnRwuXuf/8LfO9FM7RW46y0CZMzKGs4zKENTWtHmSa1u6vwo+KmInt5PwGHkN44ydoYcwyZ+SAuem
+      LtjCazI0jYBFsWwBtPcDklYvozRbVENbxUnpGJHRKn4v+w9JJzKSj3aF7qHn8QEhrhEKWu7u9opc93fN1yUnc/AK
+      OL26Ou7RQlrmguK97JZM1bP4NVz1nrJLSQyiGiK1VNT6F9c+3UQ29QECECtk8QznoJsRYOdF4bm1PFSWS25rmlWq
+      PgTGYw=='),
+    ('3', 0, '56511db784dffd880cce95ed2ff54b41951cfa56e62a01bbf768b1bae898f85a',
+      'dad0051659c98a779c452302389b7f03d07a6f7a11c6f3158120eeae6e27cdd9', '
+      a2VwdDF/NanyxsIFgFiEPG7Q8GJmJ0KZpymd5ZDQjASgnJI9gUWsBXetzfoOK72S5yLZvM34XC3TDRtPyH5AOoYD
+      nfUcAzVgrgAECVmudT3xuUVR0gWC4RbNt5IQ9cP6GZL0fk9YelFSfsUNyysNmvhC6HuMD599uNT7G4UWLzb5DG4+
+      nI1ZS7zqw/Us9mVaA45jt597UNR5fI17hov8fg=='),
+    ('3', 0, '660597838bad9702a4d03295c5dbe6e21c97aeff39443f7fe8217d0e860091d1',
+      'e01b9007c23f0738c769bda04bffce547ce4b6795e16c01194048a0a983a2d36', '
+      a2VwdDFvJc8GK4q6i76aFmjzq6+KEkLCjoOpJpFciz3zrH0fSmMec3VkkvQLdMEqbyCeDD7LGv03Yy2W63lU7wHm
+      mweNVY0N4GdYtTkkfj2Kz4MpT4Ly8YkR3fpyvs9Np0i7OKvXWOHk+MbkzUyZcj5+6qq/bWkPQ98Lu121kpajSAw2
+      N2DLMA3pGSkNBvTQv2gkA9o97vg7ffSGzd0a17iSXEMgm5kJV9fI+21xf1bDdkc=')
+  ) as saved (who, rank, key, sum, response)
+  """
+
+fn with_upgraded_server(inserts: [Sql], scene: fn(Person, Person)) {
+  test_db.run(main.main, database.Migrations.steps[..its_steps], inserts: inserts, () => {
+    dee = Person { id: 2, client: with_token("dee", "the-token-that-dee-was-given") }
+    cal = Person { id: 3, client: with_token("cal", "the-token-that-cal-was-given") }
+    scene(dee, cal)
+  })
+}
+
+test "a key from before the upgrade gets its first reply, however late" {
+  late = each(0s, 25h, 24h * 400)
+  with_upgraded_server([its_record, its_keys], (dee, cal) => {
+    wait(late)
+    before = record()
+
+    report = `{"airport":"KSEA","report":"CAVOK","expires_at":"2099-01-01T00:00:00Z"}`
+    reported = with_key(dee, "report").client.post("/weather", report)
+    expect reported.status() == 201
+    expect reported.text_at("entered_at") == "2027-01-07T09:02:10.015262Z"
+
+    signed = with_key(cal, "sign").sign(1, 1)
+    expect signed.status() == 201 and signed.text_at("signed_at") == "2027-01-07T09:02:10.058614Z"
+
+    // That release ignored the option, and saved the withdrawal.
+    withdrawn =
+      with_key(cal, "withdraw").client.post("/flights/1/releases/1/withdrawals?why=fog", "")
+    expect withdrawn.status() == 201
+    expect withdrawn.text_at("withdrawn_at") == "2027-01-07T09:02:10.070417Z"
+
+    expect refusal(with_key(cal, "withdraw").sign(1, 1)) == "409 key_reused"
+    expect record() == before
+  })
+}
