@@ -1,9 +1,10 @@
 // Compares the server with a plain model of three flights, which calls none of the server's code.
 // After each step, every flight's whole history and both lists of flights have to match.
+// Each write has an idempotency key, and the model does nothing when one is retried.
 import json
 import keys
-import server/scenarios { Reply, wait }
-import ./desk { Person, hire, refusal, with_server }
+import server/scenarios { Call, Reply, wait }
+import ./desk { Person, hire, refusal, with_key, with_server }
 
 with scenarios
 with Keys, keys.KeyChecks = desk.fake_keys()
@@ -305,10 +306,28 @@ type Step =
   | depart_previous(Which)
   | depart_hours_ago(Which, Hours)
   | cancel(Which)
+  | retry_every_write
   | wait_an_hour
   | wait_most_of_a_day
 
-type Game { people: List<Person>, supervisor: Person, world: World, flights: List<Flight> }
+// Those who write, and each request that they've sent, with its first reply.
+type Crew { people: List<Person>, sent: List<(Call, Reply)> = [] }
+
+fn Crew.send(edit self, by: Who, method: Str, path: Str, body: Str = "") -> Reply {
+  call = with_key(@people[Int(by)], "key-{@sent.size}").client.new_request(method, path, body)
+  reply = call.send()
+  @sent.push((call, reply))
+  reply
+}
+
+fn Crew.retry_every_write(self) {
+  for (call, first) in @sent {
+    retried = call.send()
+    expect (retried.status(), retried.body) == (first.status(), first.body)
+  }
+}
+
+type Game { crew: Crew, supervisor: Person, world: World, flights: List<Flight> }
 
 fn answer(reply: Reply) -> Text {
   if reply.status() is 400 | 409 { refusal(reply) } else { "{reply.status()}" }
@@ -317,7 +336,7 @@ fn answer(reply: Reply) -> Text {
 fn Game.add_flight(edit self, schedule: Schedule) {
   id = @flights.size + 1
   body = object("\"number\":\"ST{id}\",{schedule.members()}")
-  expect @people[0].client.post("/flights", body).int_at("id") == id
+  expect @crew.send(:dee, "POST", "/flights", body).int_at("id") == id
   @flights.push(Flight { id, schedule })
 }
 
@@ -326,7 +345,7 @@ fn Game.change(edit self, which: Which, change: Edit, behind: Int) {
   plan = (flight.versions.last()?.plan else Plan {}).edited(change)
   based_on = flight.versions.size - behind
   body = object("\"based_on\":{based_on},{plan.members()}")
-  reply = @people[Int(Who.dee)].post_draft(flight.id, body)
+  reply = @crew.send(:dee, "POST", "/flights/{flight.id}/releases", body)
   expect answer(reply) == flight.draft(@world, :dee, based_on, plan)
   if reply.status() == 201 {
     flight.stamp_latest(@world, reply)
@@ -338,7 +357,7 @@ fn Game.change(edit self, which: Which, change: Edit, behind: Int) {
 fn Game.reschedule(edit self, which: Which, member: Str, schedule: Schedule) {
   edit flight = @flights[Int(which)]
   before = flight.versions.size
-  reply = @people[Int(Who.don)].client.patch("/flights/{flight.id}", object(member))
+  reply = @crew.send(:don, "PATCH", "/flights/{flight.id}", object(member))
   expect answer(reply) == flight.reschedule(@world, :don, schedule)
   if flight.versions.size > before {
     flight.stamp_latest(@world, @supervisor.release(flight.id, before + 1))
@@ -348,7 +367,7 @@ fn Game.reschedule(edit self, which: Which, member: Str, schedule: Schedule) {
 fn Game.sign(edit self, which: Which, by: Who, behind: Int = 0) {
   edit flight = @flights[Int(which)]
   version = flight.versions.size - behind
-  reply = @people[Int(by)].sign(flight.id, version)
+  reply = @crew.send(by, "POST", "/flights/{flight.id}/releases/{version}/signatures")
   expect answer(reply) == flight.sign(@world, by, version)
   if reply.status() == 201 {
     edit signed = flight.versions[version - 1].signed
@@ -359,7 +378,7 @@ fn Game.sign(edit self, which: Which, by: Who, behind: Int = 0) {
 fn Game.withdraw(edit self, which: Which, by: Who, behind: Int = 0) {
   edit flight = @flights[Int(which)]
   version = flight.versions.size - behind
-  reply = @people[Int(by)].withdraw(flight.id, version)
+  reply = @crew.send(by, "POST", "/flights/{flight.id}/releases/{version}/withdrawals")
   expect answer(reply) == flight.withdraw(by, version)
   if reply.status() == 201 {
     edit taken_back = flight.versions[version - 1].taken_back
@@ -369,14 +388,10 @@ fn Game.withdraw(edit self, which: Which, by: Who, behind: Int = 0) {
 
 fn Game.depart(edit self, which: Which, by: Who, behind: Int = 0, stated: Int? = none) {
   edit flight = @flights[Int(which)]
-  (person, version) = (@people[Int(by)], flight.versions.size - behind)
+  version = flight.versions.size - behind
   stated_at = stated.map(hour => time_text(hour).replace(":00:00", ":30:00"))
-  reply = if stated_at is some(time) {
-    person.depart_at(flight.id, version, time)
-  } else {
-    person.depart(flight.id, version)
-  }
-
+  body = stated_at.map(time => json.object().put("departed_at", time).finish()) else ""
+  reply = @crew.send(by, "POST", "/flights/{flight.id}/releases/{version}/departure", body)
   expect answer(reply) == flight.may_depart(@world, by, version, stated)
   if reply.status() != 201 { return }
 
@@ -392,7 +407,8 @@ fn Game.depart(edit self, which: Which, by: Who, behind: Int = 0, stated: Int? =
 fn Game.cancel(edit self, which: Which) {
   edit flight = @flights[Int(which)]
   reason = "No crew for ST{flight.id}"
-  reply = @people[Int(Who.don)].cancel(flight.id, reason)
+  body = json.object().put("reason", reason).finish()
+  reply = @crew.send(:don, "POST", "/flights/{flight.id}/cancellation", body)
   expect answer(reply) == if flight.is_final() { "409 {flight.state()}" } else { "201" }
   if reply.status() != 201 { return }
 
@@ -428,7 +444,7 @@ fn Game.play(edit self, step: Step) {
       @world.expiries[place] = @world.hour + hours
       report = json.object().put("airport", place.code).put("report", "CAVOK")
       body = report.put("expires_at", time_text(@world.hour + hours)).finish()
-      entered = @people[0].client.post("/weather", body)
+      entered = @crew.send(:dee, "POST", "/weather", body)
       expect entered.status() == 201
       @world.reports.push(Report { place, hour: @world.hour, shown: entered.body })
     }
@@ -444,6 +460,7 @@ fn Game.play(edit self, step: Step) {
     :depart_previous(which) => @depart(which, :dee, behind: 1)
     :depart_hours_ago(which, hours) => @depart(which, :don, stated: @world.hour - hours)
     :cancel(which) => @cancel(which)
+    :retry_every_write => @crew.retry_every_write()
     :wait_an_hour => @wait_hours(1)
     :wait_most_of_a_day => @wait_hours(23)
   }
@@ -479,18 +496,18 @@ fn Game.compare(self) {
       (Who.kim, Who.cal)
     }
 
-    captain = @people[Int(own)].client
+    captain = @crew.people[Int(own)].client
     expect captain.get("/flights/{flight.id}").body == flight.standing(@world)
     expect captain.get("/flights/{flight.id}/releases").json_at("items") == flight.history()
-    expect @people[Int(other)].client.get("/flights/{flight.id}").status() == 404
+    expect @crew.people[Int(other)].client.get("/flights/{flight.id}").status() == 404
   }
 }
 
 // Two flights start with a release that can be signed, and the third with none.
 fn agree_on(steps: [Step]) {
   with_server(() => {
-    people = Who.all.map(who => hire(who.name, who.seat))
-    var game = Game { people, supervisor: hire("sue", "supervisor"), world: World {}, flights: [] }
+    crew = Crew { people: Who.all.map(who => hire(who.name, who.seat)) }
+    var game = Game { crew, supervisor: hire("sue", "supervisor"), world: World {}, flights: [] }
     game.add_flight(Schedule { captain: :cal, departs: 23 })
     game.add_flight(Schedule { captain: :kim, departs: 11 })
     game.add_flight(Schedule { captain: :cal, departs: 11 })
@@ -502,6 +519,10 @@ fn agree_on(steps: [Step]) {
       game.play(step)
       game.compare()
     }
+
+    game.wait_hours(25)
+    game.play(:retry_every_write)
+    game.compare()
   })
 }
 

@@ -3,6 +3,7 @@ import json
 import keys
 import server/scenarios { Reply, kill, start, wait }
 import ./desk { Person, draft, hire, refusal, with_key, with_server }
+import ./writes { Write, whole_record }
 
 with scenarios
 with Keys, keys.KeyChecks = desk.fake_keys()
@@ -100,5 +101,25 @@ test "a report that's retried a day later doesn't bring back weather that was wi
     expect is_same(k1.report_until("KOAK", 3), entered)
     expect cal.client.get("/weather/KOAK").body == withdrawn.body
     expect refusal(cal.sign(flight, 1)) == "409 weather_expired"
+  })
+}
+
+test "no accepted write is done again years later, except for replacing a token" {
+  write = each(Write.all)
+  with_server(() => {
+    client = with_key(write.set_up(), "once").client
+    first = write.send(client)
+    expect first.status() == write.success()
+
+    wait(24h * 365 * 40)
+    before = whole_record()
+    retried = write.send(client)
+    match write {
+      :replace_token => expect retried.status() == 201 and retried.body != first.body
+      :first_hire | :hire => expect refusal(retried) == "409 already_done"
+      else => expect is_same(retried, first)
+    }
+
+    expect (whole_record() == before) == (write != :replace_token)
   })
 }

@@ -1,8 +1,12 @@
 // One request of each kind that writes, for the tests of what they all have to do.
 import json
-import server/scenarios { Reply, TestClient }
+import keys
+import server/scenarios { Reply, TestClient, served_routes }
 import server/test_db
-import ./desk { Person, admin, at, draft, drafted_flight, hire }
+import ./desk { Person, admin, at, draft, drafted_flight, hire, with_server }
+
+with scenarios
+with Keys, keys.KeyChecks = desk.fake_keys()
 
 pub type Writer = first_admin | admin | dispatcher | captain
 
@@ -71,4 +75,24 @@ pub fn record() -> List<List<Text?>> {
       (select count(*) from signature)::text, (select count(withdrawn_at) from signature)::text,
       (select string_agg(flight::text, ' ' order by id) from flight)
     """)
+}
+
+// That, and the accounts.
+pub fn whole_record() -> List<List<Text?>> {
+  record() + test_db.rows("select account::text from account order by id")
+}
+
+test "the table has every route that writes" {
+  with_server(() => {
+    for (method, pattern) in served_routes() {
+      if method is "GET" | "HEAD" { continue }
+      expect Write.all.any(write => write.method == method and fits(write.path, pattern))
+    }
+  })
+}
+
+fn fits(path: Str, pattern: Str) -> Bool {
+  (parts, wanted) = (path.split('/').list(), pattern.split('/').list())
+  parts.size == wanted.size
+    and every i, part in parts { part == wanted[i] or wanted[i].starts_with(":") }
 }
