@@ -17,6 +17,8 @@
 11. Once a flight has departed or been canceled, nothing on its record changes or is added, including the weather that it left on.
 12. Only the person who gave a signature can take it back.
 13. A signature that was taken back never counts toward a release, and the record still shows who gave it and when.
+14. Once a keyed write has been accepted, or refused for what was on record or for the time, its retry never changes the record, however late it comes. Replacing a token is the one exception.
+15. A refused request changes no account, flight, version, signature or report.
 
 ## Other rules
 - The report that was entered last for an airport is its weather, even if an earlier one would have lasted longer. So entering one that has already expired withdraws the weather.
@@ -39,7 +41,8 @@
 - Any dispatcher may plan or sign any flight, including one that another drafted. The two may sign in either order.
 - A version's `withdrawals` are in the order of `withdrawn_at`, whichever was signed first.
 - Someone with no signature to take back gets `not_signed` on an old version too. On a departed or canceled flight they get `departed` or `canceled`, as any write does.
-- A retry of a signature that has since been taken back gets its first reply, and doesn't sign again. Signing again needs a new idempotency key, or none.
+- An idempotency key belongs to its sender's account, and outlasts their token. Keys from before they stopped expiring are kept for good too.
+- `fuel_mismatch` and `bad_alternate` use up their key, like the refusals that depend on the record.
 - The alternate can't be the destination, but it may be the origin.
 - A fuel component may have any name and may be 0 kg. None is compulsory, but the total can't be 0.
 - `with_warnings` is `true` or `false`. Any other value gets 400, including `1`, `TRUE` and an empty one. An empty `state` gets 400 too.

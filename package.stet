@@ -11,5 +11,8 @@ limits src/main.stet
   only src/versions may use src/access.signatures_to_withdraw
   nobody may use db.unchecked
 
+  // The library's own verb forgets a refusal. Nothing on record can refuse a new account.
+  only src/accounts may use verbs.Verbs.change
+
   // Servers' clocks may disagree, so the desk goes by the database's, which is src/times.now.
   only deps/server may use Clock.now

@@ -5,13 +5,13 @@ import server/db { Tx }
 import server/http { Created }
 import server/row
 import server/row_ids
-import server/verbs { Verbs }
 import ./access { Dispatcher, Login, User }
 import ./flights { Flight }
+import ./routes
 import ./times
 
 pub fn add_routes(edit router: http.Router<Login>) {
-  router.change("POST /flights/:id/cancellation", cancel)
+  routes.change(edit router, "POST /flights/:id/cancellation", cancel)
 }
 
 type Reason = Text where not it.is_blank() and it.char_count() <= 500, "must be 1 to 500 characters"

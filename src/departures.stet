@@ -5,16 +5,16 @@ import sql { Row }
 import server/db { Tx }
 import server/http { Created }
 import server/row
-import server/verbs { Verbs }
 import ./access { Cosigner, Login, User }
 import ./flights { Flight }
 import ./reports { Report }
+import ./routes
 import ./rules/departing { Refusal }
 import ./times
 import ./versions
 
 pub fn add_routes(edit router: http.Router<Login>) {
-  router.change("POST /flights/:id/releases/:version/departure", depart)
+  routes.change(edit router, "POST /flights/:id/releases/:version/departure", depart)
 }
 
 data NewDeparture is Json { departed_at: Moment? = none }

@@ -9,11 +9,12 @@ import server/row
 import server/row_ids { Id }
 import server/verbs { Verbs }
 import ./access { Dispatcher, Flights, Login, User }
+import ./routes
 import ./rules/states { State }
 import ./times { Time }
 
 pub fn add_routes(edit router: http.Router<Login>) {
-  router.change("POST /flights", add_flight)
+  routes.change(edit router, "POST /flights", add_flight)
   router.query("GET /flights", list_flights)
 }
 

@@ -31,6 +31,10 @@
 // 13. A withdrawn signature counts, or is forgotten. `versions.assemble` keeps it out of the
 //    `Release` that the rules see, and `departed_on_standing_signatures` doesn't count it. Its row
 //    stays, and `signature_is_only_withdrawn` lets nothing else in it change.
+// 14. A retry is done afresh. `routes.once` saves each reply or refusal with its key, and the
+//    database's `idempotency_key_is_kept` stops that from expiring.
+// 15. A refused request changes something. Its transaction is rolled back, or if it has a key, the
+//    savepoint that its handler ran in.
 
 import cores
 import keys

@@ -245,13 +245,17 @@ test "whatever fails, a change and a signature that are retried are each saved o
     dee.enter_all_weather()
     (drafter, signer) = (with_key(dee, "draft"), with_key(cal, "sign"))
     changed = draft(1).replace("OED", "LMT")
-    simulate(() => {
-      _ = drafter.post_draft(flight, changed)
-      _ = signer.sign(flight, 2)
-    })
-
+    (drafted, signed) =
+      simulate(() => (drafter.post_draft(flight, changed), signer.sign(flight, 2)))
     expect drafter.post_draft(flight, changed).int_at("version") == 2
-    expect signer.sign(flight, 2).status() == 201
+
+    // A signing that came before its version stays refused, and the captain has to sign anew.
+    retried = signer.sign(flight, 2)
+    if signed.end is :status(201 | 404) { expect retried.body == signed.body }
+    if retried.status() != 201 {
+      expect retried.status() == 404 and drafted.end is not :status(201)
+      expect with_key(cal, "anew").sign(flight, 2).status() == 201
+    }
 
     history = cal.client.get("/flights/{flight}/releases")
     expect history.int_at("items.size") == 2 and history.int_at("items.0.signatures.size") == 1
@@ -478,5 +482,44 @@ test "whatever fails, a withdrawal that's retried is saved once" {
     retried = retrier.withdraw(flight, 1)
     expect retried.status() == 201
     expect cal.release(flight, 1).json_at("withdrawals") == "[{retried.body}]"
+  })
+}
+
+// ## Retries
+
+test "whatever fails, a tap that was answered as refused doesn't sign when it's retried" {
+  set_time_limit(5m)
+  with_server(() => {
+    (_, cal, flight) = released_flight()
+    retrier = with_key(cal, "tap")
+    tapped = simulate(() => retrier.sign(flight, 1))
+    if tapped.end is not :status(409) {
+      expect refusal(retrier.sign(flight, 1)) == "409 already_signed"
+    }
+
+    expect cal.withdraw(flight, 1).status() == 201
+    expect refusal(retrier.sign(flight, 1)) == "409 already_signed"
+    expect cal.page(flight).json_at("is_released") == "false"
+  })
+}
+
+test "two copies of a signing get the same reply, even if fresh weather comes between them" {
+  set_time_limit(120s)
+  reporter = each(0..3)
+  with_server(() => {
+    (dee, cal, flight) = drafted_flight()
+    dee.enter_all_weather()
+    expect dee.enter_weather("KOAK", "08:00").status() == 201
+    retrier = with_key(cal, "tap")
+    var replies = simulate(only: [], () => tasks.map_index(3, i => {
+      if i == reporter { dee.enter_weather("KOAK", "13:00") } else { retrier.sign(flight, 1) }
+    }))
+
+    expect replies.remove(reporter).status() == 201
+    first = replies[0]
+    expect outcome(first) == "201" or outcome(first) == "409 weather_expired"
+    expect replies[1].body == first.body and retrier.sign(flight, 1).body == first.body
+    expect cal.release(flight, 1).int_at("signatures.size")
+      == if first.status() == 201 { 1 } else { 0 }
   })
 }

@@ -9,6 +9,7 @@ import server/row_ids { Id }
 import server/verbs { Verbs }
 import ./access { Dispatcher, Login, Releases, User }
 import ./flights { Flight }
+import ./routes
 import ./rules/fuel { Components, Fuel, TotalKg }
 import ./rules/release { Route, Seat, Terms, Withdrawal }
 import ./rules/states { State }
@@ -17,7 +18,7 @@ import ./times
 import ./versions { Stored }
 
 pub fn add_routes(edit router: http.Router<Login>) {
-  router.change("POST /flights/:id/releases", draft_version)
+  routes.change(edit router, "POST /flights/:id/releases", draft_version)
   router.query("GET /flights/:id/releases", list_versions)
   router.query("GET /flights/:id/releases/:version", show_version)
 }

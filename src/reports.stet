@@ -8,11 +8,12 @@ import server/row
 import server/row_ids { Id }
 import server/verbs { Verbs }
 import ./access { Cosigner, Dispatcher, Login, Reports, User }
+import ./routes
 import ./rules/weather { Airport, Expiries }
 import ./times { Time }
 
 pub fn add_routes(edit router: http.Router<Login>) {
-  router.change("POST /weather", enter_report)
+  routes.change(edit router, "POST /weather", enter_report)
   router.query("GET /weather/:airport", show_latest)
 }
 

@@ -4,15 +4,15 @@ import json { Json }
 import server/db { Tx }
 import server/http
 import server/row
-import server/verbs { Verbs }
 import ./access { Dispatcher, Login }
 import ./flights { Flight }
+import ./routes
 import ./rules/release { Terms }
 import ./times { Time }
 import ./versions
 
 pub fn add_routes(edit router: http.Router<Login>) {
-  router.change("PATCH /flights/:id", reschedule)
+  routes.change(edit router, "PATCH /flights/:id", reschedule)
 }
 
 data Schedule is Json { captain_id: Int, departs_at: Time }

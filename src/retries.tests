@@ -2,7 +2,7 @@
 import json
 import keys
 import server/scenarios { Reply, kill, start, wait }
-import ./desk { Person, draft, hire, refusal, with_key, with_server }
+import ./desk { Person, admin, draft, hire, refusal, with_key, with_server, with_token }
 import ./writes { Write, whole_record }
 
 with scenarios
@@ -121,5 +121,37 @@ test "no accepted write is done again years later, except for replacing a token"
     }
 
     expect (whole_record() == before) == (write != :replace_token)
+  })
+}
+
+test "a key is its sender's own, and outlasts their token" {
+  with_server(() => {
+    (dee, cal, flight) = half_signed_flight()
+    refused = with_key(cal, "k1").withdraw(flight, 1)
+    expect refusal(refused) == "409 not_signed"
+    expect with_key(dee, "k1").withdraw(flight, 1).status() == 201
+    expect cal.sign(flight, 1).status() == 201
+
+    token = admin().post("/accounts/{cal.id}/token", "").text_at("token")
+    expect with_key(cal, "k1").withdraw(flight, 1).status() == 401
+    renewed = Person { id: cal.id, client: with_token("cal", token) }
+    expect is_same(with_key(renewed, "k1").withdraw(flight, 1), refused)
+  })
+}
+
+test "a 403 or a malformed request leaves its key free, but can't take one that's been used" {
+  with_server(() => {
+    (dee, cal, flight) = half_signed_flight()
+    (signer, planner) = (with_key(cal, "k1"), with_key(dee, "k1"))
+    expect refusal(signer.cancel(flight)) == "403 wrong_role"
+    expect signer.depart_at(flight, 1, "noon").status() == 400
+    expect signer.sign(flight, 1).status() == 201
+
+    // It's the database that refuses a NUL.
+    for reason in ["", "\u{0}"] { expect planner.cancel(flight, reason).status() == 400 }
+    expect refusal(planner.sign(flight, 1)) == "409 already_signed"
+    for reason in ["", "Fog"] {
+      expect refusal(planner.cancel(flight, reason)) == "409 key_reused"
+    }
   })
 }

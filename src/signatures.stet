@@ -3,17 +3,17 @@ import error
 import json { Json }
 import server/db { Tx }
 import server/http { Created }
-import server/verbs { Verbs }
 import ./access { Cosigner, Login }
 import ./flights
 import ./reports
+import ./routes
 import ./rules/release { Seat }
 import ./rules/signing { Refusal, Signer }
 import ./times
 import ./versions
 
 pub fn add_routes(edit router: http.Router<Login>) {
-  router.change("POST /flights/:id/releases/:version/signatures", sign)
+  routes.change(edit router, "POST /flights/:id/releases/:version/signatures", sign)
 }
 
 // This doesn't say whether the flight is released, since a retry is sent the same reply later.

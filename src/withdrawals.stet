@@ -2,16 +2,16 @@
 import error
 import server/db { Tx }
 import server/http { Created }
-import server/verbs { Verbs }
 import ./access { Cosigner, Login }
 import ./flights
+import ./routes
 import ./rules/release { Withdrawal }
 import ./rules/withdrawing { Refusal }
 import ./times
 import ./versions
 
 pub fn add_routes(edit router: http.Router<Login>) {
-  router.change("POST /flights/:id/releases/:version/withdrawals", withdraw)
+  routes.change(edit router, "POST /flights/:id/releases/:version/withdrawals", withdraw)
 }
 
 fn withdraw(cosigner: Cosigner, edit tx: Tx, id: Int, version: Int) -> Created<Withdrawal> {

@@ -1,0 +1,94 @@
+// The steps of a write, up to its handler. They're those of server/verbs, except that a refusal is
+// kept for its repeats too.
+import error
+import json
+import type_parts
+import server/db { Tx }
+import server/http { Call, Input, Reply, Response }
+import server/marks
+import server/repeats { SavedResponse }
+import server/row_ids
+import server/verbs { Caller, Outcome }
+import ./access { Login }
+
+type Router = http.Router<Login>
+
+// The handler is one transaction. W is its first parameter, and `..A` stands for those that are
+// read from the request.
+pub inline fn change<W: Caller<Login>, A: record of Input, R: Reply + row_ids.Searchable + Outcome of db.Recorded>(
+  edit router: Router,
+  route: Route<http.Writes, W, A>,
+  handler: pure fn(W, edit Tx, ..A) -> R fails error.Error allowing marks.InTx,
+) {
+  from handler
+
+  router.writes(route.planned, before_body: call => admit_early<W>(call), steps: call => {
+    key = repeats.key_sent(call)
+    verbs.change_once<Router, W, A, Response, OldKey>(call, none, :ignored, (caller, tx) => {
+      once(edit tx, call.request, key, same => {
+        handler(caller, edit same, ..call.inputs<A>()).respond()
+      })
+    }) catch OldKey(_) {
+      verbs.change_once<Router, W, A, R, error.Error>(call, key, :optional, (_, _) => {
+        panic("the key has been used")
+      })
+    }
+  })
+}
+
+// An earlier release saved this key through server/verbs, so only that can read its reply.
+type OldKey {}
+
+// Returns the first reply to a request that has this key, and only calls `write` if there's none.
+fn once(
+  edit tx: Tx,
+  request: http.Request,
+  key: repeats.Key?,
+  write: marks.Change<Tx, Response>,
+) -> Response {
+  from write
+
+  if key is none { return write(edit tx) }
+  match tx.claim_key(key) {
+    :first | :lapsed => {}
+    :same(kept) => {
+      saved = kept.text() catch error.Error { cause: :already_done, .. } { fail OldKey {} }
+      first = json.try_decode<SavedResponse>(saved) else panic("it was remembered below")
+      return first.replay()
+    }
+    :different(reused) => fail reused
+    :running => fail repeats.still_running()
+    :unsettled => fail repeats.unsettled()
+  }
+
+  // The savepoint undoes whatever was written before a refusal.
+  response = tx.savepoint(write) catch refusal {
+    if not uses_up_key(refusal) { fail refusal }
+    http.json_errors(request, refusal).with_failure(refusal).as_saved_refusal()
+  }
+
+  tx.remember(json.encode(SavedResponse.of(response)))
+  response
+}
+
+// A 5xx has saved nothing, and a malformed request is refused whatever is on record.
+fn uses_up_key(refusal: error.Error) -> Bool {
+  refusal.status < 500 and http.refusal_of(refusal) is not some(:bad_input | :bad_param)
+}
+
+// Refuses the wrong caller before a large body is read.
+fn admit_early<W: Caller<Login>>(call: Call<W.By>) {
+  _ = W.Tx.by_itself(own => W.admit(call.verified(), call.inputs<W.Given>(), edit own))
+}
+
+// A method and a path, as in "GET /flights/:id". It doesn't compile unless each `:name` is read.
+pub type Route<V, W: Caller<Login>, A> { planned: read http.Planned<V, W.By> }
+
+pub Route<V: http.Verb, W: Caller<Login>, A: record of Input> is FromLiteral<()> {
+  fn plan(pieces: [Str], _known: [type_parts.Nothing?]) -> http.Planned<V, W.By>
+      fails type_parts.Refused {
+    http.plan<V, Login, W.By>(pieces[0], W.checks, http.taken_by<A>, http.taken_by<W.Given>, W.role)
+  }
+
+  fn fill(plan: http.Planned<V, W.By>, .._holes: ()) -> Route<V, W, A> { Route { planned: plan } }
+}
