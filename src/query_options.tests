@@ -1,7 +1,9 @@
 // A route refuses a query option that it doesn't take.
 import keys
-import server/scenarios { Reply, anonymous }
-import ./desk { hire, released_flight, with_server }
+import url
+import server/scenarios { Reply, anonymous, served_routes }
+import ./desk { hire, released_flight, with_key, with_server }
+import ./writes { Write, whole_record }
 
 with scenarios
 with Keys, keys.KeyChecks = desk.fake_keys()
@@ -25,5 +27,62 @@ test "a departure's time in the query is refused, and so is a list's mistyped op
     good = "?with_warnings=true&from=2027-01-01T00:00:00Z&until=2028-01-01T00:00:00Z&limit=1"
     expect sue.board("{good}&after={sue.board(good).text_at("next")}").int_at("items.size") == 1
     expect anonymous().get("/healthz?probe=1").status() == 200
+  })
+}
+
+// As README.md gives them. No other route takes any.
+fn options_of(pattern: Str) -> List<Text> {
+  match pattern {
+    "/accounts" | "/flights/:id/releases" => ["limit", "after"]
+    "/flights" => ["limit", "after", "from", "until", "state"]
+    "/unreleased-flights" => ["limit", "after", "from", "until", "with_warnings"]
+    else => []
+  }
+}
+
+const known: List<Text> = [
+  "limit", "after", "from", "until", "state", "with_warnings", "id", "version",
+]
+
+type Name = Text where 1 <= it.size <= 40
+
+fn query(name: Str, value: Str) -> Text { "?{url.build_query([url.Param { name, value }])}" }
+
+test "each route that reads refuses every option but its own, and reads those" (drawn: Name) {
+  set_time_limit(120s)
+  with_server(() => {
+    _ = released_flight()
+    sue = hire("sue", "supervisor")
+    for (method, pattern) in served_routes() {
+      if method != "GET" or pattern == "/healthz" { continue }
+      path = pattern.replace(":airport", "KSEA").replace(":id", "1").replace(":version", "1")
+      expect sue.client.get(path).status() == 200
+
+      for name in known + [drawn] {
+        if options_of(pattern).has(name) {
+          expect sue.client.get(path + query(name, "?")).status() == 400
+        } else {
+          for value in ["", "1"] {
+            expect refuses(sue.client.get(path + query(name, value)), name)
+          }
+        }
+      }
+    }
+  })
+}
+
+test "each write refuses every option, and uses up neither its key nor its chance" {
+  (write, is_keyed) = (each(Write.all), each(false, true))
+  with_server(() => {
+    writer = write.set_up()
+    client = if is_keyed { with_key(writer, "once").client } else { writer.client }
+    before = whole_record()
+    for name in known + ["departed_at", "a b&c=d"] {
+      expect refuses(write.send(client, query(name, "1")), name)
+    }
+
+    expect refuses(write.send(client, "?bare"), "bare")
+    expect whole_record() == before
+    expect write.send(client, "?").status() == write.success()
   })
 }

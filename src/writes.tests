@@ -25,7 +25,7 @@ pub table Write   | by: Writer   | method: Str | path: Str {
   withdraw        | :captain     | "POST"      | "/flights/1/releases/1/withdrawals"
 }
 
-pub fn Write.send(self, client: TestClient) -> Reply {
+pub fn Write.send(self, client: TestClient, query: Str = "") -> Reply {
   body = match self {
     :first_hire | :hire => json.object().put("name", "eve").put("role", "admin").finish()
     :enter_weather => json.object()
@@ -45,7 +45,7 @@ pub fn Write.send(self, client: TestClient) -> Reply {
       json.object().finish()
   }
 
-  client.call(@method, @path, body)
+  client.call(@method, "{@path}{query}", body)
 }
 
 pub fn Write.success(self) -> Int {
