@@ -46,5 +46,6 @@
 - The alternate can't be the destination, but it may be the origin.
 - A fuel component may have any name and may be 0 kg. None is compulsory, but the total can't be 0.
 - `with_warnings` is `true` or `false`. Any other value gets 400, including `1`, `TRUE` and an empty one. An empty `state` gets 400 too.
+- An unknown query option is refused as a malformed body is: after 401, 403 and `key_reused`, and before anything on record is looked at. A repeat of a write whose option an earlier release ignored still gets its first reply.
 - A read that had signed in before its token was replaced may still be answered.
 - One account's writes take turns, and replacing its token waits for those that came first.

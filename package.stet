@@ -11,8 +11,9 @@ limits src/main.stet
   only src/versions may use src/access.signatures_to_withdraw
   nobody may use db.unchecked
 
-  // The library's own verb forgets a refusal. Nothing on record can refuse a new account.
-  only src/accounts may use verbs.Verbs.change
+  // The library's own verbs ignore an unknown query option and forget a refusal, so use src/routes.
+  nobody may use verbs.Verbs.read, verbs.Verbs.query, verbs.Verbs.write, verbs.Verbs.change
+  only src/accounts may use src/routes.issue_token
 
   // Servers' clocks may disagree, so the desk goes by the database's, which is src/times.now.
   only deps/server may use Clock.now

@@ -6,15 +6,15 @@ import server/db { Page, Tx }
 import server/http { SignedIn }
 import server/owned
 import server/row
-import server/verbs { Verbs }
 import ./access { Admin, Login, Role }
+import ./routes
 
 pub fn add_routes(edit router: http.Router<Login>) {
-  router.change("POST /accounts", add_account)
-  router.read("GET /accounts", list_accounts)
+  routes.issue_token(edit router, "POST /accounts", add_account)
+  routes.query(edit router, "GET /accounts", list_accounts, options: ["limit", "after"])
 
   // A token is never stored, so a retry can't be sent the same one. It gets a new one.
-  router.change("POST /accounts/:id/token", replace_token, key: :ignored)
+  routes.issue_token(edit router, "POST /accounts/:id/token", replace_token, key: :ignored)
 }
 
 type Name = Text where not it.is_blank() and it.char_count() <= 100, "must be 1 to 100 characters"
@@ -43,6 +43,6 @@ fn replace_token(admin: Admin, edit tx: Tx, id: Int) -> http.Response {
 // This isn't a `Name`, since an account from an earlier release may have a blank one.
 data Account is Json, Row { id: Int, name: Text, role: Role }
 
-fn list_accounts(caller: SignedIn<Login>, paging: owned.Wanted<100>) -> Page<Account> {
-  db.page<Account>(access.accounts(caller), "id", paging.page())
+fn list_accounts(caller: SignedIn<Login>, edit tx: Tx, paging: owned.Wanted<100>) -> Page<Account> {
+  tx.page<Account>(access.accounts(caller), "id", paging.page())
 }

@@ -6,19 +6,21 @@ import sql
 import server/db { Page, Tx }
 import server/http
 import server/owned
-import server/verbs { Verbs }
 import ./access { Flights, Login, Supervisor, User }
 import ./cancellations { Cancellation }
 import ./departures { Departure }
 import ./flights { Flight, Window }
 import ./reports
+import ./routes
 import ./rules/blocking { Blocker, Warning }
 import ./times
 import ./versions
 
 pub fn add_routes(edit router: http.Router<Login>) {
-  router.query("GET /unreleased-flights", list_unreleased)
-  router.query("GET /flights/:id", show_flight)
+  routes.query(edit router, "GET /unreleased-flights", list_unreleased, options: [
+    "from", "until", "with_warnings", "limit", "after",
+  ])
+  routes.query(edit router, "GET /flights/:id", show_flight)
 }
 
 data Standing {

@@ -87,10 +87,11 @@ test "a late flight with no release leaves the supervisor's list once it's cance
     expect dee.cancel(flight).status() == 201
     expect cal.page(flight).json_at("blockers") == `[{"reason":"canceled"}]`
     from = "?from={at("09:00")}"
-    for query in ["", from, "{from}&with_warnings=true", "{from}&state=canceled"] {
+    for query in ["", from, "{from}&with_warnings=true"] {
       expect flight_ids(sue.board(query)).is_empty()
     }
 
+    expect sue.board("{from}&state=canceled").status() == 400
     expect sue.client.get("/flights{from}").text_at("items.0.state") == "canceled"
   })
 }

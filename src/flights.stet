@@ -7,7 +7,6 @@ import server/http { Created }
 import server/owned
 import server/row
 import server/row_ids { Id }
-import server/verbs { Verbs }
 import ./access { Dispatcher, Flights, Login, User }
 import ./routes
 import ./rules/states { State }
@@ -15,7 +14,9 @@ import ./times { Time }
 
 pub fn add_routes(edit router: http.Router<Login>) {
   routes.change(edit router, "POST /flights", add_flight)
-  router.query("GET /flights", list_flights)
+  routes.query(edit router, "GET /flights", list_flights, options: [
+    "from", "until", "state", "limit", "after",
+  ])
 }
 
 pub data Flight is Json, Row {

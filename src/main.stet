@@ -34,7 +34,7 @@
 // 14. A retry is done afresh. `routes.once` saves each reply or refusal with its key, and the
 //    database's `idempotency_key_is_kept` stops that from expiring.
 // 15. A refused request changes something. Its transaction is rolled back, or if it has a key, the
-//    savepoint that its handler ran in.
+//    savepoint that its handler ran in. An unknown query option is refused before that.
 
 import cores
 import keys
@@ -43,6 +43,7 @@ import system
 import server/config
 import server/db { Db, Tx }
 import server/http
+import server/kept_replies
 import ./access { Login, Role }
 import ./accounts
 import ./database
@@ -150,6 +151,9 @@ fn add_routes(edit router: http.Router<Login>) {
   cancellations.add_routes(edit router)
   board.add_routes(edit router)
   router.health("/healthz", () => true)
+
+  // The library asks for this, as its own verbs would call it. It never finds a key to delete.
+  kept_replies.delete_when_expired(edit router)
 }
 
 // HOSTS lists the names that the server answers to, and DATABASE_URL names the database.

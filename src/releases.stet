@@ -6,7 +6,6 @@ import server/http { Created }
 import server/owned
 import server/row
 import server/row_ids { Id }
-import server/verbs { Verbs }
 import ./access { Dispatcher, Login, Releases, User }
 import ./flights { Flight }
 import ./routes
@@ -19,8 +18,8 @@ import ./versions { Stored }
 
 pub fn add_routes(edit router: http.Router<Login>) {
   routes.change(edit router, "POST /flights/:id/releases", draft_version)
-  router.query("GET /flights/:id/releases", list_versions)
-  router.query("GET /flights/:id/releases/:version", show_version)
+  routes.query(edit router, "GET /flights/:id/releases", list_versions, options: ["limit", "after"])
+  routes.query(edit router, "GET /flights/:id/releases/:version", show_version)
 }
 
 type Status = awaiting_signatures | released | superseded | canceled

@@ -6,7 +6,6 @@ import server/db { Tx }
 import server/http { Created }
 import server/row
 import server/row_ids { Id }
-import server/verbs { Verbs }
 import ./access { Cosigner, Dispatcher, Login, Reports, User }
 import ./routes
 import ./rules/weather { Airport, Expiries }
@@ -14,7 +13,7 @@ import ./times { Time }
 
 pub fn add_routes(edit router: http.Router<Login>) {
   routes.change(edit router, "POST /weather", enter_report)
-  router.query("GET /weather/:airport", show_latest)
+  routes.query(edit router, "GET /weather/:airport", show_latest)
 }
 
 type ReportText = Text where not it.is_blank() and it.size <= 10_000, "must be 1 to 10,000 bytes"

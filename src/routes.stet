@@ -1,21 +1,42 @@
-// The steps of a write, up to its handler. They're those of server/verbs, except that a refusal is
-// kept for its repeats too.
+// The steps of a request, up to its handler. They're those of server/verbs, except that an unknown
+// query option is refused, and a write's refusal is kept for its repeats.
+//
+// W is a handler's first parameter, and `..A` stands for those that are read from the request.
 import error
 import json
+import serving
 import type_parts
+import url
 import server/db { Tx }
 import server/http { Call, Input, Reply, Response }
 import server/marks
 import server/repeats { SavedResponse }
-import server/row_ids
+import server/row_ids { Searchable }
 import server/verbs { Caller, Outcome }
 import ./access { Login }
 
 type Router = http.Router<Login>
 
-// The handler is one transaction. W is its first parameter, and `..A` stands for those that are
-// read from the request.
-pub inline fn change<W: Caller<Login>, A: record of Input, R: Reply + row_ids.Searchable + Outcome of db.Recorded>(
+// The handler sees the database as it was at one moment. `options` has to name the fields of each
+// `http.Query` that it takes.
+pub inline fn query<W: Caller<Login>, A: record of Input, R: Reply>(
+  edit router: Router,
+  route: Route<http.Reads, W, A>,
+  handler: readonly fn(W, edit Tx, ..A) -> R fails error.Error allowing serving.Reads,
+  take options: List<Text> = [],
+) {
+  from handler
+
+  router.reads(route.planned, call => db.snapshot(tx => {
+    caller = W.Tx.within(edit tx, own => W.admit(call.verified(), call.inputs<W.Given>(), edit own))
+    check_options(call.request, options)
+    handler(caller, edit tx, ..call.inputs<A>()).respond()
+  }))
+}
+
+// The handler is one transaction. Its options are judged after its key, as its body is, so that a
+// repeat gets the first reply even if an earlier release ignored one of them.
+pub inline fn change<W: Caller<Login>, A: record of Input, R: Reply + Searchable + Outcome of db.Recorded>(
   edit router: Router,
   route: Route<http.Writes, W, A>,
   handler: pure fn(W, edit Tx, ..A) -> R fails error.Error allowing marks.InTx,
@@ -26,6 +47,7 @@ pub inline fn change<W: Caller<Login>, A: record of Input, R: Reply + row_ids.Se
     key = repeats.key_sent(call)
     verbs.change_once<Router, W, A, Response, OldKey>(call, none, :ignored, (caller, tx) => {
       once(edit tx, call.request, key, same => {
+        check_options(call.request)
         handler(caller, edit same, ..call.inputs<A>()).respond()
       })
     }) catch OldKey(_) {
@@ -34,6 +56,36 @@ pub inline fn change<W: Caller<Login>, A: record of Input, R: Reply + row_ids.Se
       })
     }
   })
+}
+
+// For a reply that has a token, which is never saved, so a repeat gets 409. A refusal isn't saved
+// either, so on a route that takes a key, it mustn't depend on what's on record.
+pub inline fn issue_token<W: Caller<Login>, A: record of Input>(
+  edit router: Router,
+  route: Route<http.Writes, W, A>,
+  handler: pure fn(W, edit Tx, ..A) -> Response fails error.Error allowing marks.InTx,
+  key: repeats.Use = :optional,
+) {
+  from handler
+
+  router.writes(route.planned, before_body: call => admit_early<W>(call), steps: call => {
+    sent = repeats.key_sent(call, key)
+    verbs.change_once<Router, W, A, Response, error.Error>(call, sent, key, (caller, tx) => {
+      check_options(call.request)
+      handler(caller, edit tx, ..call.inputs<A>())
+    })
+  })
+}
+
+fn check_options(request: http.Request, options: [Text] = []) {
+  (_, query_string) = request.target().cut('?')
+  for param in url.parse_query(query_string else "") {
+    if options.has(param.name) { continue }
+    fail error.with_field(
+      error.new_with_cause(400, "this route has no such query option", :invalid),
+      param.name,
+    )
+  }
 }
 
 // An earlier release saved this key through server/verbs, so only that can read its reply.
