@@ -9,10 +9,11 @@ import type_parts
 import url
 import server/db { Tx }
 import server/http { Call, Input, Reply, Response }
+import server/kept_replies
 import server/marks
 import server/repeats { SavedResponse }
 import server/row_ids { Searchable }
-import server/verbs { Caller, Outcome }
+import server/verbs { Caller }
 import ./access { Login }
 
 type Router = http.Router<Login>
@@ -36,7 +37,7 @@ pub inline fn query<W: Caller<Login>, A: record of Input, R: Reply>(
 
 // The handler is one transaction. Its options are judged after its key, as its body is, so that a
 // repeat gets the first reply even if an earlier release ignored one of them.
-pub inline fn change<W: Caller<Login>, A: record of Input, R: Reply + Searchable + Outcome of db.Recorded>(
+pub inline fn change<W: Caller<Login>, A: record of Input, R: Reply + Searchable>(
   edit router: Router,
   route: Route<http.Writes, W, A>,
   handler: pure fn(W, edit Tx, ..A) -> R fails error.Error allowing marks.InTx,
@@ -45,16 +46,12 @@ pub inline fn change<W: Caller<Login>, A: record of Input, R: Reply + Searchable
 
   router.writes(route.planned, before_body: call => admit_early<W>(call), steps: call => {
     key = repeats.key_sent(call)
-    verbs.change_once<Router, W, A, Response, OldKey>(call, none, :ignored, (caller, tx) => {
-      once(edit tx, call.request, key, same => {
+    verbs.change_once<Router, W, A, Response, error.Error>(call, none, :ignored, (caller, tx) => {
+      once<R>(edit tx, call.request, key, caller.rank(), same => {
         check_options(call.request)
         handler(caller, edit same, ..call.inputs<A>()).respond()
       })
-    }) catch OldKey(_) {
-      verbs.change_once<Router, W, A, R, error.Error>(call, key, :optional, (_, _) => {
-        panic("the key has been used")
-      })
-    }
+    })
   })
 }
 
@@ -88,14 +85,12 @@ fn check_options(request: http.Request, options: [Text] = []) {
   }
 }
 
-// An earlier release saved this key through server/verbs, so only that can read its reply.
-type OldKey {}
-
 // Returns the first reply to a request that has this key, and only calls `write` if there's none.
-fn once(
+fn once<R: Searchable>(
   edit tx: Tx,
   request: http.Request,
   key: repeats.Key?,
+  rank: Int,
   write: marks.Change<Tx, Response>,
 ) -> Response {
   from write
@@ -104,7 +99,11 @@ fn once(
   match tx.claim_key(key) {
     :first | :lapsed => {}
     :same(kept) => {
-      saved = kept.text() catch error.Error { cause: :already_done, .. } { fail OldKey {} }
+      saved = kept.text() catch error.Error { cause: :already_done, .. } {
+        // An earlier release saved it, in the form that server/verbs uses for an R.
+        return kept_replies.again<R>(edit tx, kept, rank).to_response()
+      }
+
       first = json.try_decode<SavedResponse>(saved) else panic("it was remembered below")
       return first.replay()
     }
