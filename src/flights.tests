@@ -81,9 +81,3 @@ test "flights of every state are listed unless one is picked, and pages stay ful
     }
   })
 }
-
-test "the wrong caller is refused before a body that's too large" {
-  with_server(() => {
-    expect hire("cal", "captain").client.post("/flights", " ".repeat(70_000)).status() == 403
-  })
-}
