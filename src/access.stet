@@ -95,6 +95,7 @@ pub check Dispatcher { pub readonly user: User }
 
 pub Dispatcher is verbs.Caller<Login> {
   checks = all_except([:dispatcher])
+  fn enter(by: SignedIn<Login>, _request: http.Request) { _ = user_among(by, [:dispatcher]) }
   fn admit(take by: SignedIn<Login>, _given: (), edit tx: Tx) -> Dispatcher {
     user = user_among(by, [:dispatcher])
     hold_token(edit tx, by.id)
@@ -116,6 +117,11 @@ pub check Cosigner { pub readonly user: User, pub readonly seat: Seat }
 
 pub Cosigner is verbs.Caller<Login> {
   checks = all_except([:dispatcher, :captain])
+
+  fn enter(by: SignedIn<Login>, _request: http.Request) {
+    _ = user_among(by, [:dispatcher, :captain])
+  }
+
   fn admit(take by: SignedIn<Login>, _given: (), edit tx: Tx) -> Cosigner {
     user = user_among(by, [:dispatcher, :captain])
     hold_token(edit tx, by.id)

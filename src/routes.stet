@@ -44,7 +44,7 @@ pub inline fn change<W: Caller<Login>, A: record of Input, R: Reply + Searchable
 ) {
   from handler
 
-  router.writes(route.planned, before_body: call => admit_early<W>(call), steps: call => {
+  router.writes(route.planned, before_body: call => enter<W>(call), steps: call => {
     key = repeats.key_sent(call)
     verbs.change_once<Router, W, A, Response, error.Error>(call, none, :ignored, (caller, tx) => {
       once<R>(edit tx, call.request, key, caller.rank(), same => {
@@ -65,7 +65,7 @@ pub inline fn issue_token<W: Caller<Login>, A: record of Input>(
 ) {
   from handler
 
-  router.writes(route.planned, before_body: call => admit_early<W>(call), steps: call => {
+  router.writes(route.planned, before_body: call => enter<W>(call), steps: call => {
     sent = repeats.key_sent(call, key)
     verbs.change_once<Router, W, A, Response, error.Error>(call, sent, key, (caller, tx) => {
       check_options(call.request)
@@ -127,10 +127,9 @@ fn uses_up_key(refusal: error.Error) -> Bool {
   refusal.status < 500 and http.refusal_of(refusal) is not some(:bad_input | :bad_param)
 }
 
-// Refuses the wrong caller before a large body is read.
-fn admit_early<W: Caller<Login>>(call: Call<W.By>) {
-  _ = W.Tx.by_itself(own => W.admit(call.verified(), call.inputs<W.Given>(), edit own))
-}
+// A caller's `enter` is only run here, to refuse the wrong role before a large body is read.
+// `admit` can't do that, since it locks the caller's token, and only a change can take a lock.
+fn enter<W: Caller<Login>>(call: Call<W.By>) { W.enter(call.verified(), call.request) }
 
 // A method and a path, as in "GET /flights/:id". It doesn't compile unless each `:name` is read.
 pub type Route<V, W: Caller<Login>, A> { planned: read http.Planned<V, W.By> }
