@@ -42,7 +42,7 @@ pub fn stop_clock(time_of_day: Str, plus: Duration = 0s) {
   execute("update clock set stopped_at = {at(time_of_day)}::text::timestamptz + {plus}")
 }
 
-fn execute(statement: sql.Statement) {
+pub fn execute(statement: sql.Statement) {
   with db.Pool = db.new_pool(), Db = test_db.of_scene() {
     db.transaction(tx => tx.execute(statement))
   }

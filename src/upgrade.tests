@@ -90,3 +90,18 @@ test "a key from before the upgrade gets its first reply, however late" {
     expect record() == before
   })
 }
+
+test "a signature from before the upgrade can be taken back once the tables are published" {
+  signed_again: Sql = "insert into signature values (1, 'captain', 3, now())"
+  with_upgraded_server([its_record, signed_again], (_, cal) => {
+    desk.execute("""
+      create publication audit
+      for table account, airport, flight, fuel_component, release, signature, weather_report
+      """)
+
+    expect cal.withdraw(1, 1).status() == 201
+    expect cal.page(1).json_at("is_released") == "false"
+    expect cal.release(1, 1).int_at("withdrawals.size") == 2
+    expect cal.sign(1, 1).status() == 201 and cal.depart(1, 1).status() == 201
+  })
+}
