@@ -5,9 +5,10 @@ import server/db { Db, Tx }
 import server/scenarios { wait }
 import server/test_db
 import ./desk {
-  admin, draft, drafted_flight, hire, refusal, released_flight, with_server, with_token,
+  admin, draft, drafted_flight, hire, refusal, released_flight, with_key, with_server, with_token,
 }
 import ./main
+import ./writes { Write }
 
 with scenarios
 with Keys, keys.KeyChecks = desk.fake_keys()
@@ -252,6 +253,34 @@ test "whoever runs the database can bring ADMIN_TOKEN back, as README.md says" {
     expect outcome("update account set token_hash = null where id = 1") == "saved"
     expect admin().get("/accounts").status() == 200
     expect lost.get("/accounts").status() == 401
+  })
+}
+
+// The library's `st_turn` has no columns, and is only ever locked.
+test "replication can tell which row of any table was changed" {
+  with_server(() => {
+    expect test_db.rows("""
+      select relname::text from pg_class
+      where relnamespace = 'public'::regnamespace and relkind = 'r' and relpersistence = 'p'
+        and relnatts > 0 and relreplident <> 'f' and pg_get_replica_identity_index(oid) is null
+      """)
+      == []
+  })
+}
+
+test "every write works with every table published" {
+  write = each(Write.all)
+  with_server(() => {
+    desk.execute("""
+      do $$ begin
+        execute (
+          select 'create publication audit for table ' || string_agg(oid::regclass::text, ', ')
+          from pg_class
+          where relnamespace = 'public'::regnamespace and relkind = 'r' and relpersistence = 'p');
+      end $$
+      """)
+
+    expect write.send(with_key(write.set_up(), "once").client).status() == write.success()
   })
 }
 
