@@ -14,7 +14,7 @@ Two things to know before you use it:
 
 ## Running it
 
-Build it with `stet release`, which writes the program to out/. It needs Postgres 14 or later, and creates its own tables. Any number of copies can share the database. When you upgrade from a release that couldn't take a signature back, stop its servers first: they would still count such a signature, and won't start again. If it had no flight states either, the flights on record become `scheduled`, including those that have flown.
+Build it with `stet release`, which writes the program to out/. It needs Postgres 14 or later, and creates its own tables. Any number of copies can share the database, and its tables may be published for logical replication. When you upgrade from a release that couldn't take a signature back, stop its servers first: they would still count such a signature, and won't start again. If it had no flight states either, the flights on record become `scheduled`, including those that have flown.
 
 | Setting | |
 |-|-|

@@ -305,5 +305,10 @@ pub Migrations is db.Schema {
         update acted_once set until_ms = until_ms
         """,
     ),
+
+    // Postgres won't update a published table unless it can tell subscribers which row that was,
+    // and this one has no primary key. Only a standing signature is updated, and no two of those
+    // match.
+    db.step("identify_signature_by_whole_row", "alter table signature replica identity full"),
   ]
 }
