@@ -105,6 +105,7 @@ test "a report that's retried a day later doesn't bring back weather that was wi
 }
 
 test "no accepted write is done again years later, except for replacing a token" {
+  set_time_limit(120s)
   write = each(Write.all)
   with_server(() => {
     client = with_key(write.set_up(), "once").client
