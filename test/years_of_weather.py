@@ -7,6 +7,7 @@ import subprocess
 import time
 import urllib.error
 import urllib.request
+from contextlib import contextmanager
 
 ADMIN = "the-admin-token-for-this-script"
 FUTURE = "2999-01-01T12:00:00Z"
@@ -96,6 +97,27 @@ def quick_page(supervisor, path):
     return page["items"]
 
 
+def other_lookups(dispatcher, captain):
+    """Postgres may plan a statement anew once it has been sent five times, so each is sent more."""
+    for _ in range(8):
+        for airport, status in [("B001", 200), ("OLD1", 200), ("LONG", 200), ("NONE", 404)]:
+            call(captain, f"/weather/{airport}", status)
+
+    for n in range(1, 9):
+        for airport, code in [("OLD1", "weather_expired"), ("NONE", "weather_missing")]:
+            flight = drafted_flight(dispatcher, "B001", airport)
+            assert call(captain, flight, 200)["blockers"][0] == {"reason": code, "airport": airport}
+            assert call(captain, f"{flight}/releases/1/signatures", 409, {})["code"] == code
+            call(dispatcher, f"{flight}/cancellation", 201, {"reason": "No weather"})
+
+        flight = drafted_flight(dispatcher, "B001", "LONG")
+        for signer in [dispatcher, captain]:
+            call(signer, f"{flight}/releases/1/signatures", 201, {})
+        for leaving, airports in [(flight, ["B001", "LONG"]), (f"/flights/{n}", ["B000", "OLD1", "OLD2"])]:
+            weather = call(captain, f"{leaving}/releases/1/departure", 201, {})["weather"]
+            assert [report["airport"] for report in weather] == airports, weather
+
+
 def lists(dispatcher, supervisor):
     late = quick_page(supervisor, "/unreleased-flights?with_warnings=true&from=2000-01-01T00:00:00Z")
     warned = [[warning["airport"] for warning in item["warnings"]] for item in late]
@@ -108,19 +130,53 @@ def lists(dispatcher, supervisor):
     assert reasons == [["weather_missing"] * 2 + ["unsigned"] * 2] * 10, reasons
 
 
-def main():
+@contextmanager
+def serving():
     server = subprocess.Popen([os.environ["PROGRAM"]], env={**os.environ, "ADMIN_TOKEN": ADMIN})
     try:
         wait_until_up()
+        yield
+    finally:
+        server.terminate()
+        server.wait(60)
+
+
+def reports_read():
+    """A connection's counts are only sure to be in once it has closed."""
+    others = """
+        select count(*) from pg_stat_activity
+        where datname = current_database() and usename = current_user and pid <> pg_backend_pid()"""
+    deadline = time.monotonic() + 60
+    while int(sql(others)) > 0:
+        assert time.monotonic() < deadline, "the server's connections are still open"
+        time.sleep(0.1)
+    return int(sql("""
+        select seq_tup_read + (select sum(idx_tup_read) from pg_stat_user_indexes where relid = whole.relid)
+        from pg_stat_user_tables as whole where relname = 'weather_report'"""))
+
+
+@contextmanager
+def reading_few_reports():
+    """Counts what Postgres reads for any statement or rule. One airport's history is over the limit."""
+    before = reports_read()
+    with serving():
+        yield
+    count = reports_read() - before
+    print(f"{count} reports were read")
+    assert 0 < count < 10_000, count
+
+
+def main():
+    with serving():
         dispatcher, captain, supervisor = (
             call(ADMIN, "/accounts", 201, {"name": role, "role": role})["token"]
             for role in ["dispatcher", "captain", "supervisor"]
         )
-        sql(RECORD)
+    sql(RECORD)
+    with reading_few_reports():
+        other_lookups(dispatcher, captain)
+    with reading_few_reports():
         lists(dispatcher, supervisor)
-    finally:
-        server.terminate()
-        server.wait(60)
 
 
 main()
