@@ -85,10 +85,9 @@ fn has_lapsed_weather(user: User, now: Moment) -> sql.Where<Flights> {
     {now} >= (
       select min(latest.expires_at)
       from {access.releases(user)},
-        unnest(array[release.origin, release.destination, release.alternate]) as named (airport),
+        unnest(array[release.origin, release.destination, release.alternate]) as wanted (airport),
         lateral (
-          select expires_at from {access.reports(user)}
-          where weather_report.airport = named.airport order by id desc limit 1) as latest
+          select expires_at from {access.reports(user)} where {reports.last_for_wanted}) as latest
       where release.flight_id = flight.id and release.version = flight.version)
     """
 }

@@ -310,5 +310,28 @@ pub Migrations is db.Schema {
     // and this one has no primary key. Only a standing signature is updated, and no two of those
     // match.
     db.step("identify_signature_by_whole_row", "alter table signature replica identity full"),
+
+    // This is `signed_on_valid_weather`, but finds each report as `reports.last_for_wanted` does.
+    db_rules.on_insert(
+      "signed_on_unexpired_weather",
+      "signature",
+      """
+        exists (
+          select 1 from release where release.id = new.release_id
+            and new.signed_at < (
+              select expires_at from weather_report
+              where airport between release.origin and release.origin
+              order by airport desc, id desc limit 1)
+            and new.signed_at < (
+              select expires_at from weather_report
+              where airport between release.destination and release.destination
+              order by airport desc, id desc limit 1)
+            and new.signed_at < (
+              select expires_at from weather_report
+              where airport between release.alternate and release.alternate
+              order by airport desc, id desc limit 1))
+        """,
+    ),
+    db_rules.drop("signed_on_valid_weather"),
   ]
 }

@@ -102,11 +102,11 @@ test "a signature needs the latest version, the right signer and valid weather" 
   with_server(() => {
     (dee, cal, flight) = drafted_flight()
     _ = dee.post_draft(flight, draft(1).replace("OED", "LMT"))
-    expect sign_directly(2, "captain", cal.id).contains("signed_on_valid_weather")
+    expect sign_directly(2, "captain", cal.id).contains("signed_on_unexpired_weather")
     for airport in ["KSEA", "KSFO", "KOAK"] {
       dee.enter_all_weather()
       _ = dee.enter_weather(airport, "08:00")
-      expect sign_directly(2, "captain", cal.id).contains("signed_on_valid_weather")
+      expect sign_directly(2, "captain", cal.id).contains("signed_on_unexpired_weather")
     }
 
     dee.enter_all_weather()

@@ -4,8 +4,9 @@
 // What must never happen, and what stops it. The numbers are those of NOTES.md.
 // 1. Fuel doesn't add up. A `Fuel` can't be made that way, and the database's `fuel_adds_up`
 //    checks.
-// 2. Someone signs on bad weather. `signing.sign` refuses, and so does `signed_on_valid_weather`.
-//    A signature and a report both lock the airport, so neither can overtake the other.
+// 2. Someone signs on bad weather. `signing.sign` refuses, and so does
+//    `signed_on_unexpired_weather`. A signature and a report both lock the airport, so neither can
+//    overtake the other.
 // 3. A signature outlives a change. It belongs to one version, and both writes lock the flight.
 // 4. The record is altered. The database refuses to update or delete a version or an old version's
 //    signature, or to add fuel to a version that's on record.

@@ -67,12 +67,19 @@ fn lock_to_report(edit tx: Tx, dispatcher: Dispatcher, airport: Airport) {
     """))
 }
 
+// Ends a `where`, and picks the last report for `wanted.airport`. With a plain `=`, Postgres would
+// leave the airport out of the order, and might walk back through every airport's reports by id.
+// This way, only the index on both columns has that order.
+pub const last_for_wanted: Sql = """
+  weather_report.airport between wanted.airport and wanted.airport
+  order by weather_report.airport desc, weather_report.id desc limit 1
+  """
+
 fn show_latest(user: User, edit tx: Tx, airport: Airport) -> Report {
-  error.found(
-    tx.one<Report>(
-      "select * from {access.reports(user)} where airport = {airport} order by id desc limit 1"
-    )
-  )
+  error.found(tx.one<Report>("""
+    select latest.* from (select {airport}::text) as wanted (airport), lateral (
+      select * from {access.reports(user)} where {last_for_wanted}) as latest
+    """))
 }
 
 // Returns the last report for each of these airports that was entered by `time`, in their order.
@@ -81,8 +88,7 @@ pub fn as_of(edit tx: Tx, user: User, airports: [Airport], time: Moment) -> List
     select latest.*
     from unnest({airports}::text[]) with ordinality as wanted (airport, place), lateral (
       select * from {access.reports(user)}
-      where weather_report.airport = wanted.airport and entered_at <= {time}
-      order by id desc limit 1) as latest
+      where entered_at <= {time} and {last_for_wanted}) as latest
     order by wanted.place
     """)
 }
@@ -102,8 +108,7 @@ pub fn expiries(edit tx: Tx, user: User, airports: [Airport]) -> Expiries {
   latest = tx.all<Expiry>("""
     select wanted.airport, latest.expires_at
     from unnest({airports}::text[]) as wanted (airport), lateral (
-      select expires_at from {access.reports(user)}
-      where weather_report.airport = wanted.airport order by id desc limit 1) as latest
+      select expires_at from {access.reports(user)} where {last_for_wanted}) as latest
     """)
 
   Map.of(latest, found => (found.airport, found.expires_at))

@@ -34,11 +34,16 @@ RECORD = f"""
       from release, account where account.id in (2, 3);
     commit;
 
+    -- Checking the foreign keys afterwards is much quicker than checking each row.
+    alter table weather_report
+      drop constraint weather_report_airport_fkey, drop constraint weather_report_entered_by_fkey;
     insert into weather_report (airport, report, expires_at, entered_by, entered_at)
       select 'B' || lpad((n % 30)::text, 3, '0'), '27008KT 10SM FEW040', '{FUTURE}', 2,
         timestamptz '2020-01-02Z' + n * interval '2 minutes'
       from generate_series(1, 1000000) as n;
-    analyze;
+    alter table weather_report
+      add foreign key (airport) references airport, add foreign key (entered_by) references account;
+    analyze account, airport, flight, fuel_component, release, signature, weather_report;
 """
 
 
