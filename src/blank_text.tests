@@ -47,3 +47,22 @@ test "no field takes white space alone, and each takes it around a letter" (spac
     for (_, reply) in send_everywhere("{blank}x{blank}") { expect reply.status() == 201 }
   })
 }
+
+test "no field takes text that shows as blank" {
+  blank = each("\u{200e}", "\u{ad}", "\u{3164}", " \u{fe0f}")
+  with_server(() => {
+    for (field, reply) in send_everywhere(blank) {
+      expect reply.status() == 400
+      expect reply.text_at("field") == field
+    }
+  })
+}
+
+test "a name that shows something is kept as it was sent" {
+  name = each("李", "Ann\u{ad}Marie")
+  with_server(() => {
+    account = json.object().put("name", name).put("role", "captain")
+    expect admin().post("/accounts", account.finish()).status() == 201
+    expect admin().get("/accounts").text_at("items.1.name") == name
+  })
+}
