@@ -7,15 +7,40 @@ import ./desk { admin, at, hire, with_server }
 with scenarios
 with Keys, keys.KeyChecks = desk.fake_keys()
 
-table Space   | text: Str {
-  plain       | " "
-  tab         | "\t"
-  newline     | "\n"
-  line_return | "\r"
-  no_break    | "\u{a0}"
-  em          | "\u{2003}"
-  zero_width  | "\u{200b}"
-  ideographic | "\u{3000}"
+// Unicode's White_Space, and from `soft_hyphen` on, its Default_Ignorable_Code_Point.
+table Unseen       | first: Int | last: Int {
+  controls         | 0x9        | 0xd
+  space            | 0x20       | 0x20
+  next_line        | 0x85       | 0x85
+  no_break         | 0xa0       | 0xa0
+  ogham            | 0x1680     | 0x1680
+  typographic      | 0x2000     | 0x200a
+  separators       | 0x2028     | 0x2029
+  narrow           | 0x202f     | 0x202f
+  mathematical     | 0x205f     | 0x205f
+  ideographic      | 0x3000     | 0x3000
+  soft_hyphen      | 0xad       | 0xad
+  grapheme_joiner  | 0x34f      | 0x34f
+  arabic_mark      | 0x61c      | 0x61c
+  jamo_fillers     | 0x115f     | 0x1160
+  khmer_vowels     | 0x17b4     | 0x17b5
+  mongolian        | 0x180b     | 0x180f
+  zero_width       | 0x200b     | 0x200f
+  embeddings       | 0x202a     | 0x202e
+  operators        | 0x2060     | 0x206f
+  hangul_filler    | 0x3164     | 0x3164
+  selectors        | 0xfe00     | 0xfe0f
+  byte_order       | 0xfeff     | 0xfeff
+  halfwidth_filler | 0xffa0     | 0xffa0
+  reserved         | 0xfff0     | 0xfff8
+  shorthand        | 0x1bca0    | 0x1bca3
+  musical          | 0x1d173    | 0x1d17a
+  tags             | 0xe0000    | 0xe0fff
+}
+
+fn Unseen.text(self, place: u16) -> Text {
+  code = @first + Int(place) % (@last - @first + 1)
+  "{Char.of(u32(code)) else panic("it's no surrogate")}"
 }
 
 // Sends `text` in each field that takes free text, and returns each field's name with its reply.
@@ -33,11 +58,11 @@ fn send_everywhere(text: Str) -> List<(Text, Reply)> {
 }
 
 // Two of these and a letter fit in the shortest field, which is a flight's number.
-type Spaces = List<Space> where it.size <= 19
+type Blank = List<(Unseen, u16)> where it.size <= 19
 
-test "no field takes white space alone, and each takes it around a letter" (spaces: Spaces) {
+test "no field takes unseen characters alone, and each takes them around a letter" (unseen: Blank) {
   set_time_limit(120s)
-  blank = spaces.map(space => space.text).join("")
+  blank = unseen.map(((range, place)) => range.text(place)).join("")
   with_server(() => {
     for (field, reply) in send_everywhere(blank) {
       expect reply.status() == 400
