@@ -35,7 +35,7 @@
 - If a clock was wrong, an airport may have no report from at or before `departed_at`. The departure is still recorded, and its `weather` leaves that airport out.
 - Once its scheduled time has passed, a flight can't be drafted, signed or given another captain until it's moved to a future time.
 - An account's name and role never change, and its name needn't be unique. An account can't be closed, except by replacing its token and giving nobody the new one.
-- A new account's name, a flight's number, a report and a cancellation's reason can't be all white space, which includes Unicode's spaces and zero-width spaces. An account that already has such a name keeps working.
+- A blank name, flight number, report or reason that's already on record keeps working.
 - An admin is trusted with everyone's token.
 - A captain who is taken off a flight can no longer see it.
 - Any dispatcher may plan or sign any flight, including one that another drafted. The two may sign in either order.

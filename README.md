@@ -81,7 +81,7 @@ Send `Authorization: Bearer TOKEN`. *Crew* below means dispatchers, supervisors 
 - **A cancellation** has the `reason`, `recorded_by` and `recorded_at`. The flight is no longer released. Its latest version is `canceled`, with its signatures void.
 - **A refusal** has an `error`, and these have a `code`. 400: `fuel_mismatch`, `bad_alternate`, `not_a_captain`, `in_the_past`, `bad_departure_time`. 403: `wrong_role`. 409: `superseded`, `unchanged`, `already_signed`, `not_signed`, `not_released`, `departure_passed`, and `weather_missing` or `weather_expired` with the airport in `field`. A write to a flight that has departed or been canceled gets 409 `departed` or `canceled`, ahead of those 409s and of `in_the_past`.
 - **To retry a write safely,** send it with an `idempotency-key` header. A repeat gets the first reply, accepted or refused, and changes nothing. If that reply had a token, the repeat gets 409. Keys never expire, and a different request with a used key gets 409 `key_reused`. So to try again after a refusal, send a new key, or none. A key stays unused after a 401, a 403, a malformed request or a 5xx that saved nothing. Replacing a token ignores the key.
-- **Values.** Times are RFC 3339. An airport is 3 or 4 capital letters or digits. Fuel is in whole kilograms, up to 1,000,000, with up to 50 components whose names are in lower case. A route has up to 500 waypoints in capitals, and a report up to 10,000 bytes.
+- **Values.** Times are RFC 3339. An airport is 3 or 4 capital letters or digits. Fuel is in whole kilograms, up to 1,000,000, with up to 50 components whose names are in lower case. A route has up to 500 waypoints in capitals, and a report up to 10,000 bytes. A name, a flight's number, a report or a reason gets 400 if it has only white space and Unicode's default-ignorable characters, such as U+00AD, U+200E and U+3164. Any other text is kept as it was sent.
 
 ## What's proved, and what isn't
 

@@ -8,6 +8,7 @@ import server/owned
 import server/row
 import ./access { Admin, Login, Role }
 import ./routes
+import ./rules/words { is_visible }
 
 pub fn add_routes(edit router: http.Router<Login>) {
   routes.issue_token(edit router, "POST /accounts", add_account)
@@ -17,7 +18,7 @@ pub fn add_routes(edit router: http.Router<Login>) {
   routes.issue_token(edit router, "POST /accounts/:id/token", replace_token, key: :ignored)
 }
 
-type Name = Text where not it.is_blank() and it.char_count() <= 100, "must be 1 to 100 characters"
+type Name = Text where is_visible(it) and it.char_count() <= 100, "must be 1 to 100 characters"
 
 data NewAccount is Json { name: Name, role: Role }
 

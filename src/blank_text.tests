@@ -1,8 +1,13 @@
 // Whatever people write in their own words has to say something.
 import json
 import keys
+import sql
 import server/scenarios { Reply }
+import server/test_db
+import ./database
 import ./desk { admin, at, hire, with_server }
+import ./main
+import ./rules/words
 
 with scenarios
 with Keys, keys.KeyChecks = desk.fake_keys()
@@ -89,5 +94,40 @@ test "a name that shows something is kept as it was sent" {
     account = json.object().put("name", name).put("role", "captain")
     expect admin().post("/accounts", account.finish()).status() == 201
     expect admin().get("/accounts").text_at("items.1.name") == name
+  })
+}
+
+test "every other character is enough by itself" {
+  for code in 0..=0x10ffff {
+    c = Char.of(u32(code)) else continue
+    is_unseen = Unseen.all.any(range => range.first <= code <= range.last)
+    expect words.is_visible("{c}") == not is_unseen
+  }
+}
+
+test "blank text that's on record is still shown, and its flight can be changed" {
+  rows: Sql = """
+    with hired as (insert into account (name, role) values (chr(173), 'captain') returning id),
+    known as (insert into airport values ('KSEA')),
+    reported as (insert into weather_report values (1, 'KSEA', chr(173), now(), 1, now()))
+    insert into flight (number, captain_id, departs_at)
+    select chr(173), id, now() from hired, generate_series(1, 2)
+    """
+  canceled: Sql = """
+    update flight
+    set state = 'canceled', cancellation_reason = chr(173), recorded_by = 1, recorded_at = now()
+    where id = 2
+    """
+
+  test_db.run(main.main, database.Migrations.steps, inserts: [rows, canceled], () => {
+    dee = hire("dee", "dispatcher")
+    for shown in [
+      dee.client.get("/accounts").text_at("items.1.name"),
+      dee.client.get("/weather/KSEA").text_at("report"),
+      dee.move(1, "12:00").text_at("number"),
+      dee.page(2).text_at("cancellation.reason"),
+    ] {
+      expect shown == "\u{ad}"
+    }
   })
 }

@@ -8,13 +8,14 @@ import server/row_ids
 import ./access { Dispatcher, Login, User }
 import ./flights { Flight }
 import ./routes
+import ./rules/words { is_visible }
 import ./times
 
 pub fn add_routes(edit router: http.Router<Login>) {
   routes.change(edit router, "POST /flights/:id/cancellation", cancel)
 }
 
-type Reason = Text where not it.is_blank() and it.char_count() <= 500, "must be 1 to 500 characters"
+type Reason = Text where is_visible(it) and it.char_count() <= 500, "must be 1 to 500 characters"
 
 data NewCancellation is Json { reason: Reason }
 

@@ -10,6 +10,7 @@ import server/row_ids { Id }
 import ./access { Dispatcher, Flights, Login, User }
 import ./routes
 import ./rules/states { State }
+import ./rules/words { is_visible }
 import ./times { Time }
 
 pub fn add_routes(edit router: http.Router<Login>) {
@@ -61,7 +62,7 @@ pub fn departure_passed() -> error.Error {
 }
 
 type FlightNumber = Text
-  where not it.is_blank() and it.char_count() <= 40, "must be 1 to 40 characters"
+  where is_visible(it) and it.char_count() <= 40, "must be 1 to 40 characters"
 
 data NewFlight is Json { number: FlightNumber, captain_id: Int, departs_at: Time }
 

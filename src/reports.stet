@@ -9,6 +9,7 @@ import server/row_ids { Id }
 import ./access { Cosigner, Dispatcher, Login, Reports, User }
 import ./routes
 import ./rules/weather { Airport, Expiries }
+import ./rules/words { is_visible }
 import ./times { Time }
 
 pub fn add_routes(edit router: http.Router<Login>) {
@@ -16,7 +17,7 @@ pub fn add_routes(edit router: http.Router<Login>) {
   routes.query(edit router, "GET /weather/:airport", show_latest)
 }
 
-type ReportText = Text where not it.is_blank() and it.size <= 10_000, "must be 1 to 10,000 bytes"
+type ReportText = Text where is_visible(it) and it.size <= 10_000, "must be 1 to 10,000 bytes"
 
 data NewReport is Json { airport: Airport, report: ReportText, expires_at: Time }
 
