@@ -1,8 +1,5 @@
 # Notes
 
-## Open questions for the owner
-- Should a signer be able to take a signature back from an old version, or from a flight that has departed or been canceled? The ticket makes no exception for those, but rules 4 and 11 forbid it. So it's refused, with 409 `superseded`, `departed` or `canceled`.
-
 ## Rules that must always hold
 1. The fuel components on a release add up exactly to its stated total.
 2. Nobody signs while the weather for any airport on the release is missing or expired, even if it's being withdrawn at that instant. A report only waits for those who were already signing or recording a departure. The record never shows a signature that's later than the report which should have stopped it.
@@ -40,6 +37,8 @@
 - A captain who is taken off a flight can no longer see it.
 - Any dispatcher may plan or sign any flight, including one that another drafted. The two may sign in either order.
 - A version's `withdrawals` are in the order of `withdrawn_at`, whichever was signed first.
+- A signature can't be taken back from an old version, or from a flight that has departed or been canceled, even if that was recorded by mistake.
+- A signature still counts after its signer's token is replaced.
 - Someone with no signature to take back gets `not_signed` on an old version too. On a departed or canceled flight they get `departed` or `canceled`, as any write does.
 - An idempotency key belongs to its sender's account, and outlasts their token. Keys from before they stopped expiring are kept for good too.
 - `fuel_mismatch` and `bad_alternate` use up their key, like the refusals that depend on the record.

@@ -72,7 +72,7 @@ Send `Authorization: Bearer TOKEN`. *Crew* below means dispatchers, supervisors 
 | `GET /unreleased-flights` | supervisor | Scheduled flights that aren't released, and are upcoming or less than 24 hours late, soonest first, each as `GET /flights/:id` shows it. `with_warnings=true` also lists the released flights that have a warning |
 | `GET /healthz` | anyone | Whether the server is up |
 
-- **Lists** have up to 100 `items`. Pass `limit` for fewer, and a page's `next` as `after` for the following page. The two lists of flights take `from` and `until`, for those whose scheduled time is after the first and by the second. By default `from` is now for `/flights`, and 24 hours ago for `/unreleased-flights`.
+- **Lists** have up to 100 `items`. Pass `limit` for fewer, and a page's `next` as `after` for the following page. The two lists of flights take `from` and `until`, for those whose scheduled time is after the first and by the second. By default `from` is now for `/flights`, and 24 hours ago for `/unreleased-flights`. A flight that's moved while you're paging may be on none of your pages, or on two.
 - **A query option** that a route doesn't take gets 400, with its name in `field`, and nothing is done. Only `/healthz` ignores them.
 - **A blocker's** `reason` is `no_release`, `departure_passed`, `weather_missing` or `weather_expired` with an `airport`, or `unsigned` with a `seat`. A canceled flight's only blocker is `canceled`.
 - **A warning** has the `reason` `weather_expired` and an `airport`. Until it departs or is canceled, however late that is, a released flight has one for each of its airports whose latest report has expired, in the order origin, destination, alternate. Fresh weather clears it. Any other flight's `warnings` is empty.
