@@ -14,7 +14,7 @@ Two things to know before you use it:
 
 ## Running it
 
-Build it with `stet release`, which writes the program to out/. It needs Postgres 14 or later, and creates its own tables. Any number of copies can share the database, and its tables may be published for logical replication. When you upgrade from a release that couldn't take a signature back, stop its servers first: they would still count such a signature, and won't start again. If it had no flight states either, the flights on record become `scheduled`, including those that have flown.
+Build it with `stet release`, which writes the program to out/. It needs Postgres 14 or later, and creates its own tables. Any number of copies can share the database, and its tables may be published for logical replication. When you upgrade from a release that couldn't take a signature back, stop its servers first: they would still count such a signature, and won't start again. If it had no flight states either, the flights on record become `scheduled`, including those that have flown. Upgrading keeps the idempotency keys that are on record for good, but an older server forgets each refusal for as long as it's left running.
 
 | Setting | |
 |-|-|
@@ -91,6 +91,10 @@ Send `Authorization: Bearer TOKEN`. *Crew* below means dispatchers, supervisors 
 - Only a scheduled flight can be drafted, signed, moved, given another captain, recorded as departed or canceled, or have a signature taken back.
 - Before anything is saved, a token is checked again in the same transaction.
 
+*Retries,* on every write but the two that give out a token
+- A write that has a key is only tried if the database says that the key is unused.
+- Once it has been tried, its reply or refusal is only returned after that has been handed over to be saved with the key. Which failures count as refusals, and which instead roll everything back and leave the key unused, is only tested.
+
 *Releases*
 - The fuel on a release adds up exactly to its total, and the check on fuel accepts any that does.
 - An accepted draft makes a new version with the route, alternate and fuel that were sent. It's only accepted if `based_on` is the latest version.
@@ -144,7 +148,9 @@ Send `Authorization: Bearer TOKEN`. *Crew* below means dispatchers, supervisors 
 - That weather changes no version or signature on record.
 - That a blank name, flight number, report or reason is refused.
 - That the routes agree on the time when a server's clock is wrong. The compiler keeps them from reading that clock.
-- Retries after crashes and lost replies, and the migrations on existing rows.
+- That a repeat gets the reply that was saved, that keys never expire, and that a refusal changes nothing. This includes retries after crashes and lost replies, two copies at once, and keys from before an upgrade.
+- That each route refuses a query option that it doesn't take.
+- The migrations on existing rows, and each write with the tables published for replication.
 - Agreement with a plain model of three flights, on each answer, every version, withdrawal, departure and cancellation on record, the flights in each state, and the supervisor's list, with and without warnings.
 
-test/two_servers.py races two real servers, and sends the largest inputs.
+test/two_servers.py races two real servers, and sends the largest inputs. test/years_of_weather.py counts how many of a million reports are read to find an airport's weather, and needs `psql`.

@@ -95,6 +95,24 @@ fn once<R: Searchable>(
 ) -> Response {
   from write
 
+  // Nothing is tried under a key that has been used.
+  claim before attempt {
+    last Tx.claim_key(_, claimed) returned earlier
+      and claimed == key
+      and earlier is :first | :lapsed
+  }
+
+  // What comes of it, accepted or refused, is only the answer once it's saved under that key.
+  claim if succeeds {
+    after attempt returned reply {
+      reply == result
+        and last SavedResponse.of(kept) returned saved
+        and kept == reply
+        and last Tx.remember(_, text) returned _
+        and text == json.encode(saved)
+    }
+  }
+
   if key is none { return write(edit tx) }
   match tx.claim_key(key) {
     :first | :lapsed => {}
@@ -112,14 +130,19 @@ fn once<R: Searchable>(
     :unsettled => fail repeats.unsettled()
   }
 
-  // The savepoint undoes whatever was written before a refusal.
-  response = tx.savepoint(write) catch refusal {
+  response = attempt(edit tx, request, write)
+  tx.remember(json.encode(SavedResponse.of(response)))
+  response
+}
+
+// Returns the reply to `write`. If that's a refusal, whatever it had written is undone.
+fn attempt(edit tx: Tx, request: http.Request, write: marks.Change<Tx, Response>) -> Response {
+  from write
+
+  tx.savepoint(write) catch refusal {
     if not uses_up_key(refusal) { fail refusal }
     http.json_errors(request, refusal).with_failure(refusal).as_saved_refusal()
   }
-
-  tx.remember(json.encode(SavedResponse.of(response)))
-  response
 }
 
 // A 5xx has saved nothing, and a malformed request is refused whatever is on record.
