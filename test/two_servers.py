@@ -18,13 +18,15 @@ LONG_AGO = "2000-01-01T00:00:00Z"
 opener = urllib.request.build_opener(urllib.request.ProxyHandler({}))
 
 
-def call(token, method, path, body=None, server=0):
+def call(token, method, path, body=None, server=0, key=None):
     request = urllib.request.Request(
         f"http://127.0.0.1:{PORTS[server]}{path}",
         data=None if body is None else json.dumps(body).encode(),
         method=method,
         headers={"authorization": f"Bearer {token}", "content-type": "application/json"},
     )
+    if key is not None:
+        request.add_header("idempotency-key", key)
     try:
         with opener.open(request, timeout=60) as reply:
             return reply.status, json.load(reply)
@@ -331,6 +333,53 @@ def many_withdrawals(desk):
     assert listed["blockers"] == [{"reason": "unsigned", "seat": "captain"}], listed
 
 
+def retry_in_a_race(turn):
+    """Four copies of a captain's second tap go to both servers, as they take their signature back."""
+    desk = Desk()
+    version = f"{desk.drafted_flight(draft(0))}/releases/1"
+    ok(desk.captain, "POST", f"{version}/signatures")
+
+    def tap(n):
+        time.sleep((n + 1) / 500)
+        return call(desk.captain, "POST", f"{version}/signatures", None, n % 2, key="tap")
+
+    with ThreadPoolExecutor(4) as pool:
+        taps = pool.map(tap, range(4))
+        time.sleep(turn % 4 / 500)
+        ok(desk.captain, "POST", f"{version}/withdrawals")
+
+    status, reply = first = tap(0)
+    assert list(taps) == [first] * 4, first
+    assert status == 201 or (status, reply.get("code")) == (409, "already_signed"), first
+    shown = ok(desk.captain, "GET", version)
+    assert (len(shown["signatures"]), len(shown["withdrawals"])) == (int(status == 201), 1), shown
+    return status
+
+
+def retries():
+    with ThreadPoolExecutor(4) as pool:
+        print("what a tap and its copies got:", dict(Counter(pool.map(retry_in_a_race, range(100)))))
+
+
+def largest_retries(desk):
+    """The largest replies are kept whole, and the longest query is refused."""
+    def twice(path, body=None):
+        first, again = (call(desk.dispatcher, "POST", path, body, n, key=path) for n in range(2))
+        assert first[0] == 201 and again == first, (path, first[0], again[0])
+
+    for airport in ["KSEA", "KSFO", "KOAK"]:
+        desk.enter_weather(airport, "\x01" * 10_000)
+    twice("/weather", {"airport": "KSEA", "report": "\x01" * 10_000, "expires_at": DEPARTURE})
+    flight = desk.drafted_flight(draft(0))
+    twice(f"{flight}/releases", largest_draft(1))
+    ok(desk.captain, "POST", f"{flight}/releases/2/signatures")
+    twice(f"{flight}/releases/2/signatures")
+    twice(f"{flight}/releases/2/departure")
+
+    status, reply = call(desk.captain, "GET", f"{flight}?{'a&' * 15_000}")
+    assert (status, reply["field"]) == (400, "a"), reply
+
+
 def main():
     servers = []
     try:
@@ -348,6 +397,8 @@ def main():
         departures()
         signature_withdrawals()
         many_withdrawals(desk)
+        retries()
+        largest_retries(desk)
     finally:
         for server in servers:
             server.terminate()
