@@ -91,9 +91,10 @@ Send `Authorization: Bearer TOKEN`. *Crew* below means dispatchers, supervisors 
 - Only a scheduled flight can be drafted, signed, moved, given another captain, recorded as departed or canceled, or have a signature taken back.
 - Before anything is saved, a token is checked again in the same transaction.
 
-*Retries,* on every write but the two that give out a token
-- A write that has a key is only tried if the database says that the key is unused.
-- Once it has been tried, its reply or refusal is only returned after that has been handed over to be saved with the key. Which failures count as refusals, and which instead roll everything back and leave the key unused, is only tested.
+*Retries,* in the step that runs a keyed write. The two writes that give out a token don't use it.
+- It only tries the write once the database has said that the key is unused.
+- It only answers with the write's reply or refusal once it has asked for that to be saved with the key.
+- That every keyed write goes through this step is only tested, and so is which failures count as refusals.
 
 *Releases*
 - The fuel on a release adds up exactly to its total, and the check on fuel accepts any that does.
