@@ -384,9 +384,18 @@ test "whatever fails, a departure or a cancellation that's retried gets the repl
   with_server(() => {
     (dee, cal, flight) = released_flight()
     writer = with_key(dee, "once")
-    simulate(() => { _ = write.send(writer, flight) })
+    first = simulate(() => write.send(writer, flight))
 
-    retried = write.send(writer, flight)
+    var retried = write.send(writer, flight)
+    if first.end is :status(201 | 400) { expect retried.body == first.body }
+
+    // If the clock was set back to before the signatures, that refusal stands, and needs a new key.
+    if write == :depart and retried.status() == 400 {
+      expect retried.text_at("error") == "departed_at can't be before either signature"
+      expect cal.page(flight).text_at("flight.state") == "scheduled"
+      retried = write.send(with_key(dee, "anew"), flight)
+    }
+
     expect retried.status() == 201 and cal.page(flight).json_at(field) == retried.body
   })
 }

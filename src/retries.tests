@@ -104,6 +104,21 @@ test "a report that's retried a day later doesn't bring back weather that was wi
   })
 }
 
+test "a departure that was refused while the clock was wrong stays refused once it's right" {
+  desk.with_own_clock(() => {
+    (dee, cal, flight) = half_signed_flight()
+    expect cal.sign(flight, 1).status() == 201
+    k1 = with_key(dee, "k1")
+    desk.set_clock_ahead(-1h)
+    refused = k1.depart(flight, 1)
+    expect refusal(refused) == "400 bad_departure_time"
+
+    desk.set_clock_ahead(0s)
+    expect is_same(k1.depart(flight, 1), refused)
+    expect with_key(dee, "k2").depart(flight, 1).status() == 201
+  })
+}
+
 test "no accepted write is done again years later, except for replacing a token" {
   set_time_limit(120s)
   write = each(Write.all)
