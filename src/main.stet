@@ -7,34 +7,34 @@
 // 2. Someone signs on bad weather. `signing.sign` refuses, and so does
 //    `signed_on_unexpired_weather`. A signature and a report both lock the airport, so neither can
 //    overtake the other.
-// 3. A signature outlives a change. It belongs to one version, and both writes lock the flight.
-// 4. The record is altered. The database refuses to update or delete a version or an old version's
-//    signature, or to add fuel to a version that's on record.
-// 5. The wrong person signs. A captain only reaches their own flights, `signing.sign` refuses any
+// 3. A signature outlives a change, or an old version is altered. A signature belongs to one
+//    version, and both writes lock the flight. The database refuses to update or delete a version
+//    or an old version's signature, or to add fuel to a version that's on record.
+// 4. The wrong person signs. A captain only reaches their own flights, `signing.sign` refuses any
 //    other, and so does `signer_has_the_seat`.
+// 5. A signature is taken back by someone else, or then counts or is forgotten.
+//    `withdrawing.withdraw` refuses anyone else, and `access.signatures_to_withdraw` only reaches
+//    their own. `versions.assemble` keeps it out of the `Release` that the rules see, and
+//    `departed_on_standing_signatures` doesn't count it. Its row stays, and
+//    `signature_is_only_withdrawn` lets nothing else in it change.
 // 6. The supervisor isn't told of a blocker, or loses sight of a late flight. `blocking.blockers`
 //    is exact, and model.tests compares the list with a model. It goes by the same clock as
 //    signing, since package.stet allows no other.
-// 7. A replaced token still works. `access.sign_in` asks the database on every request, even for
+// 7. Weather alters a release, or a released flight hides its lapsed weather. Only drafting,
+//    rescheduling, signing and taking a signature back may write a release. `blocking.blockers` is
+//    empty just when both seats have signed, whatever the weather, unless the flight is canceled.
+//    `blocking.warnings` is exact, and it's worked out for each reply, so can't go stale.
+//    model.tests checks that the list picks the same flights.
+// 8. A flight leaves unsigned. `departing.depart` refuses, and so does
+//    `departed_on_standing_signatures`. Each write locks the flight.
+// 9. A departed or canceled flight is altered, or is both. A flight has one state. Each write calls
+//    `flights.check_still_scheduled`, and the database's `only_scheduled_flight_…` rules refuse
+//    too. A departure locks its airports, and keeps its reports by id.
+// 10. A replaced token still works. `access.sign_in` asks the database on every request, even for
 //    ADMIN_TOKEN, and `access.hold_token` asks again in each write's transaction.
-// 8. A released flight hides its lapsed weather. `blocking.warnings` is exact, and it's worked out
-//    for each reply, so can't go stale. model.tests checks that the list picks the same flights.
-// 9. Weather alters a release. Only drafting, rescheduling, signing and taking a signature back may
-//    write one, and `blocking.blockers` is empty just when both seats have signed, whatever the
-//    weather, unless the flight is canceled.
-// 10. A flight leaves unsigned, or is both departed and canceled. `departing.depart` refuses, and
-//    so does `departed_on_standing_signatures`. A flight has one state, and each write locks it.
-// 11. A departed or canceled flight is altered. Each write calls `flights.check_still_scheduled`,
-//    and the database's `only_scheduled_flight_…` rules refuse too. A departure locks its airports,
-//    and keeps its reports by id.
-// 12. Someone takes back another's signature. `withdrawing.withdraw` refuses, and
-//    `access.signatures_to_withdraw` only reaches their own.
-// 13. A withdrawn signature counts, or is forgotten. `versions.assemble` keeps it out of the
-//    `Release` that the rules see, and `departed_on_standing_signatures` doesn't count it. Its row
-//    stays, and `signature_is_only_withdrawn` lets nothing else in it change.
-// 14. A retry is done afresh. `routes.once` saves each reply or refusal with its key, and the
+// 11. A retry is done afresh. `routes.once` saves each reply or refusal with its key, and the
 //    database's `idempotency_key_is_kept` stops that from expiring.
-// 15. A refused request changes something. Its transaction is rolled back, or if it has a key, the
+// 12. A refused request changes something. Its transaction is rolled back, or if it has a key, the
 //    savepoint that its handler ran in. An unknown query option is refused before that.
 
 import cores
