@@ -14,13 +14,13 @@ with Keys, keys.KeyChecks = desk.fake_keys()
 fn set_up_captain(name: Str) -> Customer {
   (captain, dee, sue) =
     (hire(name, "captain"), hire("dee", "dispatcher"), hire("sue", "supervisor"))
-  dee.enter_all_weather()
+  dee.enter_all_weather("13:00")
   _ = captain.client.get("/weather/KSEA")
   for departs in ["11:00", "12:00"] {
     flight = dee.add_flight(captain, departs)
     _ = dee.post_draft(flight, draft(0))
     _ = captain.sign(flight, 1)
-    _ = dee.post_draft(flight, draft(1).replace("OED", "LMT"))
+    _ = dee.reroute(flight)
     _ = dee.sign(flight, 2)
     _ = captain.sign(flight, 2)
     _ = captain.withdraw(flight, 2)
@@ -59,13 +59,13 @@ test "a captain can't tell what another's release says, or whether it's signed" 
   two_worlds.run(with_server, worlds => {
     (dee, cal, flight) = drafted_flight()
     kim = hire("kim", "captain")
-    dee.enter_all_weather()
+    dee.enter_all_weather("13:00")
     _ = dee.post_draft(dee.add_flight(kim), draft(0))
     _ = worlds.secretly_either(
       owner: cal.client,
       outsiders: [kim.client, admin()],
       () => {
-        _ = dee.post_draft(flight, draft(1).replace("OED", "LMT"))
+        _ = dee.reroute(flight)
         _ = dee.sign(flight, 2)
         cal.sign(flight, 2)
       },

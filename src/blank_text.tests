@@ -53,12 +53,11 @@ fn send_everywhere(text: Str) -> List<(Text, Reply)> {
   (dee, cal) = (hire("dee", "dispatcher"), hire("cal", "captain"))
   account = json.object().put("name", text).put("role", "captain")
   flight = json.object().put("number", text).put("captain_id", cal.id)
-  report = json.object().put("report", text).put("airport", "KSEA")
   [
     ("reason", dee.cancel(dee.add_flight(cal), text)),
     ("name", admin().post("/accounts", account.finish())),
     ("number", dee.client.post("/flights", flight.put("departs_at", at("12:00")).finish())),
-    ("report", dee.client.post("/weather", report.put("expires_at", at("12:00")).finish())),
+    ("report", dee.enter_weather("KSEA", "12:00", report: text)),
   ]
 }
 

@@ -3,8 +3,7 @@ import keys
 import time
 import server/scenarios { Reply, wait }
 import ./desk {
-  at, draft, drafted_flight, enter_lasting_weather, flight_ids, hire, refusal, stop_clock,
-  with_own_clock, with_server,
+  at, draft, drafted_flight, flight_ids, hire, refusal, stop_clock, with_own_clock, with_server,
 }
 
 with scenarios
@@ -33,7 +32,7 @@ test "a flight is listed with its blockers until it's released, and again after 
     expect flight_ids(sue.board()).is_empty()
     expect cal.client.get("/flights/{flight}").json_at("is_released") == "true"
 
-    _ = dee.post_draft(flight, draft(1).replace("OED", "LMT"))
+    _ = dee.reroute(flight)
     expect sue.board().int_at("items.0.blockers.size") == 2
     expect cal.client.get("/flights/{flight}").body == sue.board().json_at("items.0")
   })
@@ -58,7 +57,7 @@ test "an unsigned flight stays listed until it's 24 hours late, and after that o
   with_own_clock(() => {
     (dee, cal, flight) = drafted_flight()
     sue = hire("sue", "supervisor")
-    enter_lasting_weather(dee)
+    dee.enter_all_weather()
     expect dee.sign(flight, 1).status() == 201
 
     departs_at = time.parse(at("12:00")) else panic("it's a time")
@@ -121,7 +120,7 @@ fn expect_released(page: Reply, warned_of: [Str]) {
 test "a released flight warns of withdrawn weather until there's more, and its release stands" {
   with_server(() => {
     (dee, cal, sue) = (hire("dee", "dispatcher"), hire("cal", "captain"), hire("sue", "supervisor"))
-    enter_lasting_weather(dee)
+    dee.enter_all_weather()
     flight = dee.add_released(cal, "10:00")
     expect_released(cal.page(flight), [])
     history = cal.client.get("/flights/{flight}/releases")
@@ -174,7 +173,7 @@ test "warnings last from the instant that the weather expires, and on past the s
 test "a late flight has its warning until it departs, which expired weather doesn't stop" {
   with_server(() => {
     (dee, cal, sue) = (hire("dee", "dispatcher"), hire("cal", "captain"), hire("sue", "supervisor"))
-    enter_lasting_weather(dee)
+    dee.enter_all_weather()
     lapsing = dee.enter_weather("KOAK", "12:10")
     wait(1h)
     flight = dee.add_released(cal, "12:00")
@@ -195,7 +194,7 @@ test "a late flight has its warning until it departs, which expired weather does
 test "a change to a released flight turns its warning into a blocker" {
   with_server(() => {
     (dee, cal) = (hire("dee", "dispatcher"), hire("cal", "captain"))
-    enter_lasting_weather(dee)
+    dee.enter_all_weather()
     flight = dee.add_released(cal, "10:00")
     _ = dee.enter_weather("KOAK", "08:00")
     expect_released(cal.page(flight), ["KOAK"])
@@ -211,7 +210,7 @@ test "a change to a released flight turns its warning into a blocker" {
 test "a waypoint whose weather has expired stops no signature, and gets no warning" {
   with_server(() => {
     (dee, cal) = (hire("dee", "dispatcher"), hire("cal", "captain"))
-    enter_lasting_weather(dee)
+    dee.enter_all_weather()
     expect dee.enter_weather("OED", "08:00").status() == 201
     expect_released(cal.page(dee.add_released(cal, "10:00")), [])
     expect flight_ids(hire("sue", "supervisor").board("?with_warnings=true")).is_empty()
@@ -221,7 +220,7 @@ test "a waypoint whose weather has expired stops no signature, and gets no warni
 test "flights with warnings are listed on request, in the same order, window and pages" {
   with_server(() => {
     (dee, cal, sue) = (hire("dee", "dispatcher"), hire("cal", "captain"), hire("sue", "supervisor"))
-    enter_lasting_weather(dee)
+    dee.enter_all_weather()
     _ = dee.enter_weather("KSJC", "23:00")
     d = dee.add_flight(cal, "13:00")
     c = dee.add_released(cal, "12:00")

@@ -58,7 +58,7 @@ test "only a dispatcher cancels, and has to give a reason of up to 500 character
 test "a canceled flight isn't released, and its signatures are void" {
   with_server(() => {
     (dee, cal, flight) = released_flight()
-    _ = dee.post_draft(flight, draft(1).replace("OED", "LMT"))
+    _ = dee.reroute(flight)
     for signer in [dee, cal] { expect signer.sign(flight, 2).status() == 201 }
     _ = dee.enter_weather("KOAK", "08:00")
     (first, second) = (cal.release(flight, 1), cal.release(flight, 2))
@@ -101,8 +101,8 @@ test "a canceled flight can't be changed, before its time or after" {
   with_server(() => {
     (dee, cal, flight) = drafted_flight()
     kim = hire("kim", "captain")
-    dee.enter_all_weather()
-    _ = dee.post_draft(flight, draft(1).replace("OED", "LMT"))
+    dee.enter_all_weather("13:00")
+    _ = dee.reroute(flight)
     signer = with_key(dee, "sign")
     signed = signer.sign(flight, 2)
     expect dee.cancel(flight).status() == 201
@@ -112,7 +112,7 @@ test "a canceled flight can't be changed, before its time or after" {
       for reply in [
         dee.post_draft(flight, draft(2)),
         dee.post_draft(flight, draft(1)),
-        dee.post_draft(flight, draft(2).replace("OED", "LMT")),
+        dee.reroute(flight, based_on: 2),
         cal.sign(flight, 2),
         cal.sign(flight, 1),
         dee.sign(flight, 2),

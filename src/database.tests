@@ -101,7 +101,7 @@ fn sign_directly(version: Int, seat: Str, signer_id: Int) -> Text {
 test "a signature needs the latest version, the right signer and valid weather" {
   with_server(() => {
     (dee, cal, flight) = drafted_flight()
-    _ = dee.post_draft(flight, draft(1).replace("OED", "LMT"))
+    _ = dee.reroute(flight)
     expect sign_directly(2, "captain", cal.id).contains("signed_on_unexpired_weather")
     for airport in ["KSEA", "KSFO", "KOAK"] {
       dee.enter_all_weather()
@@ -159,7 +159,7 @@ fn depart_directly(ago: Duration = 0s) -> Text {
 test "a departure needs both signatures on the latest version by its time, and is final" {
   with_server(() => {
     (dee, cal, flight) = released_flight()
-    _ = dee.post_draft(flight, draft(1).replace("OED", "LMT"))
+    _ = dee.reroute(flight)
     for signer in [dee, cal] {
       expect depart_directly().contains("departed_on_standing_signatures")
       wait(1h)
@@ -237,7 +237,7 @@ test "a signature can't be withdrawn from an old version, or a departed or cance
   with_server(() => {
     (dee, _, flight) = released_flight()
     ended = match ending {
-      0 => dee.post_draft(flight, draft(1).replace("OED", "LMT"))
+      0 => dee.reroute(flight)
       1 => dee.depart(flight, 1)
       else => dee.cancel(flight)
     }

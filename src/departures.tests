@@ -1,9 +1,8 @@
-import json
 import keys
 import server/scenarios { Reply }
 import ./desk {
-  Person, at, draft, drafted_flight, enter_lasting_weather, hire, refusal, released_flight,
-  stop_clock, with_key, with_own_clock, with_server,
+  at, draft, drafted_flight, hire, refusal, released_flight, stop_clock, with_key, with_own_clock,
+  with_server,
 }
 
 with scenarios
@@ -11,12 +10,6 @@ with Keys, keys.KeyChecks = desk.fake_keys()
 
 fn airports(departure: Reply) -> List<Text> {
   List.filled_by(departure.int_at("weather.size"), i => departure.text_at("weather.{i}.airport"))
-}
-
-// It lasts until 15:00.
-fn Person.report(self, airport: Str, text: Str) -> Reply {
-  body = json.object().put("airport", airport).put("report", text)
-  @client.post("/weather", body.put("expires_at", at("15:00")).finish())
 }
 
 test "a flight's own captain records its departure, and it stays released" {
@@ -60,7 +53,7 @@ test "nothing about a departed flight changes, including the weather that it lef
     for time_of_day in ["11:55", "12:30"] {
       stop_clock(time_of_day)
       for reply in [
-        dee.post_draft(flight, draft(1).replace("OED", "LMT")),
+        dee.reroute(flight),
         dee.post_draft(flight, draft(0)),
         dee.move(flight, "15:00"),
         dee.assign(flight, kim),
@@ -83,7 +76,7 @@ test "nothing about a departed flight changes, including the weather that it lef
 test "a flight only departs on its latest version, once both have signed it" {
   with_server(() => {
     (dee, cal, flight) = drafted_flight()
-    enter_lasting_weather(dee)
+    dee.enter_all_weather()
     _ = dee.sign(flight, 1)
     expect refusal(cal.depart(flight, 1)) == "409 not_released"
     for version in [0, 2] { expect cal.depart(flight, version).status() == 404 }
@@ -115,7 +108,7 @@ test "a departure that's logged afterwards has the weather of its own time" {
 
   with_own_clock(() => {
     (dee, cal, flight) = drafted_flight()
-    enter_lasting_weather(dee)
+    dee.enter_all_weather(report: "CAVOK")
     for (time_of_day, signer) in [("10:00", dee), ("10:30", cal)] {
       stop_clock(time_of_day)
       expect signer.sign(flight, 1).status() == 201
@@ -123,7 +116,7 @@ test "a departure that's logged afterwards has the weather of its own time" {
 
     for (time_of_day, text) in [("11:00", "HAIL"), ("11:00", "RAIN"), ("12:15", "FOG")] {
       stop_clock(time_of_day)
-      expect dee.report("KSFO", text).status() == 201
+      expect dee.enter_weather("KSFO", "15:00", report: text).status() == 201
     }
 
     stop_clock("12:20")
@@ -152,7 +145,7 @@ test "a departure is still recorded if a wrong clock put an airport's only repor
     (dee, cal, flight) = drafted_flight()
     for (time_of_day, airport) in [("11:00", "KSFO"), ("10:00", "KOAK"), ("10:00", "KSEA")] {
       stop_clock(time_of_day)
-      _ = dee.report(airport, "CAVOK")
+      _ = dee.enter_weather(airport, "15:00")
     }
 
     for signer in [dee, cal] { expect signer.sign(flight, 1).status() == 201 }

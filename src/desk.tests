@@ -61,13 +61,26 @@ pub fn hire(name: Str, role: Str) -> Person {
   Person { id: added.int_at("id"), client: with_token(name, added.text_at("token")) }
 }
 
-// The clock starts on this day, so `at("10:00")` is about an hour away.
-pub fn at(time_of_day: Str) -> Text { "2027-03-01T{time_of_day}:00.000Z" }
+// The helpers take each time through this. One such as "10:00" is on the day that the clock starts,
+// so it's about an hour away. One that has a date is left as it is.
+pub fn at(time: Str) -> Text {
+  if time.contains("T") { time } else { "2027-03-01T{time}:00.000Z" }
+}
 
-pub fn Person.enter_weather(self, airport: Str, until: Str) -> Reply {
-  body =
-    json.object().put("airport", airport).put("report", "27008KT 10SM FEW040 by {@client.name}")
+pub fn in_days(days: Int) -> Text { "2027-03-{(1 + days).zero_pad(2)}T09:00:00.000Z" }
+
+// By default the report has its sender's name, so that access.tests can tell whose it is.
+pub fn Person.enter_weather(self, airport: Str, until: Str, report: Str? = none) -> Reply {
+  usual = "27008KT 10SM FEW040 by {@client.name}"
+  body = json.object().put("airport", airport).put("report", report else usual)
   @client.post("/weather", body.put("expires_at", at(until)).finish())
+}
+
+// At each airport of `draft`. By default it lasts for five days.
+pub fn Person.enter_all_weather(self, until: Str? = none, report: Str? = none) {
+  for airport in ["KSEA", "KSFO", "KOAK"] {
+    expect @enter_weather(airport, until else in_days(5), report).status() == 201
+  }
 }
 
 pub fn Person.post_flight(self, captain: Person, departs: Str) -> Reply {
@@ -90,8 +103,15 @@ pub fn draft(based_on: Int) -> Text {
     + `"fuel":{"total_kg":6500,"components":{"taxi":200,"trip":5000,"reserve":1300}}}`
 }
 
+// Like `draft`, but by way of another waypoint.
+pub fn rerouted(based_on: Int) -> Text { draft(based_on).replace("OED", "LMT") }
+
 pub fn Person.post_draft(self, flight: Int, body: Str) -> Reply {
   @client.post("/flights/{flight}/releases", body)
+}
+
+pub fn Person.reroute(self, flight: Int, based_on: Int = 1) -> Reply {
+  @post_draft(flight, rerouted(based_on))
 }
 
 pub fn Person.release(self, flight: Int, version: Int) -> Reply {
@@ -106,25 +126,12 @@ pub fn drafted_flight() -> (Person, Person, Int) {
   (dee, cal, flight)
 }
 
-pub fn Person.enter_all_weather(self, until: Str = "13:00") {
-  for airport in ["KSEA", "KSFO", "KOAK"] { expect @enter_weather(airport, until).status() == 201 }
-}
-
 pub fn Person.sign(self, flight: Int, version: Int) -> Reply {
   @client.post("/flights/{flight}/releases/{version}/signatures", "")
 }
 
 pub fn Person.withdraw(self, flight: Int, version: Int) -> Reply {
   @client.post("/flights/{flight}/releases/{version}/withdrawals", "")
-}
-
-// It lasts for two days, at the airports of `draft`.
-pub fn enter_lasting_weather(dispatcher: Person) {
-  for airport in ["KSEA", "KSFO", "KOAK"] {
-    report = json.object().put("airport", airport).put("report", "CAVOK")
-    body = report.put("expires_at", "2027-03-03T09:00:00Z").finish()
-    expect dispatcher.client.post("/weather", body).status() == 201
-  }
 }
 
 // A flight that both have signed, whose alternate's weather has to be good.
@@ -158,7 +165,7 @@ pub fn with_key(person: Person, key: Str) -> Person {
 // A dispatcher, a captain, and their flight at 12:00, which both have signed on lasting weather.
 pub fn released_flight() -> (Person, Person, Int) {
   (dee, cal) = (hire("dee", "dispatcher"), hire("cal", "captain"))
-  enter_lasting_weather(dee)
+  dee.enter_all_weather()
   (dee, cal, dee.add_released(cal, "12:00"))
 }
 

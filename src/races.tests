@@ -24,7 +24,7 @@ test "a change voids the signatures that are being made at that instant" {
     dee.enter_all_weather()
     outcomes = simulate(only: [], () => tasks.map_index(3, i => {
       if i == changer {
-        outcome(don.post_draft(flight, draft(1).replace("OED", "LMT")))
+        outcome(don.reroute(flight))
       } else {
         outcome((if (i + 1) % 3 == changer { dee } else { cal }).sign(flight, 1))
       }
@@ -88,7 +88,7 @@ test "a version that waits for the flight is stamped with when it got it" {
     _ = tasks.map_index(2, i => {
       if i == 0 { return hold_flight(flight) }
       wait(1s)
-      changed = dee.post_draft(flight, draft(1).replace("OED", "LMT"))
+      changed = dee.reroute(flight)
       expect time_at(changed, "drafted_at") >= started_at + 2.5s
     })
   })
@@ -244,10 +244,8 @@ test "whatever fails, a change and a signature that are retried are each saved o
     (dee, cal, flight) = drafted_flight()
     dee.enter_all_weather()
     (drafter, signer) = (with_key(dee, "draft"), with_key(cal, "sign"))
-    changed = draft(1).replace("OED", "LMT")
-    (drafted, signed) =
-      simulate(() => (drafter.post_draft(flight, changed), signer.sign(flight, 2)))
-    expect drafter.post_draft(flight, changed).int_at("version") == 2
+    (drafted, signed) = simulate(() => (drafter.reroute(flight), signer.sign(flight, 2)))
+    expect drafter.reroute(flight).int_at("version") == 2
 
     // A signing that came before its version stays refused, and the captain has to sign anew.
     retried = signer.sign(flight, 2)
@@ -276,7 +274,7 @@ fn Rival.send(self, dispatcher: Person, flight: Int) -> Reply {
   match self {
     :cancel => dispatcher.cancel(flight)
     :depart => dispatcher.depart(flight, 1)
-    :reroute => dispatcher.post_draft(flight, draft(1).replace("OED", "LMT"))
+    :reroute => dispatcher.reroute(flight)
     :move => dispatcher.move(flight, "15:00")
   }
 }

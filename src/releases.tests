@@ -1,7 +1,7 @@
 import keys
 import tasks
 import server/scenarios { wait }
-import ./desk { draft, drafted_flight, hire, refusal, with_server }
+import ./desk { draft, drafted_flight, hire, refusal, rerouted, with_server }
 
 with scenarios
 with Keys, keys.KeyChecks = desk.fake_keys()
@@ -29,12 +29,12 @@ test "a draft is refused if it's wrong, stale, the same as the last or too late"
     (dee, cal, flight) = drafted_flight()
     expect refusal(dee.post_draft(flight, draft(1).replace("6500", "6501"))) == "400 fuel_mismatch"
     expect refusal(dee.post_draft(flight, draft(1).replace("KOAK", "KSFO"))) == "400 bad_alternate"
-    expect refusal(dee.post_draft(flight, draft(0).replace("OED", "LMT"))) == "409 superseded"
+    expect refusal(dee.reroute(flight, based_on: 0)) == "409 superseded"
     expect refusal(dee.post_draft(flight, draft(1))) == "409 unchanged"
-    expect refusal(cal.post_draft(flight, draft(1).replace("OED", "LMT"))) == "403 wrong_role"
+    expect refusal(cal.reroute(flight)) == "403 wrong_role"
 
     wait(3h)
-    expect refusal(dee.post_draft(flight, draft(1).replace("OED", "LMT"))) == "409 departure_passed"
+    expect refusal(dee.reroute(flight)) == "409 departure_passed"
     expect dee.client.get("/flights/{flight}/releases").int_at("items.size") == 1
   })
 }
@@ -43,7 +43,7 @@ test "fuel can't be made to add up with a repeated, negative or fractional compo
   with_server(() => {
     (dee, _, flight) = drafted_flight()
     for taxi in [`"taxi":9,"taxi":200`, `"taxi":300,"extra":-100`, `"taxi":199.5,"extra":0.5`] {
-      body = draft(1).replace("OED", "LMT").replace(`"taxi":200`, taxi)
+      body = rerouted(1).replace(`"taxi":200`, taxi)
       expect dee.post_draft(flight, body).status() == 400
     }
   })

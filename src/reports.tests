@@ -1,4 +1,3 @@
-import json
 import keys
 import server/scenarios
 import ./desk { admin, at, hire, with_server }
@@ -35,9 +34,7 @@ test "a report needs an airport's code, some text and an expiry time" {
     expect dee.enter_weather("ksea", "10:00").status() == 400
     expect dee.client.post("/weather", `{"airport":"KSEA","report":"CAVOK"}`).status() == 400
     for report in [" ", "a\u{0}b"] {
-      body = json.object().put("airport", "KSEA").put("report", report)
-      expect dee.client.post("/weather", body.put("expires_at", at("10:00")).finish()).status()
-        == 400
+      expect dee.enter_weather("KSEA", "10:00", report).status() == 400
     }
   })
 }
@@ -46,8 +43,7 @@ test "an expiry time is kept exactly, however far off it is" {
   with_server(() => {
     dee = hire("dee", "dispatcher")
     for expiry in ["0000-01-01T00:00:00.000Z", "9999-12-31T23:59:59.999999Z"] {
-      body = json.object().put("airport", "KSEA").put("report", "CAVOK").put("expires_at", expiry)
-      expect dee.client.post("/weather", body.finish()).status() == 201
+      expect dee.enter_weather("KSEA", expiry).status() == 201
       expect dee.client.get("/weather/KSEA").text_at("expires_at") == expiry
     }
   })

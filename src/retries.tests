@@ -1,27 +1,18 @@
 // A write that's sent again with its idempotency key.
-import json
 import keys
 import server/scenarios { Reply, kill, start, wait }
-import ./desk { Person, admin, draft, hire, refusal, with_key, with_server, with_token }
+import ./desk { Person, admin, draft, hire, in_days, refusal, with_key, with_server, with_token }
 import ./writes { Write, whole_record }
 
 with scenarios
 with Keys, keys.KeyChecks = desk.fake_keys()
 
-// The clock starts on the first of the month, so a report that lasts until 1 has expired.
-fn Person.report_until(self, airport: Str, day: Int) -> Reply {
-  report = json.object().put("airport", airport).put("report", "CAVOK")
-  @client.post("/weather", report.put("expires_at", "2027-03-0{day}T09:00:00Z").finish())
-}
-
 // A flight that's due in four days, which a dispatcher has signed on weather that lasts for five.
 fn half_signed_flight() -> (Person, Person, Int) {
   (dee, cal) = (hire("dee", "dispatcher"), hire("cal", "captain"))
-  new = json.object().put("number", "ST1").put("captain_id", cal.id)
-  flight =
-    dee.client.post("/flights", new.put("departs_at", "2027-03-05T09:00:00Z").finish()).int_at("id")
+  flight = dee.add_flight(cal, in_days(4))
   expect dee.post_draft(flight, draft(0)).status() == 201
-  for airport in ["KSEA", "KSFO", "KOAK"] { expect dee.report_until(airport, 6).status() == 201 }
+  dee.enter_all_weather()
   expect dee.sign(flight, 1).status() == 201
   (dee, cal, flight)
 }
@@ -74,16 +65,16 @@ test "a signing stays refused once there's fresh weather, or the version that it
   with_server(() => {
     (dee, cal, flight) = half_signed_flight()
     (k1, k2) = (with_key(cal, "k1"), with_key(cal, "k2"))
-    expect dee.report_until("KSFO", 1).status() == 201
+    expect dee.enter_weather("KSFO", "09:00").status() == 201
     expired = k1.sign(flight, 1)
     expect refusal(expired) == "409 weather_expired" and expired.text_at("field") == "KSFO"
-    expect dee.report_until("KSFO", 6).status() == 201
+    expect dee.enter_weather("KSFO", in_days(5)).status() == 201
     expect is_same(k1.sign(flight, 1), expired)
     expect cal.page(flight).json_at("is_released") == "false"
 
     missing = k2.sign(flight, 2)
     expect missing.status() == 404
-    expect dee.post_draft(flight, draft(1).replace("OED", "LMT")).status() == 201
+    expect dee.reroute(flight).status() == 201
     expect is_same(k2.sign(flight, 2), missing)
     expect cal.release(flight, 2).json_at("signatures") == "[]"
     expect with_key(cal, "k3").sign(flight, 2).status() == 201
@@ -94,11 +85,12 @@ test "a report that's retried a day later doesn't bring back weather that was wi
   with_server(() => {
     (dee, cal, flight) = half_signed_flight()
     k1 = with_key(dee, "k1")
-    (entered, withdrawn) = (k1.report_until("KOAK", 3), dee.report_until("KOAK", 1))
+    (entered, withdrawn) =
+      (k1.enter_weather("KOAK", in_days(2)), dee.enter_weather("KOAK", "09:00"))
     expect entered.status() == 201
 
     wait(25h)
-    expect is_same(k1.report_until("KOAK", 3), entered)
+    expect is_same(k1.enter_weather("KOAK", in_days(2)), entered)
     expect cal.client.get("/weather/KOAK").body == withdrawn.body
     expect refusal(cal.sign(flight, 1)) == "409 weather_expired"
   })

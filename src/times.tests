@@ -1,4 +1,3 @@
-import json
 import keys
 import server/scenarios { wait }
 import ./desk { draft, drafted_flight, hire, refusal, with_server }
@@ -10,14 +9,9 @@ test "a time is refused if its offset takes it out of the years 0 to 9999" {
   with_server(() => {
     (dee, cal, flight) = drafted_flight()
     for time in ["9999-12-31T23:59:59-12:00", "0000-01-01T00:00:00+12:00"] {
-      report = json.object().put("airport", "KSEA").put("report", "CAVOK").put("expires_at", time)
-      expect dee.client.post("/weather", report.finish()).text_at("field") == "expires_at"
-
-      new = json.object().put("number", "ST1").put("captain_id", cal.id).put("departs_at", time)
-      expect dee.client.post("/flights", new.finish()).text_at("field") == "departs_at"
-
-      moved = json.object().put("departs_at", time)
-      expect dee.client.patch("/flights/{flight}", moved.finish()).text_at("field") == "departs_at"
+      expect dee.enter_weather("KSEA", time).text_at("field") == "expires_at"
+      expect dee.post_flight(cal, time).text_at("field") == "departs_at"
+      expect dee.move(flight, time).text_at("field") == "departs_at"
     }
   })
 }
@@ -47,7 +41,7 @@ test "an unsigned flight stays on the supervisor's list for its full time, if th
     (dee, cal) = (hire("dee", "dispatcher"), hire("cal", "captain"))
     flight = dee.add_flight(cal, "09:10")
     _ = dee.post_draft(flight, draft(0))
-    dee.enter_all_weather()
+    dee.enter_all_weather("13:00")
     wait(12m)
     expect dee.sign(flight, 1).status() == 201
     sue = hire("sue", "supervisor")
@@ -69,7 +63,7 @@ test "every route agrees on whether a flight's time has passed, whatever the ser
 
     status = if has_passed { 409 } else { 201 }
     expect cal.sign(flight, 1).status() == status
-    expect dee.post_draft(flight, draft(1).replace("OED", "LMT")).status() == status
+    expect dee.reroute(flight).status() == status
     expect cal.client.get("/flights/{flight}").contains("departure_passed") == has_passed
     expect cal.client.get("/flights").int_at("items.size") == if has_passed { 0 } else { 1 }
     expect dee.post_flight(cal, "12:00").status() == if has_passed { 400 } else { 201 }

@@ -2,8 +2,7 @@ import json
 import keys
 import server/scenarios
 import ./desk {
-  Person, at, draft, drafted_flight, enter_lasting_weather, flight_ids, hire, refusal, stop_clock,
-  with_key, with_own_clock,
+  Person, at, drafted_flight, flight_ids, hire, refusal, stop_clock, with_key, with_own_clock,
 }
 
 with scenarios
@@ -12,7 +11,7 @@ with Keys, keys.KeyChecks = desk.fake_keys()
 // A flight at 12:00 with lasting weather, signed by a dispatcher at 10:00 and its captain at 10:30.
 fn signed_flight() -> (Person, Person, Int) {
   (dee, cal, flight) = drafted_flight()
-  enter_lasting_weather(dee)
+  dee.enter_all_weather()
   for (time_of_day, signer) in [("10:00", dee), ("10:30", cal)] {
     stop_clock(time_of_day)
     expect signer.sign(flight, 1).status() == 201
@@ -182,7 +181,7 @@ test "an old version keeps its signatures and its withdrawals" {
   with_own_clock(() => {
     (dee, cal, flight) = signed_flight()
     taken_back = dee.withdraw(flight, 1)
-    expect dee.post_draft(flight, draft(1).replace("OED", "LMT")).json_at("withdrawals") == "[]"
+    expect dee.reroute(flight).json_at("withdrawals") == "[]"
     for signer in [dee, cal] { expect signer.sign(flight, 2).status() == 201 }
 
     before = cal.record(flight)

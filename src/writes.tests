@@ -3,7 +3,7 @@ import json
 import keys
 import server/scenarios { Reply, TestClient, served_routes }
 import server/test_db
-import ./desk { Person, admin, at, draft, drafted_flight, hire, with_server }
+import ./desk { Person, admin, at, drafted_flight, hire, rerouted, with_server }
 
 with scenarios
 with Keys, keys.KeyChecks = desk.fake_keys()
@@ -39,7 +39,7 @@ pub fn Write.send(self, client: TestClient, query: Str = "") -> Reply {
       .put("departs_at", at("12:00"))
       .finish()
     :reschedule => json.object().put("departs_at", at("12:30")).finish()
-    :draft => draft(1).replace("OED", "LMT")
+    :draft => rerouted(1)
     :cancel => json.object().put("reason", "No crew").finish()
     :replace_token | :dispatcher_sign | :captain_sign | :depart | :withdraw =>
       json.object().finish()
@@ -55,7 +55,7 @@ pub fn Write.success(self) -> Int {
 // Gets the desk ready to accept this write, and returns who should send it.
 pub fn Write.set_up(self) -> Person {
   (dee, cal, flight) = drafted_flight()
-  dee.enter_all_weather()
+  dee.enter_all_weather("13:00")
   if self is :depart | :withdraw {
     for signer in [dee, cal] { expect signer.sign(flight, 1).status() == 201 }
   }
