@@ -5,7 +5,7 @@ import server/access_test { Customer }
 import server/request_search
 import server/scenarios
 import server/two_worlds
-import ./desk { admin, draft, drafted_flight, hire, with_server }
+import ./desk { admin, all_sign, draft, flight_at, hire, with_server }
 
 with scenarios
 with Keys, keys.KeyChecks = desk.fake_keys()
@@ -17,12 +17,10 @@ fn set_up_captain(name: Str) -> Customer {
   dee.enter_all_weather("13:00")
   _ = captain.client.get("/weather/KSEA")
   for departs in ["11:00", "12:00"] {
-    flight = dee.add_flight(captain, departs)
-    _ = dee.post_draft(flight, draft(0))
+    flight = dee.add_drafted(captain, departs)
     _ = captain.sign(flight, 1)
     _ = dee.reroute(flight)
-    _ = dee.sign(flight, 2)
-    _ = captain.sign(flight, 2)
+    all_sign([dee, captain], flight, 2)
     _ = captain.withdraw(flight, 2)
   }
 
@@ -57,10 +55,10 @@ test "each route keeps captains apart" {
 test "a captain can't tell what another's release says, or whether it's signed" {
   set_time_limit(5m)
   two_worlds.run(with_server, worlds => {
-    (dee, cal, flight) = drafted_flight()
+    (dee, cal, flight) = flight_at(:drafted)
     kim = hire("kim", "captain")
     dee.enter_all_weather("13:00")
-    _ = dee.post_draft(dee.add_flight(kim), draft(0))
+    _ = dee.add_drafted(kim)
     _ = worlds.secretly_either(
       owner: cal.client,
       outsiders: [kim.client, admin()],

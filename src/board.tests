@@ -3,7 +3,7 @@ import keys
 import time
 import server/scenarios { Reply, wait }
 import ./desk {
-  at, draft, drafted_flight, flight_ids, hire, refusal, stop_clock, with_own_clock, with_server,
+  at, draft, flight_at, flight_ids, hire, refusal, stop_clock, with_own_clock, with_server,
 }
 
 with scenarios
@@ -40,10 +40,8 @@ test "a flight is listed with its blockers until it's released, and again after 
 
 test "pages come soonest first, and skip no flight when times are tied" {
   with_server(() => {
-    (dee, cal, released) = drafted_flight()
+    (dee, cal, _) = flight_at(:released)
     sue = hire("sue", "supervisor")
-    dee.enter_all_weather()
-    for signer in [dee, cal] { _ = signer.sign(released, 1) }
     ids = ["12:00", "12:00", "10:00"].map(departs => dee.add_flight(cal, departs))
 
     first = sue.board("?limit=2")
@@ -55,10 +53,8 @@ test "pages come soonest first, and skip no flight when times are tied" {
 
 test "an unsigned flight stays listed until it's 24 hours late, and after that only on request" {
   with_own_clock(() => {
-    (dee, cal, flight) = drafted_flight()
+    (_, cal, flight) = flight_at(:half_signed)
     sue = hire("sue", "supervisor")
-    dee.enter_all_weather()
-    expect dee.sign(flight, 1).status() == 201
 
     departs_at = time.parse(at("12:00")) else panic("it's a time")
     for late in [0s, 1m, 24h - 1m, 24h - 1us, 24h, 24h + 1m] {
@@ -90,10 +86,8 @@ test "only a supervisor sees the list" {
 
 test "each flight on a page has the blockers of its own latest version" {
   with_server(() => {
-    (dee, cal, first) = drafted_flight()
-    second = dee.add_flight(cal)
-    dee.enter_all_weather()
-    _ = dee.post_draft(second, draft(0))
+    (dee, cal, first) = flight_at(:ready_to_sign)
+    second = dee.add_drafted(cal)
     _ = dee.sign(second, 1)
     _ = dee.post_draft(second, draft(1).replace("KOAK", "KSJC"))
     _ = cal.sign(first, 1)
@@ -119,9 +113,8 @@ fn expect_released(page: Reply, warned_of: [Str]) {
 
 test "a released flight warns of withdrawn weather until there's more, and its release stands" {
   with_server(() => {
-    (dee, cal, sue) = (hire("dee", "dispatcher"), hire("cal", "captain"), hire("sue", "supervisor"))
-    dee.enter_all_weather()
-    flight = dee.add_released(cal, "10:00")
+    (dee, cal, flight) = flight_at(:released, "10:00")
+    sue = hire("sue", "supervisor")
     expect_released(cal.page(flight), [])
     history = cal.client.get("/flights/{flight}/releases")
     expect history.int_at("items.size") == 1 and history.text_at("items.0.status") == "released"
@@ -193,9 +186,7 @@ test "a late flight has its warning until it departs, which expired weather does
 
 test "a change to a released flight turns its warning into a blocker" {
   with_server(() => {
-    (dee, cal) = (hire("dee", "dispatcher"), hire("cal", "captain"))
-    dee.enter_all_weather()
-    flight = dee.add_released(cal, "10:00")
+    (dee, cal, flight) = flight_at(:released, "10:00")
     _ = dee.enter_weather("KOAK", "08:00")
     expect_released(cal.page(flight), ["KOAK"])
 

@@ -2,8 +2,8 @@ import json
 import keys
 import server/scenarios { wait }
 import ./desk {
-  at, draft, drafted_flight, flight_ids, hire, refusal, released_flight, stop_clock, with_key,
-  with_own_clock, with_server,
+  all_sign, at, draft, flight_at, flight_ids, hire, refusal, stop_clock, with_key, with_own_clock,
+  with_server,
 }
 
 with scenarios
@@ -11,7 +11,7 @@ with Keys, keys.KeyChecks = desk.fake_keys()
 
 test "a dispatcher cancels a flight, and its captain sees why" {
   with_own_clock(() => {
-    (dee, cal, flight) = released_flight()
+    (dee, cal, flight) = flight_at(:released)
     expect cal.page(flight).json_at("cancellation") == "null"
 
     stop_clock("11:00")
@@ -34,7 +34,7 @@ test "a dispatcher cancels a flight, and its captain sees why" {
 
 test "only a dispatcher cancels, and has to give a reason of up to 500 characters" {
   with_server(() => {
-    (dee, cal, flight) = released_flight()
+    (dee, cal, flight) = flight_at(:released)
     for other in [cal, hire("sue", "supervisor"), hire("ada", "admin")] {
       expect refusal(other.cancel(flight)) == "403 wrong_role"
     }
@@ -57,9 +57,9 @@ test "only a dispatcher cancels, and has to give a reason of up to 500 character
 
 test "a canceled flight isn't released, and its signatures are void" {
   with_server(() => {
-    (dee, cal, flight) = released_flight()
+    (dee, cal, flight) = flight_at(:released)
     _ = dee.reroute(flight)
-    for signer in [dee, cal] { expect signer.sign(flight, 2).status() == 201 }
+    all_sign([dee, cal], flight, 2)
     _ = dee.enter_weather("KOAK", "08:00")
     (first, second) = (cal.release(flight, 1), cal.release(flight, 2))
     expect dee.cancel(flight).status() == 201
@@ -99,7 +99,7 @@ test "a late flight with no release leaves the supervisor's list once it's cance
 // Each of these would otherwise be accepted, or get another 409 or `in_the_past`.
 test "a canceled flight can't be changed, before its time or after" {
   with_server(() => {
-    (dee, cal, flight) = drafted_flight()
+    (dee, cal, flight) = flight_at(:drafted)
     kim = hire("kim", "captain")
     dee.enter_all_weather("13:00")
     _ = dee.reroute(flight)
@@ -137,7 +137,7 @@ test "a canceled flight can't be changed, before its time or after" {
 
 test "a request that's wrong in itself is refused for that, even once its flight is canceled" {
   with_server(() => {
-    (dee, cal, flight) = drafted_flight()
+    (dee, cal, flight) = flight_at(:drafted)
     expect dee.cancel(flight).status() == 201
     expect cal.sign(flight, 2).status() == 404 and cal.depart(flight, 2).status() == 404
     expect hire("kim", "captain").sign(flight, 1).status() == 404

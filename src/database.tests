@@ -4,9 +4,7 @@ import sql
 import server/db { Db, Tx }
 import server/scenarios { wait }
 import server/test_db
-import ./desk {
-  admin, draft, drafted_flight, hire, refusal, released_flight, with_key, with_server, with_token,
-}
+import ./desk { admin, draft, flight_at, hire, refusal, with_key, with_server, with_token }
 import ./main
 import ./writes { Write }
 
@@ -24,8 +22,7 @@ fn outcome(statement: sql.Statement) -> Text {
 
 test "what's on record can't be changed or deleted" {
   with_server(() => {
-    (dee, cal, flight) = drafted_flight()
-    dee.enter_all_weather()
+    (dee, cal, flight) = flight_at(:ready_to_sign)
     expect cal.sign(flight, 1).status() == 201
 
     expect outcome("update release set alternate = 'KSJC'").contains("release_is_final")
@@ -41,7 +38,7 @@ test "what's on record can't be changed or deleted" {
 
 test "a signer and a flight can't be turned into others" {
   with_server(() => {
-    (_, cal, _) = drafted_flight()
+    (_, cal, _) = flight_at(:drafted)
     expect outcome("update account set name = 'kim' where id = {cal.id}")
       .contains("account_keeps_name_and_role")
     expect outcome("update account set role = 'dispatcher' where id = {cal.id}")
@@ -53,7 +50,7 @@ test "a signer and a flight can't be turned into others" {
 // Only a component of 0 kg can come or go without breaking the sum.
 test "an empty fuel component can be drafted, but not added or deleted later" {
   with_server(() => {
-    (dee, cal, flight) = drafted_flight()
+    (dee, cal, flight) = flight_at(:drafted)
     second = dee.post_draft(flight, draft(1).replace(`"taxi"`, `"extra":0,"taxi"`))
     expect second.int_at("fuel.components.extra") == 0
 
@@ -85,7 +82,7 @@ fn draft_directly(trip_kg: Int) -> Text {
 
 test "a new version's fuel has to add up" {
   with_server(() => {
-    _ = drafted_flight()
+    _ = flight_at(:drafted)
     for trip_kg in [6_499, 6_501] { expect draft_directly(trip_kg).contains("fuel_adds_up") }
     expect draft_directly(6_500) == "saved"
   })
@@ -100,7 +97,7 @@ fn sign_directly(version: Int, seat: Str, signer_id: Int) -> Text {
 
 test "a signature needs the latest version, the right signer and valid weather" {
   with_server(() => {
-    (dee, cal, flight) = drafted_flight()
+    (dee, cal, flight) = flight_at(:drafted)
     _ = dee.reroute(flight)
     expect sign_directly(2, "captain", cal.id).contains("signed_on_unexpired_weather")
     for airport in ["KSEA", "KSFO", "KOAK"] {
@@ -119,8 +116,7 @@ test "a signature needs the latest version, the right signer and valid weather" 
 
 test "a canceled flight can't be changed, drafted, signed or deleted" {
   with_server(() => {
-    (dee, cal, flight) = drafted_flight()
-    dee.enter_all_weather()
+    (dee, cal, flight) = flight_at(:ready_to_sign)
     expect outcome("update flight set state = 'canceled'").contains("canceled_with_a_reason")
     expect outcome("update flight set state = 'canceled', cancellation_reason = 'No crew'")
       .contains("state_is_recorded")
@@ -158,7 +154,7 @@ fn depart_directly(ago: Duration = 0s) -> Text {
 
 test "a departure needs both signatures on the latest version by its time, and is final" {
   with_server(() => {
-    (dee, cal, flight) = released_flight()
+    (dee, cal, flight) = flight_at(:released)
     _ = dee.reroute(flight)
     for signer in [dee, cal] {
       expect depart_directly().contains("departed_on_standing_signatures")
@@ -190,8 +186,8 @@ fn withdraw_directly(seat: Str) -> Text {
 
 test "a signature is withdrawn once and for all, and keeps who gave it and when" {
   with_server(() => {
-    (dee, cal, _) = released_flight()
-    _ = dee.post_draft(dee.add_flight(cal), draft(0))
+    (dee, cal, _) = flight_at(:released)
+    _ = dee.add_drafted(cal)
     for refused in [
       outcome("update signature set withdrawn_at = now(), release_id = 2"),
       outcome("update signature set withdrawn_at = now(), seat = 'captain'"),
@@ -215,7 +211,7 @@ test "a signature is withdrawn once and for all, and keeps who gave it and when"
 
 test "a withdrawn signature frees its seat, and doesn't count for a release or a departure" {
   with_server(() => {
-    (_, cal, flight) = released_flight()
+    (_, cal, flight) = flight_at(:released)
     sue = hire("sue", "supervisor")
     for count in 1..=2 {
       expect sign_directly(1, "captain", cal.id).contains("one_signature_stands_per_seat")
@@ -235,7 +231,7 @@ test "a withdrawn signature frees its seat, and doesn't count for a release or a
 test "a signature can't be withdrawn from an old version, or a departed or canceled flight" {
   ending = each(0..3)
   with_server(() => {
-    (dee, _, flight) = released_flight()
+    (dee, _, flight) = flight_at(:released)
     ended = match ending {
       0 => dee.reroute(flight)
       1 => dee.depart(flight, 1)
@@ -296,7 +292,7 @@ test "weather that was entered before airports had locks can be signed on, and w
 
   test_db.run(main.main, Migrations.steps[..first_release_steps], inserts: [reports], () => {
     expect test_db.rows("select code from airport").size == 3
-    (dee, cal, flight) = drafted_flight()
+    (dee, cal, flight) = flight_at(:drafted)
     expect cal.sign(flight, 1).status() == 201
     expect dee.enter_weather("KOAK", "08:00").status() == 201
     expect refusal(dee.sign(flight, 1)) == "409 weather_expired"

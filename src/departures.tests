@@ -1,8 +1,7 @@
 import keys
 import server/scenarios { Reply }
 import ./desk {
-  at, draft, drafted_flight, hire, refusal, released_flight, stop_clock, with_key, with_own_clock,
-  with_server,
+  all_sign, at, draft, flight_at, hire, refusal, stop_clock, with_key, with_own_clock, with_server,
 }
 
 with scenarios
@@ -15,7 +14,7 @@ fn airports(departure: Reply) -> List<Text> {
 test "a flight's own captain records its departure, and it stays released" {
   body = each("", `{}`, `{"departed_at":null}`)
   with_own_clock(() => {
-    (_, cal, flight) = released_flight()
+    (_, cal, flight) = flight_at(:released)
     expect cal.page(flight).json_at("departure") == "null"
     (_, history) = cal.record(flight)
 
@@ -42,7 +41,7 @@ test "a flight's own captain records its departure, and it stays released" {
 
 test "nothing about a departed flight changes, including the weather that it left on" {
   with_own_clock(() => {
-    (dee, cal, flight) = released_flight()
+    (dee, cal, flight) = flight_at(:released)
     (kim, recorder) = (hire("kim", "captain"), with_key(cal, "depart"))
     stop_clock("11:55")
     departed = recorder.depart(flight, 1)
@@ -75,9 +74,7 @@ test "nothing about a departed flight changes, including the weather that it lef
 
 test "a flight only departs on its latest version, once both have signed it" {
   with_server(() => {
-    (dee, cal, flight) = drafted_flight()
-    dee.enter_all_weather()
-    _ = dee.sign(flight, 1)
+    (dee, cal, flight) = flight_at(:half_signed)
     expect refusal(cal.depart(flight, 1)) == "409 not_released"
     for version in [0, 2] { expect cal.depart(flight, version).status() == 404 }
     expect cal.depart(dee.add_flight(cal), 1).status() == 404
@@ -89,7 +86,7 @@ test "a flight only departs on its latest version, once both have signed it" {
       expect refusal(cal.depart_at(flight, version, at("23:00"))) == expected
     }
 
-    for signer in [dee, cal] { _ = signer.sign(flight, 2) }
+    all_sign([dee, cal], flight, 2)
     departed = hire("don", "dispatcher").depart(flight, 2)
     expect departed.int_at("version") == 2 and airports(departed) == ["KSEA", "KSFO"]
     expect cal.page(flight).json_at("departure") == departed.body
@@ -107,12 +104,9 @@ test "a departure that's logged afterwards has the weather of its own time" {
   )
 
   with_own_clock(() => {
-    (dee, cal, flight) = drafted_flight()
+    (dee, cal, flight) = flight_at(:drafted)
     dee.enter_all_weather(report: "CAVOK")
-    for (time_of_day, signer) in [("10:00", dee), ("10:30", cal)] {
-      stop_clock(time_of_day)
-      expect signer.sign(flight, 1).status() == 201
-    }
+    all_sign([dee, cal], flight, 1, times: ["10:00", "10:30"])
 
     for (time_of_day, text) in [("11:00", "HAIL"), ("11:00", "RAIN"), ("12:15", "FOG")] {
       stop_clock(time_of_day)
@@ -142,13 +136,13 @@ test "a departure that's logged afterwards has the weather of its own time" {
 
 test "a departure is still recorded if a wrong clock put an airport's only report after it" {
   with_own_clock(() => {
-    (dee, cal, flight) = drafted_flight()
+    (dee, cal, flight) = flight_at(:drafted)
     for (time_of_day, airport) in [("11:00", "KSFO"), ("10:00", "KOAK"), ("10:00", "KSEA")] {
       stop_clock(time_of_day)
       _ = dee.enter_weather(airport, "15:00")
     }
 
-    for signer in [dee, cal] { expect signer.sign(flight, 1).status() == 201 }
+    all_sign([dee, cal], flight, 1)
     expect airports(cal.depart(flight, 1)) == ["KSEA", "KOAK"]
   })
 }

@@ -44,7 +44,7 @@ pub fn stop_clock(time_of_day: Str, plus: Duration = 0s) {
 
 pub fn execute(statement: sql.Statement) {
   with db.Pool = db.new_pool(), Db = test_db.of_scene() {
-    db.transaction(tx => tx.execute(statement))
+    db.transaction(tx => tx.execute(statement)) catch e { panic("{e.operator_message()}") }
   }
 }
 
@@ -118,28 +118,12 @@ pub fn Person.release(self, flight: Int, version: Int) -> Reply {
   @client.get("/flights/{flight}/releases/{version}")
 }
 
-// A dispatcher, a captain, and their flight at 12:00, whose release is at version 1.
-pub fn drafted_flight() -> (Person, Person, Int) {
-  (dee, cal) = (hire("dee", "dispatcher"), hire("cal", "captain"))
-  flight = dee.add_flight(cal)
-  expect dee.post_draft(flight, draft(0)).status() == 201
-  (dee, cal, flight)
-}
-
 pub fn Person.sign(self, flight: Int, version: Int) -> Reply {
   @client.post("/flights/{flight}/releases/{version}/signatures", "")
 }
 
 pub fn Person.withdraw(self, flight: Int, version: Int) -> Reply {
   @client.post("/flights/{flight}/releases/{version}/withdrawals", "")
-}
-
-// A flight that both have signed, whose alternate's weather has to be good.
-pub fn Person.add_released(self, captain: Person, departs: Str, alternate: Str = "KOAK") -> Int {
-  flight = @add_flight(captain, departs)
-  expect @post_draft(flight, draft(0).replace("KOAK", alternate)).status() == 201
-  for signer in [self, captain] { expect signer.sign(flight, 1).status() == 201 }
-  flight
 }
 
 pub fn Person.page(self, flight: Int) -> Reply { @client.get("/flights/{flight}") }
@@ -160,13 +144,6 @@ pub fn Person.move(self, flight: Int, departs: Str) -> Reply {
 
 pub fn with_key(person: Person, key: Str) -> Person {
   Person { id: person.id, client: person.client.with_header("idempotency-key", key) }
-}
-
-// A dispatcher, a captain, and their flight at 12:00, which both have signed on lasting weather.
-pub fn released_flight() -> (Person, Person, Int) {
-  (dee, cal) = (hire("dee", "dispatcher"), hire("cal", "captain"))
-  dee.enter_all_weather()
-  (dee, cal, dee.add_released(cal, "12:00"))
 }
 
 pub fn Person.depart(self, flight: Int, version: Int) -> Reply {
@@ -195,4 +172,53 @@ pub fn hold(locking: sql.Statement) {
       _ = tasks.sleep(2.5s)
     })
   }
+}
+
+// ## Setting up a flight
+
+pub fn Person.add_drafted(
+  self,
+  captain: Person,
+  departs: Str = "12:00",
+  alternate: Str = "KOAK",
+) -> Int {
+  flight = @add_flight(captain, departs)
+  expect @post_draft(flight, draft(0).replace("KOAK", alternate)).status() == 201
+  flight
+}
+
+// Each signs in turn. In a scene that's run by `with_own_clock`, that can be at the given `times`.
+pub fn all_sign(signers: [Person], flight: Int, version: Int, times: [Str] = []) {
+  for i, signer in signers {
+    if times.get(i) is some(time) { stop_clock(time) }
+    expect signer.sign(flight, version).status() == 201
+  }
+}
+
+// Its airports' weather has to be good.
+pub fn Person.add_released(self, captain: Person, departs: Str, alternate: Str = "KOAK") -> Int {
+  flight = @add_drafted(captain, departs, alternate)
+  all_sign([self, captain], flight, 1)
+  flight
+}
+
+// How far a flight has come. The dispatcher is the first to sign.
+pub table Stage | has_weather: Bool | signatures: Size {
+  drafted       | false             | 0
+  ready_to_sign | true              | 0
+  half_signed   | true              | 1
+  released      | true              | 2
+}
+
+// Hires a dispatcher and a captain, and returns them with their flight, which is at version 1.
+pub fn flight_at(
+  stage: Stage,
+  departs: Str = "12:00",
+  signed_at: [Str] = [],
+) -> (Person, Person, Int) {
+  (dee, cal) = (hire("dee", "dispatcher"), hire("cal", "captain"))
+  flight = dee.add_drafted(cal, departs)
+  if stage.has_weather { dee.enter_all_weather() }
+  all_sign([dee, cal].first_items(stage.signatures), flight, 1, signed_at)
+  (dee, cal, flight)
 }

@@ -2,7 +2,7 @@
 import keys
 import url
 import server/scenarios { Reply, anonymous, served_routes }
-import ./desk { hire, released_flight, with_key, with_server }
+import ./desk { flight_at, hire, with_key, with_server }
 import ./writes { Write, whole_record }
 
 with scenarios
@@ -14,7 +14,7 @@ fn refuses(reply: Reply, option: Str) -> Bool {
 
 test "a departure's time in the query is refused, and so is a list's mistyped option" {
   with_server(() => {
-    (dee, cal, flight) = released_flight()
+    (dee, cal, flight) = flight_at(:released)
     path = "/flights/{flight}/releases/1/departure?departed_at=2027-01-07T09:00:00Z"
     expect refuses(cal.client.post(path, ""), "departed_at")
     expect cal.page(flight).text_at("flight.state") == "scheduled"
@@ -51,7 +51,7 @@ fn query(name: Str, value: Str) -> Text { "?{url.build_query([url.Param { name, 
 test "each route that reads refuses every option but its own, and reads those" (drawn: Name) {
   set_time_limit(120s)
   with_server(() => {
-    _ = released_flight()
+    _ = flight_at(:released)
     sue = hire("sue", "supervisor")
     for (method, pattern) in served_routes() {
       if method != "GET" or pattern == "/healthz" { continue }

@@ -4,9 +4,7 @@ import keys
 import tasks
 import time
 import server/scenarios { Reply, wait }
-import ./desk {
-  Person, draft, drafted_flight, hire, hold, refusal, released_flight, with_key, with_server,
-}
+import ./desk { Person, flight_at, hire, hold, refusal, with_key, with_server }
 
 with scenarios
 with Keys, keys.KeyChecks = desk.fake_keys()
@@ -19,9 +17,8 @@ test "a change voids the signatures that are being made at that instant" {
   set_time_limit(120s)
   changer = each(0..3)
   with_server(() => {
-    (dee, cal, flight) = drafted_flight()
+    (dee, cal, flight) = flight_at(:ready_to_sign)
     don = hire("don", "dispatcher")
-    dee.enter_all_weather()
     outcomes = simulate(only: [], () => tasks.map_index(3, i => {
       if i == changer {
         outcome(don.reroute(flight))
@@ -45,8 +42,7 @@ test "a change voids the signatures that are being made at that instant" {
 test "when two dispatchers and the captain sign at once, each seat is signed once" {
   set_time_limit(120s)
   with_server(() => {
-    (dee, cal, flight) = drafted_flight()
-    dee.enter_all_weather()
+    (dee, cal, flight) = flight_at(:ready_to_sign)
     signers = [dee, hire("don", "dispatcher"), cal]
     outcomes =
       simulate(only: [], () => tasks.map_index(3, i => outcome(signers[i].sign(flight, 1))))
@@ -68,8 +64,7 @@ fn time_at(reply: Reply, path: Str) -> Moment {
 
 test "weather that expires while a signer waits for the flight counts as expired" {
   with_server(() => {
-    (dee, cal, flight) = drafted_flight()
-    dee.enter_all_weather()
+    (dee, cal, flight) = flight_at(:ready_to_sign)
     report = dee.enter_weather("KOAK", "09:10")
     wait(time_at(report, "expires_at") - time_at(report, "entered_at") - 2s)
 
@@ -83,7 +78,7 @@ test "weather that expires while a signer waits for the flight counts as expired
 
 test "a version that waits for the flight is stamped with when it got it" {
   with_server(() => {
-    (dee, _, flight) = drafted_flight()
+    (dee, _, flight) = flight_at(:drafted)
     started_at = time_at(dee.release(flight, 1), "drafted_at")
     _ = tasks.map_index(2, i => {
       if i == 0 { return hold_flight(flight) }
@@ -97,8 +92,7 @@ test "a version that waits for the flight is stamped with when it got it" {
 test "weather that's withdrawn while a signer waits for the flight counts as withdrawn" {
   airport = each("KSEA", "KSFO", "KOAK")
   with_server(() => {
-    (dee, cal, flight) = drafted_flight()
-    dee.enter_all_weather()
+    (dee, cal, flight) = flight_at(:ready_to_sign)
     _ = tasks.map_index(3, i => {
       wait(700ms * i)
       match i {
@@ -113,8 +107,7 @@ test "weather that's withdrawn while a signer waits for the flight counts as wit
 test "a signer waits for a report that's being saved, and goes by it" {
   (until, expected) = each(("08:00", "409 weather_expired"), ("14:00", "201"))
   with_server(() => {
-    (dee, cal, flight) = drafted_flight()
-    dee.enter_all_weather()
+    (dee, cal, flight) = flight_at(:ready_to_sign)
     _ = tasks.map_index(3, i => {
       wait(700ms * i)
       match i {
@@ -128,8 +121,7 @@ test "a signer waits for a report that's being saved, and goes by it" {
 
 test "withdrawing weather isn't answered until a signature that's being saved is on record" {
   with_server(() => {
-    (dee, cal, flight) = drafted_flight()
-    dee.enter_all_weather()
+    (dee, cal, flight) = flight_at(:ready_to_sign)
     _ = tasks.map_index(3, i => {
       wait(700ms * i)
       match i {
@@ -148,9 +140,8 @@ test "when both sign as the weather is withdrawn, no signature is later than the
   set_time_limit(120s)
   reporter = each(0..3)
   with_server(() => {
-    (dee, cal, flight) = drafted_flight()
+    (dee, cal, flight) = flight_at(:ready_to_sign)
     don = hire("don", "dispatcher")
-    dee.enter_all_weather()
     replies = simulate(only: [], () => tasks.map_index(3, i => {
       if i == reporter { return don.enter_weather("KOAK", "08:00") }
       (if (i + 1) % 3 == reporter { dee } else { cal }).sign(flight, 1)
@@ -171,11 +162,9 @@ test "a signer who comes while a report is waiting for another signer goes by th
   (airport, is_captain) = (each("KSEA", "KSFO", "KOAK"), each(false, true))
   (until, expected) = each(("08:00", "409 weather_expired"), ("14:00", "201"))
   with_server(() => {
-    (dee, cal, flight) = drafted_flight()
+    (dee, cal, flight) = flight_at(:ready_to_sign)
     (don, kim) = (hire("don", "dispatcher"), hire("kim", "captain"))
-    other = dee.add_flight(kim)
-    expect dee.post_draft(other, draft(0)).status() == 201
-    dee.enter_all_weather()
+    other = dee.add_drafted(kim)
     _ = tasks.map_index(4, i => {
       wait(500ms * i)
       match i {
@@ -193,10 +182,8 @@ const koak_warning: Str = `[{"reason":"weather_expired","airport":"KOAK"}]`
 // The list picks its flights, and then loads their fuel, and then their weather.
 test "a flight that's listed for its warning shows it, even if its weather is renewed meanwhile" {
   with_server(() => {
-    (dee, cal, flight) = drafted_flight()
+    (dee, cal, flight) = flight_at(:released)
     sue = hire("sue", "supervisor")
-    dee.enter_all_weather()
-    for signer in [dee, cal] { expect signer.sign(flight, 1).status() == 201 }
     _ = dee.enter_weather("KOAK", "08:00")
 
     path = "/unreleased-flights?with_warnings=true"
@@ -217,10 +204,8 @@ test "if the last signature races an expired report, the supervisor sees a block
   set_time_limit(120s)
   signer = each(0..2)
   with_server(() => {
-    (dee, cal, flight) = drafted_flight()
+    (dee, cal, flight) = flight_at(:half_signed)
     sue = hire("sue", "supervisor")
-    dee.enter_all_weather()
-    expect dee.sign(flight, 1).status() == 201
     outcomes = simulate(only: [], () => tasks.map_index(2, i => {
       outcome(if i == signer { cal.sign(flight, 1) } else { dee.enter_weather("KOAK", "08:00") })
     }))
@@ -241,8 +226,7 @@ test "if the last signature races an expired report, the supervisor sees a block
 test "whatever fails, a change and a signature that are retried are each saved once" {
   set_time_limit(5m)
   with_server(() => {
-    (dee, cal, flight) = drafted_flight()
-    dee.enter_all_weather()
+    (dee, cal, flight) = flight_at(:ready_to_sign)
     (drafter, signer) = (with_key(dee, "draft"), with_key(cal, "sign"))
     (drafted, signed) = simulate(() => (drafter.reroute(flight), signer.sign(flight, 2)))
     expect drafter.reroute(flight).int_at("version") == 2
@@ -283,7 +267,7 @@ test "of a departure and another write at that instant, one wins and the other i
   set_time_limit(120s)
   (rival, captain) = (each(Rival.all), each(0..2))
   with_server(() => {
-    (dee, cal, flight) = released_flight()
+    (dee, cal, flight) = flight_at(:released)
     replies = simulate(only: [], () => tasks.map_index(2, i => {
       if i == captain { cal.depart(flight, 1) } else { rival.send(dee, flight) }
     }))
@@ -307,7 +291,7 @@ fn hold_flight_writes() { hold("lock table flight in share mode") }
 test "whoever waits for a flight that's departing or being canceled is then refused" {
   (first, second) = (each(Rival.cancel, Rival.depart), each(Rival.all))
   with_server(() => {
-    (dee, cal, flight) = released_flight()
+    (dee, cal, flight) = flight_at(:released)
     don = hire("don", "dispatcher")
     _ = tasks.map_index(4, i => {
       wait(500ms * i)
@@ -325,8 +309,7 @@ test "when the captain signs as the flight is canceled, no signature is later th
   set_time_limit(120s)
   signer = each(0..2)
   with_server(() => {
-    (dee, cal, flight) = drafted_flight()
-    dee.enter_all_weather()
+    (dee, cal, flight) = flight_at(:ready_to_sign)
     replies = simulate(only: [], () => tasks.map_index(2, i => {
       if i == signer { cal.sign(flight, 1) } else { dee.cancel(flight) }
     }))
@@ -344,7 +327,7 @@ test "when the captain signs as the flight is canceled, no signature is later th
 test "a departure waits for a report that's being saved, since that came before it" {
   (place, airport) = each((0, "KSEA"), (1, "KSFO"), (2, "KOAK"))
   with_server(() => {
-    (dee, cal, flight) = released_flight()
+    (dee, cal, flight) = flight_at(:released)
     _ = tasks.map_index(3, i => {
       wait(700ms * i)
       match i {
@@ -363,7 +346,7 @@ test "a departure has a report from that instant just when the report's time isn
   set_time_limit(120s)
   captain = each(0..2)
   with_server(() => {
-    (dee, cal, flight) = released_flight()
+    (dee, cal, flight) = flight_at(:released)
     earlier = cal.client.get("/weather/KOAK")
     replies = simulate(only: [], () => tasks.map_index(2, i => {
       if i == captain { cal.depart(flight, 1) } else { dee.enter_weather("KOAK", "08:00") }
@@ -380,7 +363,7 @@ test "whatever fails, a departure or a cancellation that's retried gets the repl
   set_time_limit(5m)
   (write, field) = each((Rival.depart, "departure"), (Rival.cancel, "cancellation"))
   with_server(() => {
-    (dee, cal, flight) = released_flight()
+    (dee, cal, flight) = flight_at(:released)
     writer = with_key(dee, "once")
     first = simulate(() => write.send(writer, flight))
 
@@ -404,7 +387,7 @@ test "of a withdrawal and another write at that instant, the later one goes by t
   set_time_limit(120s)
   (rival, captain) = (each(Rival.all), each(0..2))
   with_server(() => {
-    (dee, cal, flight) = released_flight()
+    (dee, cal, flight) = flight_at(:released)
     replies = simulate(only: [], () => tasks.map_index(2, i => {
       if i == captain { cal.withdraw(flight, 1) } else { rival.send(dee, flight) }
     }))
@@ -430,7 +413,7 @@ test "of a withdrawal and another write at that instant, the later one goes by t
 test "whoever waits for a withdrawal that's being saved finds the seat unsigned" {
   waiter = each(0..3)
   with_server(() => {
-    (dee, cal, flight) = released_flight()
+    (dee, cal, flight) = flight_at(:released)
     don = hire("don", "dispatcher")
     _ = tasks.map_index(3, i => {
       wait(700ms * i)
@@ -449,8 +432,7 @@ test "whoever waits for a withdrawal that's being saved finds the seat unsigned"
 
 test "a withdrawal that waits for its own signature to be saved takes it back" {
   with_server(() => {
-    (dee, cal, flight) = drafted_flight()
-    dee.enter_all_weather()
+    (dee, cal, flight) = flight_at(:ready_to_sign)
     _ = tasks.map_index(3, i => {
       wait(700ms * i)
       match i {
@@ -467,7 +449,7 @@ test "a withdrawal that waits for its own signature to be saved takes it back" {
 test "a withdrawal that waits for a change, a departure or a cancellation is then refused" {
   rival = each(Rival.all)
   with_server(() => {
-    (dee, cal, flight) = released_flight()
+    (dee, cal, flight) = flight_at(:released)
     _ = tasks.map_index(3, i => {
       wait(700ms * i)
       match i {
@@ -482,7 +464,7 @@ test "a withdrawal that waits for a change, a departure or a cancellation is the
 test "whatever fails, a withdrawal that's retried is saved once" {
   set_time_limit(5m)
   with_server(() => {
-    (_, cal, flight) = released_flight()
+    (_, cal, flight) = flight_at(:released)
     retrier = with_key(cal, "once")
     simulate(() => { _ = retrier.withdraw(flight, 1) })
 
@@ -497,7 +479,7 @@ test "whatever fails, a withdrawal that's retried is saved once" {
 test "whatever fails, a tap that was answered as refused doesn't sign when it's retried" {
   set_time_limit(5m)
   with_server(() => {
-    (_, cal, flight) = released_flight()
+    (_, cal, flight) = flight_at(:released)
     retrier = with_key(cal, "tap")
     tapped = simulate(() => retrier.sign(flight, 1))
     if tapped.end is not :status(409) {
@@ -514,8 +496,7 @@ test "two copies of a signing get the same reply, even if fresh weather comes be
   set_time_limit(120s)
   reporter = each(0..3)
   with_server(() => {
-    (dee, cal, flight) = drafted_flight()
-    dee.enter_all_weather()
+    (dee, cal, flight) = flight_at(:ready_to_sign)
     expect dee.enter_weather("KOAK", "08:00").status() == 201
     retrier = with_key(cal, "tap")
     var replies = simulate(only: [], () => tasks.map_index(3, i => {

@@ -1,14 +1,14 @@
 import keys
 import tasks
 import server/scenarios { wait }
-import ./desk { draft, drafted_flight, hire, refusal, rerouted, with_server }
+import ./desk { draft, flight_at, hire, refusal, rerouted, with_server }
 
 with scenarios
 with Keys, keys.KeyChecks = desk.fake_keys()
 
 test "a change makes a new version, and the old one stays as it was" {
   with_server(() => {
-    (dee, cal, flight) = drafted_flight()
+    (dee, cal, flight) = flight_at(:drafted)
     first = cal.release(flight, 1)
     expect first.json_at("route") == `{"origin":"KSEA","via":["OED","BDEGA4"],"destination":"KSFO"}`
     expect first.text_at("alternate") == "KOAK" and first.int_at("drafted_by") == dee.id
@@ -26,7 +26,7 @@ test "a change makes a new version, and the old one stays as it was" {
 
 test "a draft is refused if it's wrong, stale, the same as the last or too late" {
   with_server(() => {
-    (dee, cal, flight) = drafted_flight()
+    (dee, cal, flight) = flight_at(:drafted)
     expect refusal(dee.post_draft(flight, draft(1).replace("6500", "6501"))) == "400 fuel_mismatch"
     expect refusal(dee.post_draft(flight, draft(1).replace("KOAK", "KSFO"))) == "400 bad_alternate"
     expect refusal(dee.reroute(flight, based_on: 0)) == "409 superseded"
@@ -41,7 +41,7 @@ test "a draft is refused if it's wrong, stale, the same as the last or too late"
 
 test "fuel can't be made to add up with a repeated, negative or fractional component" {
   with_server(() => {
-    (dee, _, flight) = drafted_flight()
+    (dee, _, flight) = flight_at(:drafted)
     for taxi in [`"taxi":9,"taxi":200`, `"taxi":300,"extra":-100`, `"taxi":199.5,"extra":0.5`] {
       body = rerouted(1).replace(`"taxi":200`, taxi)
       expect dee.post_draft(flight, body).status() == 400
@@ -51,7 +51,7 @@ test "fuel can't be made to add up with a repeated, negative or fractional compo
 
 test "when two dispatchers change one version at once, one is told that it's stale" {
   with_server(() => {
-    (dee, _, flight) = drafted_flight()
+    (dee, _, flight) = flight_at(:drafted)
     (dispatchers, alternates) = ([dee, hire("don", "dispatcher")], ["KSJC", "KSMF"])
     statuses = tasks.map_index(2, i => {
       dispatchers[i].post_draft(flight, draft(1).replace("KOAK", alternates[i])).status()

@@ -1,17 +1,15 @@
 import keys
 import tasks
 import server/scenarios { wait }
-import ./desk { at, drafted_flight, hire, refusal, with_server }
+import ./desk { all_sign, at, flight_at, hire, refusal, with_server }
 
 with scenarios
 with Keys, keys.KeyChecks = desk.fake_keys()
 
 test "another captain means a new version, which only they can sign as captain" {
   with_server(() => {
-    (dee, cal, flight) = drafted_flight()
+    (dee, cal, flight) = flight_at(:released)
     kim = hire("kim", "captain")
-    dee.enter_all_weather()
-    for signer in [dee, cal] { expect signer.sign(flight, 1).status() == 201 }
 
     expect dee.assign(flight, kim).int_at("version") == 2
     second = kim.release(flight, 2)
@@ -23,21 +21,19 @@ test "another captain means a new version, which only they can sign as captain" 
 
 test "a late flight can be signed again once it has a new time" {
   with_server(() => {
-    (dee, cal, flight) = drafted_flight()
-    dee.enter_all_weather()
-    expect dee.sign(flight, 1).status() == 201
+    (dee, cal, flight) = flight_at(:half_signed)
     wait(3h)
     expect refusal(dee.assign(flight, hire("kim", "captain"))) == "400 in_the_past"
 
     expect dee.move(flight, "12:45").text_at("departs_at") == at("12:45")
     expect cal.release(flight, 1).text_at("departs_at") == at("12:00")
-    for signer in [dee, cal] { expect signer.sign(flight, 2).status() == 201 }
+    all_sign([dee, cal], flight, 2)
   })
 }
 
 test "no version is made if nothing changes, or if there's no release yet" {
   with_server(() => {
-    (dee, cal, flight) = drafted_flight()
+    (dee, cal, flight) = flight_at(:drafted)
     expect dee.assign(flight, cal).int_at("version") == 1
     expect dee.move(dee.add_flight(cal), "14:00").int_at("version") == 0
     expect refusal(dee.assign(flight, dee)) == "400 not_a_captain"
@@ -49,10 +45,8 @@ test "a captain who signs as they're being replaced doesn't release the flight" 
   set_time_limit(120s)
   signer = each(0, 1)
   with_server(() => {
-    (dee, cal, flight) = drafted_flight()
+    (dee, cal, flight) = flight_at(:half_signed)
     kim = hire("kim", "captain")
-    dee.enter_all_weather()
-    expect dee.sign(flight, 1).status() == 201
     statuses = simulate(only: [], () => tasks.map_index(2, i => {
       if i == signer { cal.sign(flight, 1).status() } else { dee.assign(flight, kim).status() }
     }))

@@ -1,21 +1,11 @@
 // A write that's sent again with its idempotency key.
 import keys
 import server/scenarios { Reply, kill, start, wait }
-import ./desk { Person, admin, draft, hire, in_days, refusal, with_key, with_server, with_token }
+import ./desk { Person, admin, flight_at, in_days, refusal, with_key, with_server, with_token }
 import ./writes { Write, whole_record }
 
 with scenarios
 with Keys, keys.KeyChecks = desk.fake_keys()
-
-// A flight that's due in four days, which a dispatcher has signed on weather that lasts for five.
-fn half_signed_flight() -> (Person, Person, Int) {
-  (dee, cal) = (hire("dee", "dispatcher"), hire("cal", "captain"))
-  flight = dee.add_flight(cal, in_days(4))
-  expect dee.post_draft(flight, draft(0)).status() == 201
-  dee.enter_all_weather()
-  expect dee.sign(flight, 1).status() == 201
-  (dee, cal, flight)
-}
 
 fn is_same(retried: Reply, first: Reply) -> Bool {
   retried.status() == first.status() and retried.body == first.body
@@ -23,7 +13,7 @@ fn is_same(retried: Reply, first: Reply) -> Bool {
 
 test "neither tap of a captain who has since withdrawn signs again, however late it's retried" {
   with_server(() => {
-    (_, cal, flight) = half_signed_flight()
+    (_, cal, flight) = flight_at(:half_signed, in_days(4))
     (k1, k2) = (with_key(cal, "k1"), with_key(cal, "k2"))
     (signed, refused) = (k1.sign(flight, 1), k2.sign(flight, 1))
     expect signed.status() == 201 and refusal(refused) == "409 already_signed"
@@ -46,7 +36,7 @@ test "neither tap of a captain who has since withdrawn signs again, however late
 
 test "a withdrawal and a departure that came too early stay refused, and use up their keys" {
   with_server(() => {
-    (dee, cal, flight) = half_signed_flight()
+    (dee, cal, flight) = flight_at(:half_signed, in_days(4))
     (k1, k2) = (with_key(cal, "k1"), with_key(dee, "k2"))
     (withdrawn, departed) = (k1.withdraw(flight, 1), k2.depart(flight, 1))
     expect refusal(withdrawn) == "409 not_signed" and refusal(departed) == "409 not_released"
@@ -63,7 +53,7 @@ test "a withdrawal and a departure that came too early stay refused, and use up 
 
 test "a signing stays refused once there's fresh weather, or the version that it named" {
   with_server(() => {
-    (dee, cal, flight) = half_signed_flight()
+    (dee, cal, flight) = flight_at(:half_signed, in_days(4))
     (k1, k2) = (with_key(cal, "k1"), with_key(cal, "k2"))
     expect dee.enter_weather("KSFO", "09:00").status() == 201
     expired = k1.sign(flight, 1)
@@ -83,7 +73,7 @@ test "a signing stays refused once there's fresh weather, or the version that it
 
 test "a report that's retried a day later doesn't bring back weather that was withdrawn" {
   with_server(() => {
-    (dee, cal, flight) = half_signed_flight()
+    (dee, cal, flight) = flight_at(:half_signed, in_days(4))
     k1 = with_key(dee, "k1")
     (entered, withdrawn) =
       (k1.enter_weather("KOAK", in_days(2)), dee.enter_weather("KOAK", "09:00"))
@@ -98,7 +88,7 @@ test "a report that's retried a day later doesn't bring back weather that was wi
 
 test "a departure that was refused while the clock was wrong stays refused once it's right" {
   desk.with_own_clock(() => {
-    (dee, cal, flight) = half_signed_flight()
+    (dee, cal, flight) = flight_at(:half_signed, in_days(4))
     expect cal.sign(flight, 1).status() == 201
     k1 = with_key(dee, "k1")
     desk.set_clock_ahead(-1h)
@@ -134,7 +124,7 @@ test "no accepted write is done again years later, except for replacing a token"
 
 test "a key is its sender's own, and outlasts their token" {
   with_server(() => {
-    (dee, cal, flight) = half_signed_flight()
+    (dee, cal, flight) = flight_at(:half_signed, in_days(4))
     refused = with_key(cal, "k1").withdraw(flight, 1)
     expect refusal(refused) == "409 not_signed"
     expect with_key(dee, "k1").withdraw(flight, 1).status() == 201
@@ -149,7 +139,7 @@ test "a key is its sender's own, and outlasts their token" {
 
 test "a 403 or a malformed request leaves its key free, but can't take one that's been used" {
   with_server(() => {
-    (dee, cal, flight) = half_signed_flight()
+    (dee, cal, flight) = flight_at(:half_signed, in_days(4))
     (signer, planner) = (with_key(cal, "k1"), with_key(dee, "k1"))
     expect refusal(signer.cancel(flight)) == "403 wrong_role"
     expect signer.depart_at(flight, 1, "noon").status() == 400

@@ -1,14 +1,13 @@
 import keys
 import server/scenarios { wait }
-import ./desk { draft, drafted_flight, hire, refusal, with_server }
+import ./desk { all_sign, draft, flight_at, hire, refusal, with_server }
 
 with scenarios
 with Keys, keys.KeyChecks = desk.fake_keys()
 
 test "a flight is released once a dispatcher and its captain have signed" {
   with_server(() => {
-    (dee, cal, flight) = drafted_flight()
-    dee.enter_all_weather()
+    (dee, cal, flight) = flight_at(:ready_to_sign)
     expect dee.sign(flight, 1).text_at("seat") == "dispatcher"
     expect refusal(hire("don", "dispatcher").sign(flight, 1)) == "409 already_signed"
     expect cal.release(flight, 1).text_at("status") == "awaiting_signatures"
@@ -20,8 +19,7 @@ test "a flight is released once a dispatcher and its captain have signed" {
 
 test "nobody else can sign, and nobody can sign a version that doesn't exist" {
   with_server(() => {
-    (dee, cal, flight) = drafted_flight()
-    dee.enter_all_weather()
+    (dee, cal, flight) = flight_at(:ready_to_sign)
     expect hire("kim", "captain").sign(flight, 1).status() == 404
     expect refusal(hire("sue", "supervisor").sign(flight, 1)) == "403 wrong_role"
     expect refusal(hire("ada", "admin").sign(flight, 1)) == "403 wrong_role"
@@ -34,7 +32,7 @@ test "nobody else can sign, and nobody can sign a version that doesn't exist" {
 test "nobody can sign while one airport's weather is missing or expired" {
   late = each("KSEA", "KSFO", "KOAK")
   with_server(() => {
-    (dee, cal, flight) = drafted_flight()
+    (dee, cal, flight) = flight_at(:drafted)
     for airport in ["KSEA", "KSFO", "KOAK"] {
       if airport != late { _ = dee.enter_weather(airport, "13:00") }
     }
@@ -52,14 +50,13 @@ test "nobody can sign while one airport's weather is missing or expired" {
     }
 
     _ = dee.enter_weather(late, "13:00")
-    for signer in [dee, cal] { expect signer.sign(flight, 1).status() == 201 }
+    all_sign([dee, cal], flight, 1)
   })
 }
 
 test "a report that has expired withdraws a longer one that was entered before it" {
   with_server(() => {
-    (dee, cal, flight) = drafted_flight()
-    dee.enter_all_weather()
+    (dee, cal, flight) = flight_at(:ready_to_sign)
     _ = dee.enter_weather("KOAK", "08:00")
     expect refusal(cal.sign(flight, 1)) == "409 weather_expired"
   })
@@ -68,9 +65,7 @@ test "a report that has expired withdraws a longer one that was entered before i
 test "a change voids both signatures, and changing back doesn't restore them" {
   (before, after) = each(("OED", "LMT"), ("KOAK", "KSEA"))
   with_server(() => {
-    (dee, cal, flight) = drafted_flight()
-    dee.enter_all_weather()
-    for signer in [dee, cal] { expect signer.sign(flight, 1).status() == 201 }
+    (dee, cal, flight) = flight_at(:released)
 
     expect dee.post_draft(flight, draft(1).replace(before, after)).int_at("signatures.size") == 0
     expect refusal(cal.sign(flight, 1)) == "409 superseded"
@@ -88,8 +83,7 @@ test "a change voids both signatures, and changing back doesn't restore them" {
 
 test "nobody can sign after the departure time" {
   with_server(() => {
-    (dee, cal, flight) = drafted_flight()
-    dee.enter_all_weather()
+    (dee, cal, flight) = flight_at(:ready_to_sign)
     wait(3h)
     expect refusal(cal.sign(flight, 1)) == "409 departure_passed"
   })

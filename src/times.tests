@@ -1,13 +1,13 @@
 import keys
 import server/scenarios { wait }
-import ./desk { draft, drafted_flight, hire, refusal, with_server }
+import ./desk { all_sign, flight_at, hire, refusal, with_server }
 
 with scenarios
 with Keys, keys.KeyChecks = desk.fake_keys()
 
 test "a time is refused if its offset takes it out of the years 0 to 9999" {
   with_server(() => {
-    (dee, cal, flight) = drafted_flight()
+    (dee, cal, flight) = flight_at(:drafted)
     for time in ["9999-12-31T23:59:59-12:00", "0000-01-01T00:00:00+12:00"] {
       expect dee.enter_weather("KSEA", time).text_at("field") == "expires_at"
       expect dee.post_flight(cal, time).text_at("field") == "departs_at"
@@ -26,8 +26,7 @@ fn with_clocks_apart(ahead: Duration, scene: fn()) {
 
 test "the supervisor is told of the weather that stops a signature, if the server's clock is slow" {
   with_clocks_apart(5m, () => {
-    (dee, cal, _) = drafted_flight()
-    dee.enter_all_weather()
+    (dee, cal, _) = flight_at(:ready_to_sign)
     _ = dee.enter_weather("KOAK", "09:03")
     expect refusal(cal.sign(1, 1)) == "409 weather_expired"
 
@@ -38,9 +37,7 @@ test "the supervisor is told of the weather that stops a signature, if the serve
 
 test "an unsigned flight stays on the supervisor's list for its full time, if the server's clock is fast" {
   with_clocks_apart(-5m, () => {
-    (dee, cal) = (hire("dee", "dispatcher"), hire("cal", "captain"))
-    flight = dee.add_flight(cal, "09:10")
-    _ = dee.post_draft(flight, draft(0))
+    (dee, _, flight) = flight_at(:drafted, "09:10")
     dee.enter_all_weather("13:00")
     wait(12m)
     expect dee.sign(flight, 1).status() == 201
@@ -57,7 +54,7 @@ test "an unsigned flight stays on the supervisor's list for its full time, if th
 test "every route agrees on whether a flight's time has passed, whatever the server's clock says" {
   (ahead, has_passed) = each((1h, true), (-1h, false))
   with_clocks_apart(ahead, () => {
-    (dee, cal, flight) = drafted_flight()
+    (dee, cal, flight) = flight_at(:drafted)
     dee.enter_all_weather("15:00")
     wait(3h - ahead / 2)
 
@@ -75,10 +72,10 @@ test "every route agrees on whether a flight's time has passed, whatever the ser
 test "a warning starts by the database's clock, whatever the server's says" {
   ahead = each(1h, -1h)
   with_clocks_apart(ahead, () => {
-    (dee, cal, flight) = drafted_flight()
+    (dee, cal, flight) = flight_at(:drafted)
     sue = hire("sue", "supervisor")
     dee.enter_all_weather("11:00")
-    for signer in [dee, cal] { expect signer.sign(flight, 1).status() == 201 }
+    all_sign([dee, cal], flight, 1)
 
     // The database's clock says 10:30, then 11:30, and then 12:30.
     wait(90m - ahead)

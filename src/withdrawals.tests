@@ -2,23 +2,11 @@ import json
 import keys
 import server/scenarios
 import ./desk {
-  Person, at, drafted_flight, flight_ids, hire, refusal, stop_clock, with_key, with_own_clock,
+  Person, all_sign, at, flight_at, flight_ids, hire, refusal, stop_clock, with_key, with_own_clock,
 }
 
 with scenarios
 with Keys, keys.KeyChecks = desk.fake_keys()
-
-// A flight at 12:00 with lasting weather, signed by a dispatcher at 10:00 and its captain at 10:30.
-fn signed_flight() -> (Person, Person, Int) {
-  (dee, cal, flight) = drafted_flight()
-  dee.enter_all_weather()
-  for (time_of_day, signer) in [("10:00", dee), ("10:30", cal)] {
-    stop_clock(time_of_day)
-    expect signer.sign(flight, 1).status() == 201
-  }
-
-  (dee, cal, flight)
-}
 
 // This and the next are as a version should show them.
 fn standing(seat: Str, signer: Person, signed: Str) -> Text {
@@ -33,7 +21,7 @@ fn withdrawn(seat: Str, signer: Person, signed: Str, taken_back: Str) -> Text {
 
 test "a captain takes their signature back, and the flight is no longer released" {
   with_own_clock(() => {
-    (dee, cal, flight) = signed_flight()
+    (dee, cal, flight) = flight_at(:released, signed_at: ["10:00", "10:30"])
     stop_clock("11:00")
     reply = cal.withdraw(flight, 1)
     expect reply.status() == 201 and reply.body == withdrawn("captain", cal, "10:30", "11:00")
@@ -57,7 +45,7 @@ test "a captain takes their signature back, and the flight is no longer released
 
 test "nobody else can take a signature back" {
   with_own_clock(() => {
-    (dee, cal, flight) = signed_flight()
+    (dee, cal, flight) = flight_at(:released, signed_at: ["10:00", "10:30"])
     for role in ["supervisor", "admin"] {
       expect refusal(hire(role, role).withdraw(flight, 1)) == "403 wrong_role"
     }
@@ -76,7 +64,7 @@ test "nobody else can take a signature back" {
 
 test "another dispatcher fills the seat, and the flight can't have left before that" {
   with_own_clock(() => {
-    (dee, cal, flight) = signed_flight()
+    (dee, cal, flight) = flight_at(:released, signed_at: ["10:00", "10:30"])
     don = hire("don", "dispatcher")
     stop_clock("11:00")
     expect dee.withdraw(flight, 1).status() == 201
@@ -100,7 +88,7 @@ test "another dispatcher fills the seat, and the flight can't have left before t
 
 test "expired weather doesn't stop a withdrawal, which turns its warning into a blocker" {
   with_own_clock(() => {
-    (dee, cal, flight) = signed_flight()
+    (dee, cal, flight) = flight_at(:released, signed_at: ["10:00", "10:30"])
     _ = dee.enter_weather("KOAK", "11:00")
     stop_clock("11:05")
     warned = cal.page(flight)
@@ -119,7 +107,7 @@ test "expired weather doesn't stop a withdrawal, which turns its warning into a 
 
 test "a signature can be taken back from a late flight, but not given again" {
   with_own_clock(() => {
-    (_, cal, flight) = signed_flight()
+    (_, cal, flight) = flight_at(:released, signed_at: ["10:00", "10:30"])
     stop_clock("12:20")
     expect cal.page(flight).text_at("flight.state") == "scheduled"
     expect cal.withdraw(flight, 1).status() == 201
@@ -131,7 +119,7 @@ test "a signature can be taken back from a late flight, but not given again" {
 
 test "a retried withdrawal gets its first reply, and leaves a later signature standing" {
   with_own_clock(() => {
-    (_, cal, flight) = signed_flight()
+    (_, cal, flight) = flight_at(:released, signed_at: ["10:00", "10:30"])
     (retrier, first) = (with_key(cal, "storm"), withdrawn("captain", cal, "10:30", "11:00"))
     stop_clock("11:00")
     expect retrier.withdraw(flight, 1).body == first
@@ -151,8 +139,7 @@ test "a retried withdrawal gets its first reply, and leaves a later signature st
 
 test "a retried signature doesn't undo its withdrawal" {
   with_own_clock(() => {
-    (dee, cal, flight) = drafted_flight()
-    dee.enter_all_weather()
+    (dee, cal, flight) = flight_at(:ready_to_sign)
     retrier = with_key(cal, "sign")
     signed = retrier.sign(flight, 1)
     expect cal.withdraw(flight, 1).status() == 201
@@ -163,7 +150,7 @@ test "a retried signature doesn't undo its withdrawal" {
 
 test "withdrawals are listed as they were made, including two that are just alike" {
   with_own_clock(() => {
-    (dee, cal, flight) = signed_flight()
+    (dee, cal, flight) = flight_at(:released, signed_at: ["10:00", "10:30"])
     stop_clock("11:00")
     var made: List<Text> = [cal.withdraw(flight, 1).body]
     for _ in 0..2 {
@@ -179,10 +166,10 @@ test "withdrawals are listed as they were made, including two that are just alik
 
 test "an old version keeps its signatures and its withdrawals" {
   with_own_clock(() => {
-    (dee, cal, flight) = signed_flight()
+    (dee, cal, flight) = flight_at(:released, signed_at: ["10:00", "10:30"])
     taken_back = dee.withdraw(flight, 1)
     expect dee.reroute(flight).json_at("withdrawals") == "[]"
-    for signer in [dee, cal] { expect signer.sign(flight, 2).status() == 201 }
+    all_sign([dee, cal], flight, 2)
 
     before = cal.record(flight)
     expect refusal(cal.withdraw(flight, 1)) == "409 superseded"
@@ -199,7 +186,7 @@ test "an old version keeps its signatures and its withdrawals" {
 test "nothing is taken back from a flight that has departed or been canceled" {
   state = each("departed", "canceled")
   with_own_clock(() => {
-    (dee, cal, flight) = signed_flight()
+    (dee, cal, flight) = flight_at(:released, signed_at: ["10:00", "10:30"])
     ended = if state == "departed" { dee.depart(flight, 1) } else { dee.cancel(flight) }
     expect ended.status() == 201
 

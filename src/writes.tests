@@ -3,7 +3,7 @@ import json
 import keys
 import server/scenarios { Reply, TestClient, served_routes }
 import server/test_db
-import ./desk { Person, admin, at, drafted_flight, hire, rerouted, with_server }
+import ./desk { Person, admin, at, flight_at, hire, rerouted, with_server }
 
 with scenarios
 with Keys, keys.KeyChecks = desk.fake_keys()
@@ -54,12 +54,7 @@ pub fn Write.success(self) -> Int {
 
 // Gets the desk ready to accept this write, and returns who should send it.
 pub fn Write.set_up(self) -> Person {
-  (dee, cal, flight) = drafted_flight()
-  dee.enter_all_weather("13:00")
-  if self is :depart | :withdraw {
-    for signer in [dee, cal] { expect signer.sign(flight, 1).status() == 201 }
-  }
-
+  (dee, cal, _) = flight_at(if self is :depart | :withdraw { :released } else { :ready_to_sign })
   match @by {
     :first_admin => Person { id: 1, client: admin() }
     :admin => hire("ada", "admin")
