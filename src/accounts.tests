@@ -1,11 +1,10 @@
 import keys
-import tasks
 import server/db { Schema }
 import server/scenarios { anonymous, kill, start, wait }
 import server/test_db
 import ./database
 import ./main
-import ./desk { Person, admin, draft, hire, with_server, with_token }
+import ./desk { Person, admin, draft, hire, staggered, with_server, with_token }
 
 with scenarios
 with Keys, keys.KeyChecks = desk.fake_keys()
@@ -100,13 +99,13 @@ test "a thief who has begun a request can't take the account back once its token
   with_server(() => {
     ada = hire("ada", "admin")
     path = "/accounts/{ada.id}/token"
-    replies = tasks.map_index(2, i => {
-      if i == 0 { return ada.client.with_slow_body(1s).post(path, "    ") }
-      wait(500ms)
-      admin().post(path, "")
-    })
-
-    expect with_token("ada", replies[1].text_at("token")).get("/accounts").status() == 200
-    expect replies[0].status() == 401
+    staggered(
+      () => expect ada.client.with_slow_body(1s).post(path, "    ").status() == 401,
+      () => {
+        token = admin().post(path, "").text_at("token")
+        wait(1m)  // The thief has been answered by then.
+        expect with_token("ada", token).get("/accounts").status() == 200
+      },
+    )
   })
 }

@@ -71,7 +71,7 @@ test "a canceled flight isn't released, and its signatures are void" {
 
     voided = second.body.replace("released", "canceled").replace(`void":false`, `void":true`)
     expect cal.release(flight, 2).body == voided
-    expect cal.record(flight).1 == "[{voided},{first.body}]"
+    expect cal.history(flight) == "[{voided},{first.body}]"
     expect flight_ids(hire("sue", "supervisor").board("?with_warnings=true")).is_empty()
   })
 }
@@ -107,7 +107,7 @@ test "a canceled flight can't be changed, before its time or after" {
     signed = signer.sign(flight, 2)
     expect dee.cancel(flight).status() == 201
 
-    before = cal.record(flight)
+    before = cal.page_and_history(flight)
     for _ in 0..2 {
       for reply in [
         dee.post_draft(flight, draft(2)),
@@ -131,7 +131,7 @@ test "a canceled flight can't be changed, before its time or after" {
       wait(5h)
     }
 
-    expect cal.record(flight) == before
+    expect cal.page_and_history(flight) == before
   })
 }
 

@@ -12,7 +12,7 @@ with scenarios
 with Keys, keys.KeyChecks = desk.fake_keys()
 
 // Returns why the database refused the statement, or "saved".
-fn outcome(statement: sql.Statement) -> Text {
+fn try_sql(statement: sql.Statement) -> Text {
   with db.Pool = db.new_pool(), Db = test_db.of_scene() {
     db.transaction(tx => tx.execute(statement)) catch e { return e.operator_message() }
   }
@@ -25,25 +25,25 @@ test "what's on record can't be changed or deleted" {
     (dee, cal, flight) = flight_at(:ready_to_sign)
     expect cal.sign(flight, 1).status() == 201
 
-    expect outcome("update release set alternate = 'KSJC'").contains("release_is_final")
-    expect outcome("update fuel_component set name = name || '_2'").contains("component_is_final")
-    expect outcome("update signature set signed_at = now()").contains("signature_is_only_withdrawn")
-    expect outcome("delete from signature").contains("signature_is_kept")
-    expect outcome("update weather_report set report = ''").contains("weather_report_is_final")
-    expect outcome("delete from weather_report").contains("weather_report_is_kept")
-    expect outcome("update flight set version = 0").contains("flight_has_latest_version")
-    expect outcome("update flight set captain_id = 1").contains("release_matches_flight")
+    expect try_sql("update release set alternate = 'KSJC'").contains("release_is_final")
+    expect try_sql("update fuel_component set name = name || '_2'").contains("component_is_final")
+    expect try_sql("update signature set signed_at = now()").contains("signature_is_only_withdrawn")
+    expect try_sql("delete from signature").contains("signature_is_kept")
+    expect try_sql("update weather_report set report = ''").contains("weather_report_is_final")
+    expect try_sql("delete from weather_report").contains("weather_report_is_kept")
+    expect try_sql("update flight set version = 0").contains("flight_has_latest_version")
+    expect try_sql("update flight set captain_id = 1").contains("release_matches_flight")
   })
 }
 
 test "a signer and a flight can't be turned into others" {
   with_server(() => {
     (_, cal, _) = flight_at(:drafted)
-    expect outcome("update account set name = 'kim' where id = {cal.id}")
+    expect try_sql("update account set name = 'kim' where id = {cal.id}")
       .contains("account_keeps_name_and_role")
-    expect outcome("update account set role = 'dispatcher' where id = {cal.id}")
+    expect try_sql("update account set role = 'dispatcher' where id = {cal.id}")
       .contains("account_keeps_name_and_role")
-    expect outcome("update flight set number = 'ST2'").contains("flight_keeps_number")
+    expect try_sql("update flight set number = 'ST2'").contains("flight_keeps_number")
   })
 }
 
@@ -56,19 +56,19 @@ test "an empty fuel component can be drafted, but not added or deleted later" {
 
     history = cal.client.get("/flights/{flight}/releases").body
     for release_id in [1, 2] {
-      expect outcome("insert into fuel_component values ({release_id}, 'late', 0)")
+      expect try_sql("insert into fuel_component values ({release_id}, 'late', 0)")
         .contains("fuel_comes_with_its_release")
     }
 
-    expect outcome("insert into fuel_component values (1, 'late', 1)").contains("fuel_adds_up")
-    expect outcome("delete from fuel_component where kg = 0").contains("fuel_component_is_kept")
+    expect try_sql("insert into fuel_component values (1, 'late', 1)").contains("fuel_adds_up")
+    expect try_sql("delete from fuel_component where kg = 0").contains("fuel_component_is_kept")
     expect cal.client.get("/flights/{flight}/releases").body == history
   })
 }
 
 // Saves a second version with a total of 6,500 kg, of which the trip takes `trip_kg`.
 fn draft_directly(trip_kg: Int) -> Text {
-  outcome("""
+  try_sql("""
     with added as (
       insert into release (flight_id, version, captain_id, departs_at, origin, via, destination,
         alternate, total_fuel_kg, component_count, drafted_by, drafted_at)
@@ -89,7 +89,7 @@ test "a new version's fuel has to add up" {
 }
 
 fn sign_directly(version: Int, seat: Str, signer_id: Int) -> Text {
-  outcome("""
+  try_sql("""
     insert into signature (release_id, seat, signer_id, signed_at)
     select id, {seat}, {signer_id}, now() from release where version = {version}
     """)
@@ -117,14 +117,14 @@ test "a signature needs the latest version, the right signer and valid weather" 
 test "a canceled flight can't be changed, drafted, signed or deleted" {
   with_server(() => {
     (dee, cal, flight) = flight_at(:ready_to_sign)
-    expect outcome("update flight set state = 'canceled'").contains("canceled_with_a_reason")
-    expect outcome("update flight set state = 'canceled', cancellation_reason = 'No crew'")
+    expect try_sql("update flight set state = 'canceled'").contains("canceled_with_a_reason")
+    expect try_sql("update flight set state = 'canceled', cancellation_reason = 'No crew'")
       .contains("state_is_recorded")
 
     expect dee.cancel(flight).status() == 201
     for refused in [
-      outcome("update flight set cancellation_reason = 'Fog'"),
-      outcome("""
+      try_sql("update flight set cancellation_reason = 'Fog'"),
+      try_sql("""
         update flight
         set state = 'scheduled', cancellation_reason = null, recorded_by = null, recorded_at = null
         """),
@@ -137,16 +137,16 @@ test "a canceled flight can't be changed, drafted, signed or deleted" {
 
     undrafted = dee.add_flight(cal)
     expect dee.cancel(undrafted).status() == 201
-    expect outcome("update flight set departs_at = now() where id = {undrafted}")
+    expect try_sql("update flight set departs_at = now() where id = {undrafted}")
       .contains("only_scheduled_flight_changes")
-    expect outcome("delete from flight where id = {undrafted}")
+    expect try_sql("delete from flight where id = {undrafted}")
       .contains("only_scheduled_flight_is_deleted")
   })
 }
 
 // The departure is `ago` before it's recorded.
 fn depart_directly(ago: Duration = 0s) -> Text {
-  outcome("""
+  try_sql("""
     update flight set state = 'departed', departed_at = now() - {ago},
       departure_report_ids = array[1, 2, 3], recorded_by = captain_id, recorded_at = now()
     """)
@@ -164,14 +164,14 @@ test "a departure needs both signatures on the latest version by its time, and i
 
     expect depart_directly(ago: 1m).contains("departed_on_standing_signatures")
     expect depart_directly(ago: -1m).contains("departure_is_not_foretold")
-    expect outcome("update flight set state = 'departed'").contains("departed_with_a_record")
+    expect try_sql("update flight set state = 'departed'").contains("departed_with_a_record")
     expect depart_directly() == "saved"
 
-    expect outcome("update flight set departure_report_ids = array[1]")
+    expect try_sql("update flight set departure_report_ids = array[1]")
       .contains("only_scheduled_flight_changes")
-    expect outcome("update flight set cancellation_reason = 'Fog'")
+    expect try_sql("update flight set cancellation_reason = 'Fog'")
       .contains("canceled_with_a_reason")
-    expect outcome("""
+    expect try_sql("""
       insert into flight (number, captain_id, departs_at, state, departed_at, departure_report_ids,
         recorded_by, recorded_at)
       values ('ST2', {cal.id}, now(), 'departed', now(), array[1], {cal.id}, now())
@@ -181,7 +181,7 @@ test "a departure needs both signatures on the latest version by its time, and i
 }
 
 fn withdraw_directly(seat: Str) -> Text {
-  outcome("update signature set withdrawn_at = now() where seat = {seat} and withdrawn_at is null")
+  try_sql("update signature set withdrawn_at = now() where seat = {seat} and withdrawn_at is null")
 }
 
 test "a signature is withdrawn once and for all, and keeps who gave it and when" {
@@ -189,23 +189,23 @@ test "a signature is withdrawn once and for all, and keeps who gave it and when"
     (dee, cal, _) = flight_at(:released)
     _ = dee.add_drafted(cal)
     for refused in [
-      outcome("update signature set withdrawn_at = now(), release_id = 2"),
-      outcome("update signature set withdrawn_at = now(), seat = 'captain'"),
-      outcome("update signature set withdrawn_at = now(), signer_id = 1"),
-      outcome("update signature set withdrawn_at = now(), signed_at = now() - {1h}"),
+      try_sql("update signature set withdrawn_at = now(), release_id = 2"),
+      try_sql("update signature set withdrawn_at = now(), seat = 'captain'"),
+      try_sql("update signature set withdrawn_at = now(), signer_id = 1"),
+      try_sql("update signature set withdrawn_at = now(), signed_at = now() - {1h}"),
     ] {
       expect refused.contains("signature_is_only_withdrawn")
     }
 
     expect withdraw_directly("captain") == "saved"
     for refused in [
-      outcome("update signature set withdrawn_at = null where seat = 'captain'"),
-      outcome("update signature set withdrawn_at = now() + {1h} where seat = 'captain'"),
+      try_sql("update signature set withdrawn_at = null where seat = 'captain'"),
+      try_sql("update signature set withdrawn_at = now() + {1h} where seat = 'captain'"),
     ] {
       expect refused.contains("signature_is_only_withdrawn")
     }
 
-    expect outcome("delete from signature where seat = 'captain'").contains("signature_is_kept")
+    expect try_sql("delete from signature where seat = 'captain'").contains("signature_is_kept")
   })
 }
 
@@ -246,7 +246,7 @@ test "a signature can't be withdrawn from an old version, or a departed or cance
 test "whoever runs the database can bring ADMIN_TOKEN back, as README.md says" {
   with_server(() => {
     lost = with_token("first", admin().post("/accounts/1/token", "").text_at("token"))
-    expect outcome("update account set token_hash = null where id = 1") == "saved"
+    expect try_sql("update account set token_hash = null where id = 1") == "saved"
     expect admin().get("/accounts").status() == 200
     expect lost.get("/accounts").status() == 401
   })
@@ -315,7 +315,7 @@ test "a version from the first release can still be read, and can't be given mor
     """
 
   test_db.run(main.main, Migrations.steps[..first_release_steps], inserts: [rows], () => {
-    expect outcome("insert into fuel_component values (9, 'late', 0)")
+    expect try_sql("insert into fuel_component values (9, 'late', 0)")
       .contains("fuel_comes_with_its_release")
     expect hire("sue", "supervisor").release(1, 1).json_at("fuel.components") == `{"trip":70}`
   })

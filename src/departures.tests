@@ -16,7 +16,7 @@ test "a flight's own captain records its departure, and it stays released" {
   with_own_clock(() => {
     (_, cal, flight) = flight_at(:released)
     expect cal.page(flight).json_at("departure") == "null"
-    (_, history) = cal.record(flight)
+    history = cal.history(flight)
 
     stop_clock("11:55")
     expect hire("kim", "captain").depart(flight, 1).status() == 404
@@ -35,7 +35,7 @@ test "a flight's own captain records its departure, and it stays released" {
     expect page.text_at("flight.state") == "departed" and page.json_at("is_released") == "true"
     expect page.text_at("flight.departs_at") == at("12:00")
     expect page.json_at("departure") == departed.body and page.json_at("cancellation") == "null"
-    expect cal.record(flight).1 == history
+    expect cal.history(flight) == history
   })
 }
 
@@ -46,7 +46,7 @@ test "nothing about a departed flight changes, including the weather that it lef
     stop_clock("11:55")
     departed = recorder.depart(flight, 1)
     expect departed.status() == 201
-    before = cal.record(flight)
+    before = cal.page_and_history(flight)
 
     // The first of these is the very instant of the departure.
     for time_of_day in ["11:55", "12:30"] {
@@ -65,7 +65,7 @@ test "nothing about a departed flight changes, including the weather that it lef
       }
 
       expect dee.enter_weather("KOAK", "08:00").status() == 201
-      expect cal.record(flight) == before
+      expect cal.page_and_history(flight) == before
       repeat = recorder.depart(flight, 1)
       expect repeat.status() == 201 and repeat.body == departed.body
     }

@@ -5,7 +5,7 @@ import keys { FakeKeys }
 import sql
 import tasks
 import server/db { Db, Schema }
-import server/scenarios { Reply, TestClient, as_user }
+import server/scenarios { Reply, TestClient, as_user, wait }
 import server/test_db
 import ./database
 import ./main
@@ -159,10 +159,35 @@ pub fn Person.cancel(self, flight: Int, reason: Str = "No crew") -> Reply {
   @client.post("/flights/{flight}/cancellation", json.object().put("reason", reason).finish())
 }
 
-// The flight's page, and all of its versions.
-pub fn Person.record(self, flight: Int) -> (Text, Text) {
-  (@page(flight).body, @client.get("/flights/{flight}/releases").json_at("items"))
+// All of the flight's versions, newest first.
+pub fn Person.history(self, flight: Int) -> Text {
+  @client.get("/flights/{flight}/releases").json_at("items")
 }
+
+pub fn Person.page_and_history(self, flight: Int) -> (Text, Text) {
+  (@page(flight).body, @history(flight))
+}
+
+// Starts each caller half a second after the one before, and waits for them all. So if the first
+// calls `hold`, the others all start while it has its lock.
+pub fn staggered(
+  first: concurrent fn(),
+  second: concurrent fn(),
+  third: concurrent fn() = nobody,
+  fourth: concurrent fn() = nobody,
+) {
+  tasks.each_index(4, place => {
+    wait(500ms * place)
+    match place {
+      0 => first()
+      1 => second()
+      2 => third()
+      else => fourth()
+    }
+  })
+}
+
+pub fn nobody() {}
 
 // Another transaction keeps a lock, for a little less than it may sit idle.
 pub fn hold(locking: sql.Statement) {

@@ -3,7 +3,7 @@ import keys
 import url
 import server/scenarios { Reply, anonymous, served_routes }
 import ./desk { flight_at, hire, with_key, with_server }
-import ./writes { Write, whole_record }
+import ./writes { Write, all_rows }
 
 with scenarios
 with Keys, keys.KeyChecks = desk.fake_keys()
@@ -76,13 +76,13 @@ test "each write refuses every option, and uses up neither its key nor its chanc
   with_server(() => {
     writer = write.set_up()
     client = if is_keyed { with_key(writer, "once").client } else { writer.client }
-    before = whole_record()
+    before = all_rows()
     for name in known + ["departed_at", "a b&c=d"] {
       expect refuses(write.send(client, query(name, "1")), name)
     }
 
     expect refuses(write.send(client, "?bare"), "bare")
-    expect whole_record() == before
+    expect all_rows() == before
     expect write.send(client, "?").status() == write.success()
   })
 }

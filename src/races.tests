@@ -4,7 +4,7 @@ import keys
 import tasks
 import time
 import server/scenarios { Reply, wait }
-import ./desk { Person, flight_at, hire, hold, refusal, with_key, with_server }
+import ./desk { Person, flight_at, hire, hold, refusal, staggered, with_key, with_server }
 
 with scenarios
 with Keys, keys.KeyChecks = desk.fake_keys()
@@ -68,11 +68,10 @@ test "weather that expires while a signer waits for the flight counts as expired
     report = dee.enter_weather("KOAK", "09:10")
     wait(time_at(report, "expires_at") - time_at(report, "entered_at") - 2s)
 
-    _ = tasks.map_index(2, i => {
-      if i == 0 { return hold_flight(flight) }
-      wait(1s)
-      expect refusal(cal.sign(flight, 1)) == "409 weather_expired"
-    })
+    staggered(
+      () => hold_flight(flight),
+      () => expect refusal(cal.sign(flight, 1)) == "409 weather_expired",
+    )
   })
 }
 
@@ -80,12 +79,10 @@ test "a version that waits for the flight is stamped with when it got it" {
   with_server(() => {
     (dee, _, flight) = flight_at(:drafted)
     started_at = time_at(dee.release(flight, 1), "drafted_at")
-    _ = tasks.map_index(2, i => {
-      if i == 0 { return hold_flight(flight) }
-      wait(1s)
-      changed = dee.reroute(flight)
-      expect time_at(changed, "drafted_at") >= started_at + 2.5s
-    })
+    staggered(
+      () => hold_flight(flight),
+      () => expect time_at(dee.reroute(flight), "drafted_at") >= started_at + 2.5s,
+    )
   })
 }
 
@@ -93,14 +90,11 @@ test "weather that's withdrawn while a signer waits for the flight counts as wit
   airport = each("KSEA", "KSFO", "KOAK")
   with_server(() => {
     (dee, cal, flight) = flight_at(:ready_to_sign)
-    _ = tasks.map_index(3, i => {
-      wait(700ms * i)
-      match i {
-        0 => hold_flight(flight)
-        1 => expect outcome(cal.sign(flight, 1)) == "409 weather_expired"
-        else => expect dee.enter_weather(airport, "08:00").status() == 201
-      }
-    })
+    staggered(
+      () => hold_flight(flight),
+      () => expect outcome(cal.sign(flight, 1)) == "409 weather_expired",
+      () => expect dee.enter_weather(airport, "08:00").status() == 201,
+    )
   })
 }
 
@@ -108,31 +102,25 @@ test "a signer waits for a report that's being saved, and goes by it" {
   (until, expected) = each(("08:00", "409 weather_expired"), ("14:00", "201"))
   with_server(() => {
     (dee, cal, flight) = flight_at(:ready_to_sign)
-    _ = tasks.map_index(3, i => {
-      wait(700ms * i)
-      match i {
-        0 => hold_reports()
-        1 => expect dee.enter_weather("KOAK", until).status() == 201
-        else => expect outcome(cal.sign(flight, 1)) == expected
-      }
-    })
+    staggered(
+      () => hold_reports(),
+      () => expect dee.enter_weather("KOAK", until).status() == 201,
+      () => expect outcome(cal.sign(flight, 1)) == expected,
+    )
   })
 }
 
 test "withdrawing weather isn't answered until a signature that's being saved is on record" {
   with_server(() => {
     (dee, cal, flight) = flight_at(:ready_to_sign)
-    _ = tasks.map_index(3, i => {
-      wait(700ms * i)
-      match i {
-        0 => hold_signatures()
-        1 => expect outcome(cal.sign(flight, 1)) == "201"
-        else => {
-          entered_at = time_at(dee.enter_weather("KOAK", "08:00"), "entered_at")
-          expect time_at(dee.release(flight, 1), "signatures.0.signed_at") < entered_at
-        }
-      }
-    })
+    staggered(
+      () => hold_signatures(),
+      () => expect outcome(cal.sign(flight, 1)) == "201",
+      () => {
+        entered_at = time_at(dee.enter_weather("KOAK", "08:00"), "entered_at")
+        expect time_at(dee.release(flight, 1), "signatures.0.signed_at") < entered_at
+      },
+    )
   })
 }
 
@@ -165,15 +153,12 @@ test "a signer who comes while a report is waiting for another signer goes by th
     (dee, cal, flight) = flight_at(:ready_to_sign)
     (don, kim) = (hire("don", "dispatcher"), hire("kim", "captain"))
     other = dee.add_drafted(kim)
-    _ = tasks.map_index(4, i => {
-      wait(500ms * i)
-      match i {
-        0 => hold_signatures()
-        1 => expect outcome(kim.sign(other, 1)) == "201"
-        2 => expect outcome(don.enter_weather(airport, until)) == "201"
-        else => expect outcome((if is_captain { cal } else { dee }).sign(flight, 1)) == expected
-      }
-    })
+    staggered(
+      () => hold_signatures(),
+      () => expect outcome(kim.sign(other, 1)) == "201",
+      () => expect outcome(don.enter_weather(airport, until)) == "201",
+      () => expect outcome((if is_captain { cal } else { dee }).sign(flight, 1)) == expected,
+    )
   })
 }
 
@@ -187,14 +172,11 @@ test "a flight that's listed for its warning shows it, even if its weather is re
     _ = dee.enter_weather("KOAK", "08:00")
 
     path = "/unreleased-flights?with_warnings=true"
-    _ = tasks.map_index(3, i => {
-      wait(700ms * i)
-      match i {
-        0 => hold("lock table fuel_component in access exclusive mode")
-        1 => expect sue.client.get(path).json_at("items.0.warnings") == koak_warning
-        else => expect dee.enter_weather("KOAK", "13:00").status() == 201
-      }
-    })
+    staggered(
+      () => hold("lock table fuel_component in access exclusive mode"),
+      () => expect sue.client.get(path).json_at("items.0.warnings") == koak_warning,
+      () => expect dee.enter_weather("KOAK", "13:00").status() == 201,
+    )
 
     expect sue.client.get(path).json_at("items") == "[]"
   })
@@ -293,15 +275,12 @@ test "whoever waits for a flight that's departing or being canceled is then refu
   with_server(() => {
     (dee, cal, flight) = flight_at(:released)
     don = hire("don", "dispatcher")
-    _ = tasks.map_index(4, i => {
-      wait(500ms * i)
-      match i {
-        0 => hold_flight_writes()
-        1 => expect first.send(dee, flight).status() == 201
-        2 => expect refusal(second.send(don, flight)) == "409 {first.state}"
-        else => expect refusal(cal.sign(flight, 1)) == "409 {first.state}"
-      }
-    })
+    staggered(
+      () => hold_flight_writes(),
+      () => expect first.send(dee, flight).status() == 201,
+      () => expect refusal(second.send(don, flight)) == "409 {first.state}",
+      () => expect refusal(cal.sign(flight, 1)) == "409 {first.state}",
+    )
   })
 }
 
@@ -328,14 +307,11 @@ test "a departure waits for a report that's being saved, since that came before 
   (place, airport) = each((0, "KSEA"), (1, "KSFO"), (2, "KOAK"))
   with_server(() => {
     (dee, cal, flight) = flight_at(:released)
-    _ = tasks.map_index(3, i => {
-      wait(700ms * i)
-      match i {
-        0 => hold_reports()
-        1 => expect dee.enter_weather(airport, "08:00").status() == 201
-        else => expect cal.depart(flight, 1).status() == 201
-      }
-    })
+    staggered(
+      () => hold_reports(),
+      () => expect dee.enter_weather(airport, "08:00").status() == 201,
+      () => expect cal.depart(flight, 1).status() == 201,
+    )
 
     expect cal.page(flight).json_at("departure.weather.{place}")
       == cal.client.get("/weather/{airport}").body
@@ -410,21 +386,22 @@ test "of a withdrawal and another write at that instant, the later one goes by t
   })
 }
 
+type Waiter = departure | second_withdrawal | new_signature
+
 test "whoever waits for a withdrawal that's being saved finds the seat unsigned" {
-  waiter = each(0..3)
+  waiter = each(Waiter.all)
   with_server(() => {
     (dee, cal, flight) = flight_at(:released)
     don = hire("don", "dispatcher")
-    _ = tasks.map_index(3, i => {
-      wait(700ms * i)
-      match (i, waiter) {
-        (0, _) => hold_signatures()
-        (1, _) => expect outcome(dee.withdraw(flight, 1)) == "201"
-        (_, 0) => expect outcome(cal.depart(flight, 1)) == "409 not_released"
-        (_, 1) => expect outcome(dee.withdraw(flight, 1)) == "409 not_signed"
-        else => expect outcome(don.sign(flight, 1)) == "201"
-      }
-    })
+    staggered(
+      () => hold_signatures(),
+      () => expect outcome(dee.withdraw(flight, 1)) == "201",
+      () => match waiter {
+        :departure => expect outcome(cal.depart(flight, 1)) == "409 not_released"
+        :second_withdrawal => expect outcome(dee.withdraw(flight, 1)) == "409 not_signed"
+        :new_signature => expect outcome(don.sign(flight, 1)) == "201"
+      },
+    )
 
     expect cal.release(flight, 1).int_at("withdrawals.size") == 1
   })
@@ -433,14 +410,11 @@ test "whoever waits for a withdrawal that's being saved finds the seat unsigned"
 test "a withdrawal that waits for its own signature to be saved takes it back" {
   with_server(() => {
     (dee, cal, flight) = flight_at(:ready_to_sign)
-    _ = tasks.map_index(3, i => {
-      wait(700ms * i)
-      match i {
-        0 => hold_signatures()
-        1 => expect outcome(cal.sign(flight, 1)) == "201"
-        else => expect outcome(cal.withdraw(flight, 1)) == "201"
-      }
-    })
+    staggered(
+      () => hold_signatures(),
+      () => expect outcome(cal.sign(flight, 1)) == "201",
+      () => expect outcome(cal.withdraw(flight, 1)) == "201",
+    )
 
     expect cal.release(flight, 1).json_at("signatures") == "[]"
   })
@@ -450,14 +424,11 @@ test "a withdrawal that waits for a change, a departure or a cancellation is the
   rival = each(Rival.all)
   with_server(() => {
     (dee, cal, flight) = flight_at(:released)
-    _ = tasks.map_index(3, i => {
-      wait(700ms * i)
-      match i {
-        0 => hold_flight_writes()
-        1 => expect rival.send(dee, flight).status() == if rival == :move { 200 } else { 201 }
-        else => expect refusal(cal.withdraw(flight, 1)) == rival.refuses_others
-      }
-    })
+    staggered(
+      () => hold_flight_writes(),
+      () => expect rival.send(dee, flight).status() == if rival == :move { 200 } else { 201 },
+      () => expect refusal(cal.withdraw(flight, 1)) == rival.refuses_others,
+    )
   })
 }
 

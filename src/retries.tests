@@ -2,7 +2,7 @@
 import keys
 import server/scenarios { Reply, kill, start, wait }
 import ./desk { Person, admin, flight_at, in_days, refusal, with_key, with_server, with_token }
-import ./writes { Write, whole_record }
+import ./writes { Write, all_rows }
 
 with scenarios
 with Keys, keys.KeyChecks = desk.fake_keys()
@@ -110,7 +110,7 @@ test "no accepted write is done again years later, except for replacing a token"
     expect first.status() == write.success()
 
     wait(24h * 365 * 40)
-    before = whole_record()
+    before = all_rows()
     retried = write.send(client)
     match write {
       :replace_token => expect retried.status() == 201 and retried.body != first.body
@@ -118,7 +118,7 @@ test "no accepted write is done again years later, except for replacing a token"
       else => expect is_same(retried, first)
     }
 
-    expect (whole_record() == before) == (write != :replace_token)
+    expect (all_rows() == before) == (write != :replace_token)
   })
 }
 

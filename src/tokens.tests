@@ -1,9 +1,8 @@
 // Each kind of write, as the token that it was sent with is replaced.
 import keys
-import tasks
-import server/scenarios { wait }
-import ./desk { Person, hire, hold, with_server }
-import ./writes { Write, record }
+import server/scenarios
+import ./desk { Person, hire, hold, staggered, with_server }
+import ./writes { Write, crew_rows }
 
 with scenarios
 with Keys, keys.KeyChecks = desk.fake_keys()
@@ -16,18 +15,14 @@ test "a write that's slow to arrive is refused just when its token was replaced 
   (write, is_replaced) = (each(Write.all), each(false, true))
   with_server(() => {
     (writer, abe) = (write.set_up(), hire("abe", "admin"))
-    before = record()
-    _ = tasks.map_index(2, i => {
-      if i == 0 {
-        status = write.send(writer.client.with_slow_body(1s)).status()
-        expect status == if is_replaced { 401 } else { write.success() }
-      } else if is_replaced {
-        wait(500ms)
-        abe.replace_token(writer)
-      }
-    })
+    before = crew_rows()
+    expected = if is_replaced { 401 } else { write.success() }
+    staggered(
+      () => expect write.send(writer.client.with_slow_body(1s)).status() == expected,
+      () => if is_replaced { abe.replace_token(writer) },
+    )
 
-    if is_replaced { expect record() == before }
+    if is_replaced { expect crew_rows() == before }
   })
 }
 
@@ -35,18 +30,15 @@ test "a replacement waits for a write that's being saved, and a later write can'
   write = each(Write.all.filter(write => write.by is :dispatcher | :captain))
   with_server(() => {
     (writer, abe) = (write.set_up(), hire("abe", "admin"))
-    before = record()
-    _ = tasks.map_index(4, i => {
-      wait(500ms * i)
-      match i {
-        0 => hold("lock table weather_report, flight, release, signature in share mode")
-        1 => expect write.send(writer.client).status() == write.success()
-        2 => {
-          abe.replace_token(writer)
-          expect record() != before
-        }
-        else => expect write.send(writer.client).status() == 401
-      }
-    })
+    before = crew_rows()
+    staggered(
+      () => hold("lock table weather_report, flight, release, signature in share mode"),
+      () => expect write.send(writer.client).status() == write.success(),
+      () => {
+        abe.replace_token(writer)
+        expect crew_rows() != before
+      },
+      () => expect write.send(writer.client).status() == 401,
+    )
   })
 }

@@ -6,7 +6,7 @@ import server/test_db
 import ./database
 import ./desk { Person, refusal, with_key, with_token }
 import ./main
-import ./writes { record }
+import ./writes { crew_rows }
 
 with scenarios
 with Keys, keys.KeyChecks = desk.fake_keys()
@@ -70,7 +70,7 @@ test "a key from before the upgrade gets its first reply, however late" {
   late = each(0s, 25h, 24h * 400)
   with_upgraded_server([its_record, its_keys], (dee, cal) => {
     wait(late)
-    before = record()
+    before = crew_rows()
 
     report = `{"airport":"KSEA","report":"CAVOK","expires_at":"2099-01-01T00:00:00Z"}`
     reported = with_key(dee, "report").client.post("/weather", report)
@@ -87,7 +87,7 @@ test "a key from before the upgrade gets its first reply, however late" {
     expect withdrawn.text_at("withdrawn_at") == "2027-01-07T09:02:10.070417Z"
 
     expect refusal(with_key(cal, "withdraw").sign(1, 1)) == "409 key_reused"
-    expect record() == before
+    expect crew_rows() == before
   })
 }
 

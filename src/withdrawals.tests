@@ -30,7 +30,7 @@ test "a captain takes their signature back, and the flight is no longer released
     expect shown.text_at("status") == "awaiting_signatures"
     expect shown.json_at("withdrawals") == "[{reply.body}]"
     expect shown.json_at("signatures") == "[{standing("dispatcher", dee, "10:00")}]"
-    expect cal.record(flight).1 == "[{shown.body}]"
+    expect cal.history(flight) == "[{shown.body}]"
 
     page = cal.page(flight)
     expect page.int_at("flight.version") == 1 and page.json_at("is_released") == "false"
@@ -171,10 +171,10 @@ test "an old version keeps its signatures and its withdrawals" {
     expect dee.reroute(flight).json_at("withdrawals") == "[]"
     all_sign([dee, cal], flight, 2)
 
-    before = cal.record(flight)
+    before = cal.page_and_history(flight)
     expect refusal(cal.withdraw(flight, 1)) == "409 superseded"
     expect refusal(dee.withdraw(flight, 1)) == "409 not_signed"
-    expect cal.record(flight) == before
+    expect cal.page_and_history(flight) == before
 
     first = cal.release(flight, 1)
     expect first.json_at("withdrawals") == "[{taken_back.body}]"
@@ -190,12 +190,12 @@ test "nothing is taken back from a flight that has departed or been canceled" {
     ended = if state == "departed" { dee.depart(flight, 1) } else { dee.cancel(flight) }
     expect ended.status() == 201
 
-    before = cal.record(flight)
+    before = cal.page_and_history(flight)
     for person in [dee, cal, hire("don", "dispatcher")] {
       expect refusal(person.withdraw(flight, 1)) == "409 {state}"
     }
 
     expect cal.withdraw(flight, 2).status() == 404
-    expect cal.record(flight) == before
+    expect cal.page_and_history(flight) == before
   })
 }

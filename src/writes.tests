@@ -64,7 +64,7 @@ pub fn Write.set_up(self) -> Person {
 }
 
 // What the crew's writes can change.
-pub fn record() -> List<List<Text?>> {
+pub fn crew_rows() -> List<List<Text?>> {
   test_db.rows("""
     select (select count(*) from weather_report)::text, (select count(*) from release)::text,
       (select count(*) from signature)::text, (select count(withdrawn_at) from signature)::text,
@@ -73,8 +73,8 @@ pub fn record() -> List<List<Text?>> {
 }
 
 // That, and the accounts.
-pub fn whole_record() -> List<List<Text?>> {
-  record() + test_db.rows("select account::text from account order by id")
+pub fn all_rows() -> List<List<Text?>> {
+  crew_rows() + test_db.rows("select account::text from account order by id")
 }
 
 test "the table has every route that writes" {
