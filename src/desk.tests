@@ -56,9 +56,19 @@ pub fn admin() -> TestClient { with_token("admin", admin_token) }
 
 pub data Person { id: Int, client: TestClient }
 
+pub fn post_account(name: Str, role: Str) -> Reply {
+  admin().post("/accounts", json.object().put("name", name).put("role", role).finish())
+}
+
 pub fn hire(name: Str, role: Str) -> Person {
-  added = admin().post("/accounts", json.object().put("name", name).put("role", role).finish())
+  added = post_account(name, role)
   Person { id: added.int_at("id"), client: with_token(name, added.text_at("token")) }
+}
+
+// Has the first admin replace their token, and returns them with the new one.
+pub fn with_new_token(person: Person) -> Person {
+  token = admin().post("/accounts/{person.id}/token", "").text_at("token")
+  Person { id: person.id, client: with_token(person.client.name, token) }
 }
 
 // The helpers take each time through this. One such as "10:00" is on the day that the clock starts,
@@ -83,8 +93,9 @@ pub fn Person.enter_all_weather(self, until: Str? = none, report: Str? = none) {
   }
 }
 
-pub fn Person.post_flight(self, captain: Person, departs: Str) -> Reply {
-  body = json.object().put("number", "ST1 {captain.client.name}").put("captain_id", captain.id)
+pub fn Person.post_flight(self, captain: Person, departs: Str, number: Str? = none) -> Reply {
+  usual = "ST1 {captain.client.name}"
+  body = json.object().put("number", number else usual).put("captain_id", captain.id)
   @client.post("/flights", body.put("departs_at", at(departs)).finish())
 }
 
@@ -94,6 +105,11 @@ pub fn Person.add_flight(self, captain: Person, departs: Str = "12:00") -> Int {
 
 // The status and the code of a reply that's an error, as in "409 superseded".
 pub fn refusal(reply: Reply) -> Text { "{reply.status()} {reply.text_at("code")}" }
+
+// Whether the reply is a 400 that blames this field, or this query option.
+pub fn refuses(reply: Reply, field: Str) -> Bool {
+  reply.status() == 400 and reply.text_at("field") == field
+}
 
 // A draft from Seattle to San Francisco, which a test can vary with `replace`.
 pub fn draft(based_on: Int) -> Text {

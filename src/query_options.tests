@@ -1,16 +1,12 @@
 // A route refuses a query option that it doesn't take.
 import keys
 import url
-import server/scenarios { Reply, anonymous, served_routes }
-import ./desk { flight_at, hire, with_key, with_server }
+import server/scenarios { anonymous, served_routes }
+import ./desk { flight_at, hire, in_days, refusal, refuses, with_key, with_server }
 import ./writes { Write, all_rows }
 
 with scenarios
 with Keys, keys.KeyChecks = desk.fake_keys()
-
-fn refuses(reply: Reply, option: Str) -> Bool {
-  reply.status() == 400 and reply.text_at("field") == option
-}
 
 test "a departure's time in the query is refused, and so is a list's mistyped option" {
   with_server(() => {
@@ -84,5 +80,20 @@ test "each write refuses every option, and uses up neither its key nor its chanc
     expect refuses(write.send(client, "?bare"), "bare")
     expect all_rows() == before
     expect write.send(client, "?").status() == write.success()
+  })
+}
+
+test "an unknown option is refused after the caller and the key, and before the flight is found" {
+  with_server(() => {
+    (_, cal, flight) = flight_at(:half_signed, in_days(4))
+    k1 = with_key(cal, "k1")
+    expect k1.sign(flight, 1).status() == 201
+
+    path = "/flights/{flight}/releases/1/withdrawals?why=fog"
+    expect anonymous().post(path, "").status() == 401
+    expect refusal(hire("sue", "supervisor").client.post(path, "")) == "403 wrong_role"
+    expect refusal(k1.client.post(path, "")) == "409 key_reused"
+    expect refuses(cal.client.post("/flights/99/releases/1/withdrawals?why=fog", ""), "why")
+    expect cal.page(flight).json_at("is_released") == "true"
   })
 }

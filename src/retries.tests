@@ -1,7 +1,7 @@
 // A write that's sent again with its idempotency key.
 import keys
 import server/scenarios { Reply, kill, start, wait }
-import ./desk { Person, admin, flight_at, in_days, refusal, with_key, with_server, with_token }
+import ./desk { draft, flight_at, in_days, refusal, with_key, with_new_token, with_server }
 import ./writes { Write, all_rows }
 
 with scenarios
@@ -130,9 +130,8 @@ test "a key is its sender's own, and outlasts their token" {
     expect with_key(dee, "k1").withdraw(flight, 1).status() == 201
     expect cal.sign(flight, 1).status() == 201
 
-    token = admin().post("/accounts/{cal.id}/token", "").text_at("token")
+    renewed = with_new_token(cal)
     expect with_key(cal, "k1").withdraw(flight, 1).status() == 401
-    renewed = Person { id: cal.id, client: with_token("cal", token) }
     expect is_same(with_key(renewed, "k1").withdraw(flight, 1), refused)
   })
 }
@@ -151,5 +150,23 @@ test "a 403 or a malformed request leaves its key free, but can't take one that'
     for reason in ["", "Fog"] {
       expect refusal(planner.cancel(flight, reason)) == "409 key_reused"
     }
+  })
+}
+
+test "a draft that's refused for its fuel or its alternate uses up its key" {
+  with_server(() => {
+    (dee, _, flight) = flight_at(:ready_to_sign, in_days(4))
+    for (key, wrong, expected) in [
+      ("k1", draft(1).replace("6500", "6501"), "400 fuel_mismatch"),
+      ("k2", draft(1).replace("KOAK", "KSFO"), "400 bad_alternate"),
+    ] {
+      drafter = with_key(dee, key)
+      refused = drafter.post_draft(flight, wrong)
+      expect refusal(refused) == expected and is_same(drafter.post_draft(flight, wrong), refused)
+      expect refusal(drafter.reroute(flight)) == "409 key_reused"
+    }
+
+    accepted = with_key(dee, "k3").reroute(flight)
+    expect accepted.status() == 201 and accepted.int_at("version") == 2
   })
 }

@@ -2,7 +2,8 @@ import json
 import keys
 import server/scenarios
 import ./desk {
-  Person, all_sign, at, flight_at, flight_ids, hire, refusal, stop_clock, with_key, with_own_clock,
+  Person, all_sign, at, flight_at, flight_ids, hire, in_days, refusal, stop_clock, with_key,
+  with_new_token, with_own_clock, with_server,
 }
 
 with scenarios
@@ -197,5 +198,17 @@ test "nothing is taken back from a flight that has departed or been canceled" {
 
     expect cal.withdraw(flight, 2).status() == 404
     expect cal.page_and_history(flight) == before
+  })
+}
+
+test "a signature outlasts its signer's token, and the new token takes it back" {
+  with_server(() => {
+    (dee, cal, flight) = flight_at(:released, in_days(4))
+    renewed = with_new_token(cal)
+    expect dee.page(flight).json_at("is_released") == "true"
+
+    expect cal.withdraw(flight, 1).status() == 401
+    expect renewed.withdraw(flight, 1).status() == 201
+    expect dee.page(flight).json_at("is_released") == "false"
   })
 }
