@@ -12,7 +12,7 @@ import ./rules/words { is_visible }
 
 pub fn add_routes(edit router: http.Router<Login>) {
   routes.issue_token(edit router, "POST /accounts", add_account)
-  routes.query(edit router, "GET /accounts", list_accounts, options: ["limit", "after"])
+  routes.query(edit router, "GET /accounts", list_accounts)
 
   // A token is never stored, so a retry can't be sent the same one. It gets a new one.
   routes.issue_token(edit router, "POST /accounts/:id/token", replace_token, key: :ignored)

@@ -17,9 +17,7 @@ import ./times
 import ./versions
 
 pub fn add_routes(edit router: http.Router<Login>) {
-  routes.query(edit router, "GET /unreleased-flights", list_unreleased, options: [
-    "from", "until", "with_warnings", "limit", "after",
-  ])
+  routes.query(edit router, "GET /unreleased-flights", list_unreleased)
   routes.query(edit router, "GET /flights/:id", show_flight)
 }
 

@@ -15,9 +15,7 @@ import ./times { Time }
 
 pub fn add_routes(edit router: http.Router<Login>) {
   routes.change(edit router, "POST /flights", add_flight)
-  routes.query(edit router, "GET /flights", list_flights, options: [
-    "from", "until", "state", "limit", "after",
-  ])
+  routes.query(edit router, "GET /flights", list_flights)
 }
 
 pub data Flight is Json, Row {

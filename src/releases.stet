@@ -18,7 +18,7 @@ import ./versions { Stored }
 
 pub fn add_routes(edit router: http.Router<Login>) {
   routes.change(edit router, "POST /flights/:id/releases", draft_version)
-  routes.query(edit router, "GET /flights/:id/releases", list_versions, options: ["limit", "after"])
+  routes.query(edit router, "GET /flights/:id/releases", list_versions)
   routes.query(edit router, "GET /flights/:id/releases/:version", show_version)
 }
 

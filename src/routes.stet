@@ -6,7 +6,6 @@ import error
 import json
 import serving
 import type_parts
-import url
 import server/db { Tx }
 import server/http { Call, Input, Reply, Response }
 import server/kept_replies
@@ -15,29 +14,27 @@ import server/repeats { SavedResponse }
 import server/row_ids { Searchable }
 import server/verbs { Caller }
 import ./access { Login }
+import ./query_options { TakesOptions }
 
 type Router = http.Router<Login>
 
-// The handler sees the database as it was at one moment. `options` has to name the fields of each
-// `http.Query` that it takes.
-pub inline fn query<W: Caller<Login>, A: record of Input, R: Reply>(
+// The handler sees the database as it was at one moment.
+pub inline fn query<W: Caller<Login>, A: record of Input + TakesOptions, R: Reply>(
   edit router: Router,
   route: Route<http.Reads, W, A>,
   handler: readonly fn(W, edit Tx, ..A) -> R fails error.Error allowing serving.Reads,
-  take options: List<Text> = [],
 ) {
   from handler
 
   router.reads(route.planned, call => db.snapshot(tx => {
     caller = W.Tx.within(edit tx, own => W.admit(call.verified(), call.inputs<W.Given>(), edit own))
-    check_options(call.request, options)
-    handler(caller, edit tx, ..call.inputs<A>()).respond()
+    handler(caller, edit tx, ..read_inputs<W, A>(call)).respond()
   }))
 }
 
 // The handler is one transaction. Its options are judged after its key, as its body is, so that a
 // repeat gets the first reply even if an earlier release ignored one of them.
-pub inline fn change<W: Caller<Login>, A: record of Input, R: Reply + Searchable>(
+pub inline fn change<W: Caller<Login>, A: record of Input + TakesOptions, R: Reply + Searchable>(
   edit router: Router,
   route: Route<http.Writes, W, A>,
   handler: pure fn(W, edit Tx, ..A) -> R fails error.Error allowing marks.InTx,
@@ -48,8 +45,7 @@ pub inline fn change<W: Caller<Login>, A: record of Input, R: Reply + Searchable
     key = repeats.key_sent(call)
     verbs.change_once<Router, W, A, Response, error.Error>(call, none, :ignored, (caller, tx) => {
       once<R>(edit tx, call.request, key, caller.rank(), same => {
-        check_options(call.request)
-        handler(caller, edit same, ..call.inputs<A>()).respond()
+        handler(caller, edit same, ..read_inputs<W, A>(call)).respond()
       })
     })
   })
@@ -57,7 +53,7 @@ pub inline fn change<W: Caller<Login>, A: record of Input, R: Reply + Searchable
 
 // For a reply that has a token, which is never saved, so a repeat gets 409. A refusal isn't saved
 // either, so on a route that takes a key, it mustn't depend on what's on record.
-pub inline fn issue_token<W: Caller<Login>, A: record of Input>(
+pub inline fn issue_token<W: Caller<Login>, A: record of Input + TakesOptions>(
   edit router: Router,
   route: Route<http.Writes, W, A>,
   handler: pure fn(W, edit Tx, ..A) -> Response fails error.Error allowing marks.InTx,
@@ -68,21 +64,15 @@ pub inline fn issue_token<W: Caller<Login>, A: record of Input>(
   router.writes(route.planned, before_body: call => enter<W>(call), steps: call => {
     sent = repeats.key_sent(call, key)
     verbs.change_once<Router, W, A, Response, error.Error>(call, sent, key, (caller, tx) => {
-      check_options(call.request)
-      handler(caller, edit tx, ..call.inputs<A>())
+      handler(caller, edit tx, ..read_inputs<W, A>(call))
     })
   })
 }
 
-fn check_options(request: http.Request, options: [Text] = []) {
-  (_, query_string) = request.target().cut('?')
-  for param in url.parse_query(query_string else "") {
-    if options.has(param.name) { continue }
-    fail error.with_field(
-      error.new_with_cause(400, "this route has no such query option", :invalid),
-      param.name,
-    )
-  }
+// The library would ignore an unknown query option, so that's refused first.
+fn read_inputs<W: Caller<Login>, A: record of Input + TakesOptions>(call: Call<W.By>) -> A {
+  query_options.refuse_others<A>(call.request)
+  call.inputs<A>()
 }
 
 // Returns the first reply to a request that has this key, and only calls `write` if there's none.
