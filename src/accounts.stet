@@ -11,11 +11,9 @@ import ./routes
 import ./rules/words { is_visible }
 
 pub fn add_routes(edit router: http.Router<Login>) {
-  routes.issue_token(edit router, "POST /accounts", add_account)
+  routes.issue_token(edit router, "POST /accounts", add_account, on_repeat: :already_done)
+  routes.issue_token(edit router, "POST /accounts/:id/token", replace_token, on_repeat: :new_token)
   routes.query(edit router, "GET /accounts", list_accounts)
-
-  // A token is never stored, so a retry can't be sent the same one. It gets a new one.
-  routes.issue_token(edit router, "POST /accounts/:id/token", replace_token, key: :ignored)
 }
 
 type Name = Text where is_visible(it) and it.char_count() <= 100, "must be 1 to 100 characters"

@@ -2,6 +2,7 @@
 import server/db
 import server/db_rules
 import server/idempotency_sql
+import ./retries
 
 pub type Migrations {}
 
@@ -291,20 +292,7 @@ pub Migrations is db.Schema {
     // The last three rules take the place of these.
     db_rules.drop("signature_is_final"),
     db_rules.drop("departed_after_both_signed"),
-
-    // The library gives the usual idempotency key a day, and has no setting for that. A key of our
-    // own making could last longer, but wouldn't match the ones that earlier releases saved. So the
-    // library's table gives every key until the year 10000, including those that it has already.
-    db.step(
-      "keep_idempotency_keys",
-      """
-        create function keep_idempotency_key() returns trigger language plpgsql
-          as 'begin new.until_ms := 253402300800000; return new; end';
-        create trigger idempotency_key_is_kept before insert or update on acted_once
-          for each row execute function keep_idempotency_key();
-        update acted_once set until_ms = until_ms
-        """,
-    ),
+    retries.keep_keys_for_good,
 
     // Postgres won't update a published table unless it can tell subscribers which row that was,
     // and this one has no primary key. Only a standing signature is updated, and no two of those

@@ -32,8 +32,8 @@
 //    too. A departure locks its airports, and keeps its reports by id.
 // 10. A replaced token still works. `access.sign_in` asks the database on every request, even for
 //    ADMIN_TOKEN, and `access.hold_token` asks again in each write's transaction.
-// 11. A retry is done afresh. `routes.once` saves each reply or refusal with its key, and the
-//    database's `idempotency_key_is_kept` stops that from expiring.
+// 11. A retry is done afresh. `retries.once` saves each reply or refusal with its key, and
+//    `retries.keep_keys_for_good` stops that from expiring.
 // 12. A refused request changes something. Its transaction is rolled back, or if it has a key, the
 //    savepoint that its handler ran in. An unknown query option is refused before that.
 
@@ -44,7 +44,6 @@ import system
 import server/config
 import server/db { Db, Tx }
 import server/http
-import server/kept_replies
 import ./access { Login, Role }
 import ./accounts
 import ./database
@@ -59,6 +58,7 @@ import ./signatures
 import ./releases
 import ./flights
 import ./reports
+import ./retries
 import ./times
 import ./withdrawals
 
@@ -152,9 +152,7 @@ fn add_routes(edit router: http.Router<Login>) {
   cancellations.add_routes(edit router)
   board.add_routes(edit router)
   router.health("/healthz", () => true)
-
-  // The library asks for this, as its own verbs would call it. It never finds a key to delete.
-  kept_replies.delete_when_expired(edit router)
+  retries.add_sweep(edit router)
 }
 
 // HOSTS lists the names that the server answers to, and DATABASE_URL names the database.

@@ -1,4 +1,3 @@
-// A write that's sent again with its idempotency key.
 import keys
 import server/scenarios { Reply, kill, start, wait }
 import ./desk { draft, flight_at, in_days, refusal, with_key, with_new_token, with_server }

@@ -1,20 +1,19 @@
 // The steps of a request, up to its handler. They're those of server/verbs, except that an unknown
-// query option is refused, and a write's refusal is kept for its repeats.
+// query option is refused, and retries.stet looks after a write's idempotency key.
 //
 // W is a handler's first parameter, and `..A` stands for those that are read from the request.
 import error
-import json
 import serving
 import type_parts
 import server/db { Tx }
 import server/http { Call, Input, Reply, Response }
-import server/kept_replies
 import server/marks
-import server/repeats { SavedResponse }
+import server/repeats
 import server/row_ids { Searchable }
 import server/verbs { Caller }
 import ./access { Login }
 import ./query_options { TakesOptions }
+import ./retries
 
 type Router = http.Router<Login>
 
@@ -32,8 +31,8 @@ pub inline fn query<W: Caller<Login>, A: record of Input + TakesOptions, R: Repl
   }))
 }
 
-// The handler is one transaction. Its options are judged after its key, as its body is, so that a
-// repeat gets the first reply even if an earlier release ignored one of them.
+// The handler is one transaction, and a repeat of its key gets the first reply. Its inputs are read
+// after its key, so that holds even if an older build ignored one of the request's options.
 pub inline fn change<W: Caller<Login>, A: record of Input + TakesOptions, R: Reply + Searchable>(
   edit router: Router,
   route: Route<http.Writes, W, A>,
@@ -43,101 +42,61 @@ pub inline fn change<W: Caller<Login>, A: record of Input + TakesOptions, R: Rep
 
   router.writes(route.planned, before_body: call => enter<W>(call), steps: call => {
     key = repeats.key_sent(call)
-    verbs.change_once<Router, W, A, Response, error.Error>(call, none, :ignored, (caller, tx) => {
-      once<R>(edit tx, call.request, key, caller.rank(), same => {
+
+    // The library would forget a refusal, so it has to ignore the key, and leave it to `once`.
+    in_transaction<W, A>(call, library_keys: :ignored, (caller, tx) => {
+      turn = retries.once(edit tx, call.request, key, same => {
         handler(caller, edit same, ..read_inputs<W, A>(call)).respond()
       })
+
+      match turn {
+        :answered(reply) => reply
+        :repeat(kept) => retries.first_reply<R>(edit tx, kept, caller.rank())
+      }
     })
   })
 }
 
-// For a reply that has a token, which is never saved, so a repeat gets 409. A refusal isn't saved
-// either, so on a route that takes a key, it mustn't depend on what's on record.
+// A token is never saved, so a repeat can't be sent the first reply. This is what it gets instead.
+pub table TokenRepeat | library_keys: repeats.Use {
+  already_done        | :optional
+  new_token           | :ignored
+}
+
+// Like `change`, for a reply that has a token. The library looks after its key, and saves no
+// refusal. So with `:already_done`, a refusal mustn't depend on what's on record.
 pub inline fn issue_token<W: Caller<Login>, A: record of Input + TakesOptions>(
   edit router: Router,
   route: Route<http.Writes, W, A>,
   handler: pure fn(W, edit Tx, ..A) -> Response fails error.Error allowing marks.InTx,
-  key: repeats.Use = :optional,
+  on_repeat: TokenRepeat,
 ) {
   from handler
 
   router.writes(route.planned, before_body: call => enter<W>(call), steps: call => {
-    sent = repeats.key_sent(call, key)
-    verbs.change_once<Router, W, A, Response, error.Error>(call, sent, key, (caller, tx) => {
+    in_transaction<W, A>(call, on_repeat.library_keys, (caller, tx) => {
       handler(caller, edit tx, ..read_inputs<W, A>(call))
     })
   })
+}
+
+// Admits the caller and calls `run`, in one transaction. `library_keys` says whether the library
+// looks after the request's idempotency key.
+inline fn in_transaction<W: Caller<Login>, A: record of Input>(
+  call: Call<W.By>,
+  library_keys: repeats.Use,
+  run: marks.ChangeBy<W, Tx, Response>,
+) -> Response {
+  from run
+
+  key = repeats.key_sent(call, library_keys)
+  verbs.change_once<Router, W, A, Response, error.Error>(call, key, library_keys, run)
 }
 
 // The library would ignore an unknown query option, so that's refused first.
 fn read_inputs<W: Caller<Login>, A: record of Input + TakesOptions>(call: Call<W.By>) -> A {
   query_options.refuse_others<A>(call.request)
   call.inputs<A>()
-}
-
-// Returns the first reply to a request that has this key, and only calls `write` if there's none.
-fn once<R: Searchable>(
-  edit tx: Tx,
-  request: http.Request,
-  key: repeats.Key?,
-  rank: Int,
-  write: marks.Change<Tx, Response>,
-) -> Response {
-  from write
-
-  // Nothing is tried under a key that has been used.
-  claim before attempt {
-    last Tx.claim_key(_, claimed) returned earlier
-      and claimed == key
-      and earlier is :first | :lapsed
-  }
-
-  // What comes of it, accepted or refused, is only the answer once it's saved under that key.
-  claim if succeeds {
-    after attempt returned reply {
-      reply == result
-        and last SavedResponse.of(kept) returned saved
-        and kept == reply
-        and last Tx.remember(_, text) returned _
-        and text == json.encode(saved)
-    }
-  }
-
-  if key is none { return write(edit tx) }
-  match tx.claim_key(key) {
-    :first | :lapsed => {}
-    :same(kept) => {
-      saved = kept.text() catch error.Error { cause: :already_done, .. } {
-        // An earlier release saved it, in the form that server/verbs uses for an R.
-        return kept_replies.again<R>(edit tx, kept, rank).to_response()
-      }
-
-      first = json.try_decode<SavedResponse>(saved) else panic("it was remembered below")
-      return first.replay()
-    }
-    :different(reused) => fail reused
-    :running => fail repeats.still_running()
-    :unsettled => fail repeats.unsettled()
-  }
-
-  response = attempt(edit tx, request, write)
-  tx.remember(json.encode(SavedResponse.of(response)))
-  response
-}
-
-// Returns the reply to `write`. If that's a refusal, whatever it had written is undone.
-fn attempt(edit tx: Tx, request: http.Request, write: marks.Change<Tx, Response>) -> Response {
-  from write
-
-  tx.savepoint(write) catch refusal {
-    if not uses_up_key(refusal) { fail refusal }
-    http.json_errors(request, refusal).with_failure(refusal).as_saved_refusal()
-  }
-}
-
-// A 5xx has saved nothing, and a malformed request is refused whatever is on record.
-fn uses_up_key(refusal: error.Error) -> Bool {
-  refusal.status < 500 and http.refusal_of(refusal) is not some(:bad_input | :bad_param)
 }
 
 // A caller's `enter` is only run here, to refuse the wrong role before a large body is read.
