@@ -112,7 +112,8 @@ pub Supervisor is verbs.Caller<Login> {
   }
 }
 
-// A dispatcher or a captain, who signs in the seat of that name, and may record a departure.
+// A dispatcher or a captain, who signs in the seat of that name. They may also take their signature
+// back, and record a departure.
 pub check Cosigner { pub readonly user: User, pub readonly seat: Seat }
 
 pub Cosigner is verbs.Caller<Login> {
@@ -174,7 +175,8 @@ Airports is tables.Shared { name = "airport" }
 
 pub fn airports_to_report(_: Dispatcher) -> sql.Writable<Airports, sql.Everyone> { Airports.rows() }
 
-pub fn airports_to_sign(_: Cosigner) -> sql.Writable<Airports, sql.Everyone> { Airports.rows() }
+// To hold off reports while they sign or record a departure.
+pub fn airports_to_hold(_: Cosigner) -> sql.Writable<Airports, sql.Everyone> { Airports.rows() }
 
 pub type Reports {}
 Reports is tables.Shared { name = "weather_report" }
@@ -211,7 +213,8 @@ pub fn flights_to_plan(dispatcher: Dispatcher) -> sql.Writable<Flights, sql.Ever
   flights_of(dispatcher.user)
 }
 
-pub fn flights_to_sign(cosigner: Cosigner) -> sql.Writable<Flights, sql.Everyone> {
+// To sign one, take a signature back or record its departure.
+pub fn flights_to_act_on(cosigner: Cosigner) -> sql.Writable<Flights, sql.Everyone> {
   flights_of(cosigner.user)
 }
 

@@ -82,10 +82,7 @@ fn depart(
   // Like a signature, it may be sent with no body at all.
   stated = if body.bytes.is_empty() { none } else { new.read().departed_at }
 
-  flight = flights.lock(edit tx, access.flights_to_sign(cosigner), id).flight
-  if not 1 <= version <= flight.version { fail error.not_found() }
-  flights.check_still_scheduled(flight)
-
+  flight = flights.lock_for_cosigner(edit tx, cosigner, id, version)
   latest = error.found(versions.latest(edit tx, cosigner.user, flight)).release
 
   // A report that's being saved already has its time, so it may be one that the flight left on.
@@ -125,7 +122,7 @@ fn to_error(refusal: Refusal) -> error.Error {
 fn save(edit tx: Tx, cosigner: Cosigner, flight: Flight, departure: Departure) {
   report_ids = departure.weather.map(report => report.id.value)
   tx.must_change("""
-    update {access.flights_to_sign(cosigner)}
+    update {access.flights_to_act_on(cosigner)}
     set state = 'departed', departed_at = {departure.departed_at},
       departure_report_ids = {report_ids}::bigint[],
       recorded_by = {departure.recorded_by}, recorded_at = {departure.recorded_at}

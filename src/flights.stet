@@ -7,7 +7,7 @@ import server/http { Created }
 import server/owned
 import server/row
 import server/row_ids { Id }
-import ./access { Dispatcher, Flights, Login, User }
+import ./access { Cosigner, Dispatcher, Flights, Login, User }
 import ./routes
 import ./rules/states { State }
 import ./rules/words { is_visible }
@@ -35,6 +35,15 @@ pub check Locked { pub readonly flight: Flight }
 // they took effect.
 pub fn lock(edit tx: Tx, among: sql.Writable<Flights, sql.Everyone>, id: Int) -> Locked {
   Locked { flight: error.found(tx.find_for_update<Flight>(among, id)) }
+}
+
+// How each of a cosigner's writes begins. The flight has to be theirs to act on, have that version,
+// and still be scheduled. Whether the version has to be the latest is up to the write's own rule.
+pub fn lock_for_cosigner(edit tx: Tx, cosigner: Cosigner, id: Int, version: Int) -> Flight {
+  flight = lock(edit tx, access.flights_to_act_on(cosigner), id).flight
+  if not 1 <= version <= flight.version { fail error.not_found() }
+  check_still_scheduled(flight)
+  flight
 }
 
 // A transaction that has waited for the lock still sees the signatures as they were before. Writing

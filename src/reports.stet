@@ -137,7 +137,7 @@ pub fn hold_airports(edit tx: Tx, cosigner: Cosigner, airports: [Airport]) {
     """)
 
   _ = tx.execute_all<Text>("""
-    select code from {access.airports_to_sign(cosigner)} where code = any({airports}::text[])
+    select code from {access.airports_to_hold(cosigner)} where code = any({airports}::text[])
     order by code for share
     """)
 }

@@ -35,10 +35,7 @@ fn sign(cosigner: Cosigner, edit tx: Tx, id: Int, version: Int) -> Created<Signe
     }
   }
 
-  flight = flights.lock(edit tx, access.flights_to_sign(cosigner), id).flight
-  if not 1 <= version <= flight.version { fail error.not_found() }
-  flights.check_still_scheduled(flight)
-
+  flight = flights.lock_for_cosigner(edit tx, cosigner, id, version)
   latest = error.found(versions.latest(edit tx, cosigner.user, flight))
   expiries = reports.hold_expiries(edit tx, cosigner, latest.release.terms.airports())
 

@@ -44,10 +44,15 @@ fn withdraw(cosigner: Cosigner, edit tx: Tx, id: Int, version: Int) -> Created<W
     last versions.withdraw_signature(_, _, _, saved) returned _ and saved == result.value
   }
 
-  flight = flights.lock(edit tx, access.flights_to_sign(cosigner), id).flight
-  if not 1 <= version <= flight.version { fail error.not_found() }
-  flights.check_still_scheduled(flight)
-  flights.touch(edit tx, access.flights_to_sign(cosigner), flight)
+  flight = flights.lock_for_cosigner(edit tx, cosigner, id, version)
+
+  // Without this, a withdrawal that's just behind its own signature would be refused, and leave it
+  // standing. And a signer who's just behind a withdrawal would find the seat still signed.
+  //
+  // The other two writes needn't touch the flight. A departure writes its row anyway, and if it has
+  // missed the last signature, it's refused as if it had come first. A signing that has missed one
+  // in its own seat runs into `one_signature_stands_per_seat`, and starts again.
+  flights.touch(edit tx, access.flights_to_act_on(cosigner), flight)
 
   stored = error.found(versions.find(edit tx, cosigner.user, flight, version))
   now = times.now(edit tx)
