@@ -59,41 +59,13 @@ import ./releases
 import ./flights
 import ./reports
 import ./retries
-import ./times
 import ./withdrawals
 
-// A signature is only saved as the rule for signing gave it, for that version and for the caller.
-claim before versions.add_signature(_, cosigner, stored, signature) inside db.change {
-  any signing.sign(current, _, signer, _, _) returned approved {
-    current == stored.release
-      and approved == signature
-      and signer.id == cosigner.user.id
-      and signer.seat == cosigner.seat
-  }
-}
+// The claims here are about more than one handler. Those about a single write are in its handler.
 
-// That version was loaded as its flight's latest, which is only done once the flight is locked.
-claim before versions.add_signature(_, _, stored, _) inside db.change {
-  last versions.latest returned found and found == some(stored)
-}
-
+// A flight's latest version is only loaded for a write once the flight is locked.
 claim before versions.latest(_, _, flight) inside db.change {
   last flights.lock returned locked and locked.flight == flight
-}
-
-// The rule is given the weather that this transaction holds, for the airports of that version.
-claim before signing.sign(current, _, _, expiries, _) inside db.change {
-  any reports.hold_expiries(_, _, airports) returned held {
-    held == expiries and airports == current.terms.airports()
-  }
-}
-
-// It's given the database's time, which was read after every wait for a lock.
-claim before signing.sign(_, _, _, _, now) inside db.change {
-  last times.now returned read_at
-    and read_at == now
-    and after flights.lock returned _ { times.now returned _ }
-    and after reports.hold_expiries returned _ { times.now returned _ }
 }
 
 // A version is only saved as `next_version` made it from the locked flight's latest. So it has the
@@ -106,14 +78,11 @@ claim before versions.add(_, _, locked, next) inside db.change {
     }
 }
 
-// A version or a signature is only added to a flight that was still scheduled once it was locked.
+// A version is only added to a flight that was still scheduled once it was locked.
 claim before versions.add(_, _, locked, _) inside db.change { locked.flight.state == :scheduled }
 
-claim before versions.add_signature inside db.change {
-  last flights.lock returned locked and locked.flight.state == :scheduled
-}
-
 // These handlers' own claims tie what they save to the request.
+claim never uses signing.sign except [signatures.sign]
 claim never uses versions.add_signature except [signatures.sign]
 claim never uses versions.withdraw_signature except [withdrawals.withdraw]
 claim never uses versions.add except [releases.draft_version, rescheduling.reschedule]

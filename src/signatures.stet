@@ -20,10 +20,42 @@ pub fn add_routes(edit router: http.Router<Login>) {
 data Signed is Json { flight_id: Int, version: Int, seat: Seat, signer_id: Int, signed_at: Moment }
 
 fn sign(cosigner: Cosigner, edit tx: Tx, id: Int, version: Int) -> Created<Signed> {
-  // The flight, the version and the signer are those of the request.
+  // It's saved on the latest version of the request's flight, which was still scheduled once it was
+  // locked.
   claim before flights.lock(_, _, locked_id) { locked_id == id }
+  claim before versions.add_signature(_, _, stored, _) {
+    last flights.lock returned locked
+      and locked.flight.state == :scheduled
+      and last versions.latest(_, _, loaded_for) returned found
+      and loaded_for == locked.flight
+      and found == some(stored)
+  }
+
+  // What's saved is what the rule gave, for the version in the request and for the caller.
   claim before signing.sign(_, asked, _, _, _) { asked == version }
-  claim before versions.add_signature(_, signer, _, _) { signer == cosigner }
+  claim before versions.add_signature(_, caller, stored, saved) {
+    caller == cosigner and any signing.sign(current, _, signer, _, _) returned approved {
+      current == stored.release
+        and approved == saved
+        and signer.id == cosigner.user.id
+        and signer.seat == cosigner.seat
+    }
+  }
+
+  // The rule is given the weather that this transaction holds, for the airports of that version.
+  claim before signing.sign(current, _, _, given, _) {
+    any reports.hold_expiries(_, _, airports) returned held {
+      held == given and airports == current.terms.airports()
+    }
+  }
+
+  // It's given the database's time, which was read after every wait for a lock.
+  claim before signing.sign(_, _, _, _, given) {
+    last times.now returned read_at
+      and read_at == given
+      and after flights.lock returned _ { times.now returned _ }
+      and after reports.hold_expiries returned _ { times.now returned _ }
+  }
 
   // Nobody is told that they've signed unless that signature is saved.
   claim if succeeds {

@@ -61,12 +61,7 @@ pub fn next_version(current: Release?, terms: Terms) -> Release? {
     next.terms == terms and next.version == (current?.version else 0) + 1
   }
 
-  // Whatever else counts as a change, no signature is left standing for another route or alternate.
-  claim if current is some(signed)
-      and (signed.terms.route != terms.route or signed.terms.alternate != terms.alternate) {
-    result is some(next) and next.version > signed.version and next.signatures.is_empty()
-  }
-
+  // So no signature is left standing after a change to the route, the alternate or any other term.
   claim if result is some(next) { next.signatures.is_empty() }
 
   if current is some(release) and release.terms == terms { return none }
