@@ -1,7 +1,10 @@
-// The tables, and the rules that the database keeps whichever program writes to it.
+// How the database came to be as it is, step by step. For the rules that hold today, read
+// database/in_force.stet instead.
 import server/db
 import server/db_rules
 import server/idempotency_sql
+import ./database/in_force
+import ./database/retired
 import ./retries
 
 pub type Migrations {}
@@ -37,8 +40,8 @@ pub Migrations is db.Schema {
         create index weather_report_by_airport on weather_report (airport, id)
         """,
     ),
-    db_rules.on_update("weather_report_is_final", "weather_report", "false"),
-    db_rules.on_delete("weather_report_is_kept", "weather_report", "false"),
+    in_force.weather_report_is_final,
+    in_force.weather_report_is_kept,
     db.step(
       "create_flight",
       """
@@ -77,20 +80,12 @@ pub Migrations is db.Schema {
           primary key (release_id, name))
         """,
     ),
-    db_rules.always(
-      "fuel_adds_up",
-      "release",
-      "total_fuel_kg = (select sum(kg) from fuel_component where release_id = release.id)",
-    ),
-    db_rules.always(
-      "flight_has_latest_version",
-      "flight",
-      "version = (select coalesce(max(version), 0) from release where flight_id = flight.id)",
-    ),
-    db_rules.on_update("release_is_final", "release", "false"),
-    db_rules.on_delete("release_is_kept", "release", "false"),
-    db_rules.on_update("fuel_component_is_final", "fuel_component", "false"),
-    db_rules.on_delete("fuel_component_is_kept", "fuel_component", "false"),
+    in_force.fuel_adds_up,
+    in_force.flight_has_latest_version,
+    in_force.release_is_final,
+    in_force.release_is_kept,
+    in_force.fuel_component_is_final,
+    in_force.fuel_component_is_kept,
     db.step(
       "create_signature",
       """
@@ -102,53 +97,12 @@ pub Migrations is db.Schema {
           primary key (release_id, seat))
         """,
     ),
-    db_rules.on_insert(
-      "signed_version_is_latest",
-      "signature",
-      """
-        exists (
-          select 1 from release join flight on flight.id = release.flight_id
-          where release.id = new.release_id and release.version = flight.version)
-        """,
-    ),
-    db_rules.on_insert(
-      "signer_has_the_seat",
-      "signature",
-      """
-        new.seat = (select role from account where id = new.signer_id)
-        and (new.seat = 'dispatcher'
-          or new.signer_id = (select captain_id from release where id = new.release_id))
-        """,
-    ),
-    db_rules.on_update("signature_is_final", "signature", "false"),
-    db_rules.on_delete("signature_is_kept", "signature", "false"),
-    db_rules.on_insert(
-      "signed_on_valid_weather",
-      "signature",
-      """
-        exists (
-          select 1 from release where release.id = new.release_id
-            and new.signed_at < (
-              select expires_at from weather_report
-              where airport = release.origin order by id desc limit 1)
-            and new.signed_at < (
-              select expires_at from weather_report
-              where airport = release.destination order by id desc limit 1)
-            and new.signed_at < (
-              select expires_at from weather_report
-              where airport = release.alternate order by id desc limit 1))
-        """,
-    ),
-    db_rules.always(
-      "release_matches_flight",
-      "flight",
-      """
-        version = 0 or exists (
-          select 1 from release
-          where release.flight_id = flight.id and release.version = flight.version
-            and release.captain_id = flight.captain_id and release.departs_at = flight.departs_at)
-        """,
-    ),
+    in_force.signed_version_is_latest,
+    in_force.signer_has_the_seat,
+    retired.signature_is_final,
+    in_force.signature_is_kept,
+    retired.signed_on_valid_weather,
+    in_force.release_matches_flight,
 
     // An older build would enter reports without locking their airports.
     db.step(
@@ -165,22 +119,9 @@ pub Migrations is db.Schema {
     // The sum alone would let a component of 0 kg be added later, so a version also says how many
     // it has. That's null for the versions from before this step, which can't be given any either.
     db.step("add_release_component_count", "alter table release add component_count bigint"),
-    db_rules.on_insert(
-      "fuel_comes_with_its_release",
-      "fuel_component",
-      """
-        (select component_count from release where id = new.release_id)
-          = (select count(*) from fuel_component where release_id = new.release_id)
-        """,
-    ),
-
-    // A signature names its signer and its flight by id, so these would rewrite the record too.
-    db_rules.on_update(
-      "account_keeps_name_and_role",
-      "account",
-      "new.name = old.name and new.role = old.role",
-    ),
-    db_rules.on_update("flight_keeps_number", "flight", "new.number = old.number"),
+    in_force.fuel_comes_with_its_release,
+    in_force.account_keeps_name_and_role,
+    in_force.flight_keeps_number,
 
     // An older build would show a canceled flight as released.
     db.step(
@@ -206,19 +147,9 @@ pub Migrations is db.Schema {
             (state = 'canceled') = (cancellation_reason is not null))
         """,
     ),
-
-    // A new version has to update its flight, so the first of these stops that too.
-    db_rules.on_update("only_scheduled_flight_changes", "flight", "old.state = 'scheduled'"),
-    db_rules.on_delete("only_scheduled_flight_is_deleted", "flight", "old.state = 'scheduled'"),
-    db_rules.on_insert(
-      "only_scheduled_flight_is_signed",
-      "signature",
-      """
-        exists (
-          select 1 from release join flight on flight.id = release.flight_id
-          where release.id = new.release_id and flight.state = 'scheduled')
-        """,
-    ),
+    in_force.only_scheduled_flight_changes,
+    in_force.only_scheduled_flight_is_deleted,
+    in_force.only_scheduled_flight_is_signed,
 
     // A departed flight's `version` can't change, so that's the one that it left on.
     db.step(
@@ -233,17 +164,8 @@ pub Migrations is db.Schema {
           add constraint departure_is_not_foretold check (departed_at <= recorded_at)
         """,
     ),
-    db_rules.on_insert("new_flight_is_scheduled", "flight", "new.state = 'scheduled'"),
-    db_rules.on_update(
-      "departed_after_both_signed",
-      "flight",
-      """
-        new.state <> 'departed' or 2 = (
-          select count(*) from release join signature on signature.release_id = release.id
-          where release.flight_id = new.id and release.version = new.version
-            and signature.signed_at <= new.departed_at)
-        """,
-    ),
+    in_force.new_flight_is_scheduled,
+    retired.departed_after_both_signed,
 
     // A signature that's taken back keeps its row, so a seat may have many, of which one stands.
     // An older build would count them all.
@@ -259,37 +181,9 @@ pub Migrations is db.Schema {
           include (withdrawn_at)
         """,
     ).block_rollback(),
-    db_rules.on_update(
-      "signature_is_only_withdrawn",
-      "signature",
-      """
-        old.withdrawn_at is null and new.withdrawn_at is not null
-        and new.release_id = old.release_id and new.seat = old.seat
-        and new.signer_id = old.signer_id and new.signed_at = old.signed_at
-        """,
-    ),
-    db_rules.on_update(
-      "withdrawn_from_version_in_use",
-      "signature",
-      """
-        exists (
-          select 1 from release join flight on flight.id = release.flight_id
-          where release.id = new.release_id and release.version = flight.version
-            and flight.state = 'scheduled')
-        """,
-    ),
-    db_rules.on_update(
-      "departed_on_standing_signatures",
-      "flight",
-      """
-        new.state <> 'departed' or 2 = (
-          select count(*) from release join signature on signature.release_id = release.id
-          where release.flight_id = new.id and release.version = new.version
-            and signature.signed_at <= new.departed_at and signature.withdrawn_at is null)
-        """,
-    ),
-
-    // The last three rules take the place of these.
+    in_force.signature_is_only_withdrawn,
+    in_force.withdrawn_from_version_in_use,
+    in_force.departed_on_standing_signatures,
     db_rules.drop("signature_is_final"),
     db_rules.drop("departed_after_both_signed"),
     retries.keep_keys_for_good,
@@ -298,28 +192,7 @@ pub Migrations is db.Schema {
     // and this one has no primary key. Only a standing signature is updated, and no two of those
     // match.
     db.step("identify_signature_by_whole_row", "alter table signature replica identity full"),
-
-    // This is `signed_on_valid_weather`, but finds each report as `reports.last_for_wanted` does.
-    db_rules.on_insert(
-      "signed_on_unexpired_weather",
-      "signature",
-      """
-        exists (
-          select 1 from release where release.id = new.release_id
-            and new.signed_at < (
-              select expires_at from weather_report
-              where airport between release.origin and release.origin
-              order by airport desc, id desc limit 1)
-            and new.signed_at < (
-              select expires_at from weather_report
-              where airport between release.destination and release.destination
-              order by airport desc, id desc limit 1)
-            and new.signed_at < (
-              select expires_at from weather_report
-              where airport between release.alternate and release.alternate
-              order by airport desc, id desc limit 1))
-        """,
-    ),
+    in_force.signed_on_unexpired_weather,
     db_rules.drop("signed_on_valid_weather"),
   ]
 }

@@ -20,6 +20,21 @@ fn try_sql(statement: sql.Statement) -> Text {
   "saved"
 }
 
+const in_force_source: Str = embed "database/in_force.stet"
+
+// The library makes each rule out of triggers that are named st_rule_NAME_1 and so on.
+test "the database has just the rules that in_force.stet declares" {
+  declared = in_force_source.lines().filter_map(line => line.strip_prefix("pub const ")?.cut(' ').0)
+  with_server(() => {
+    found = test_db.rows("""
+      select distinct substring(tgname::text from 'st_rule_(.*)_[0-9]+') from pg_trigger
+      where starts_with(tgname::text, 'st_rule_')
+      """)
+
+    expect found.map(row => row[0] else "").sorted() == declared.sorted()
+  })
+}
+
 test "what's on record can't be changed or deleted" {
   with_server(() => {
     (dee, cal, flight) = flight_at(:ready_to_sign)
