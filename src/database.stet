@@ -1,5 +1,5 @@
-// How the database came to be as it is, step by step. For the rules that hold today, read
-// database/in_force.stet instead.
+// How the database came to be as it is, step by step. To learn what holds today, read
+// database/tables.sql and database/in_force.stet instead. Tests keep both true to these steps.
 import server/db
 import server/db_rules
 import server/idempotency_sql
@@ -10,7 +10,7 @@ import ./retries
 pub type Migrations {}
 
 // At startup the server runs any of these that it hasn't run before. To change a table, add a step
-// at the end, and never edit one that has run.
+// at the end, and bring tables.sql up to date. Never edit a step that has run.
 pub Migrations is db.Schema {
   steps = [
     // Another app has another id, so neither starts on the other's database.
@@ -115,9 +115,6 @@ pub Migrations is db.Schema {
         alter table weather_report add foreign key (airport) references airport
         """,
     ).block_rollback(),
-
-    // The sum alone would let a component of 0 kg be added later, so a version also says how many
-    // it has. That's null for the versions from before this step, which can't be given any either.
     db.step("add_release_component_count", "alter table release add component_count bigint"),
     in_force.fuel_comes_with_its_release,
     in_force.account_keeps_name_and_role,
@@ -131,9 +128,6 @@ pub Migrations is db.Schema {
           check (state in ('scheduled', 'departed', 'canceled'))
         """,
     ).block_rollback(),
-
-    // What became of a flight is kept in its own row, so it can only be one thing. Writing that row
-    // also makes a change that was waiting for its lock start again, and see the new state.
     db.step(
       "add_flight_cancellation",
       """
@@ -150,8 +144,6 @@ pub Migrations is db.Schema {
     in_force.only_scheduled_flight_changes,
     in_force.only_scheduled_flight_is_deleted,
     in_force.only_scheduled_flight_is_signed,
-
-    // A departed flight's `version` can't change, so that's the one that it left on.
     db.step(
       "add_flight_departure",
       """
@@ -167,11 +159,7 @@ pub Migrations is db.Schema {
     in_force.new_flight_is_scheduled,
     retired.departed_after_both_signed,
 
-    // A signature that's taken back keeps its row, so a seat may have many, of which one stands.
-    // An older build would count them all.
-    //
-    // Keep this the only index on `release_id`. Of two who sign a seat at once, Postgres only has
-    // the loser start again if they read the signatures through the index that refuses theirs.
+    // An older build would count a signature that was taken back.
     db.step(
       "add_signature_withdrawal",
       """
@@ -187,10 +175,6 @@ pub Migrations is db.Schema {
     db_rules.drop("signature_is_final"),
     db_rules.drop("departed_after_both_signed"),
     retries.keep_keys_for_good,
-
-    // Postgres won't update a published table unless it can tell subscribers which row that was,
-    // and this one has no primary key. Only a standing signature is updated, and no two of those
-    // match.
     db.step("identify_signature_by_whole_row", "alter table signature replica identity full"),
     in_force.signed_on_unexpired_weather,
     db_rules.drop("signed_on_valid_weather"),

@@ -20,6 +20,43 @@ fn try_sql(statement: sql.Statement) -> Text {
   "saved"
 }
 
+// Each column, constraint, index and replica identity of the tables in a schema, except for the
+// library's tables.
+fn describe(schema: Str) -> List<Text> {
+  with db.Pool = db.new_pool(), Db = test_db.of_scene() {
+    db.transaction(tx => tx.all<Text>("""
+      select replace(relname || ': ' || fact, {schema} || '.', '') from pg_class as own, lateral (
+        select concat_ws(' ', attname, format_type(atttypid, atttypmod), attnotnull,
+          pg_get_expr(adbin, adrelid))
+        from pg_attribute left join pg_attrdef on adrelid = attrelid and adnum = attnum
+        where attrelid = own.oid and attnum > 0 and not attisdropped
+        union all
+        select conname || ' ' || pg_get_constraintdef(oid) from pg_constraint
+        where conrelid = own.oid and contype <> 't'
+        union all select pg_get_indexdef(indexrelid) from pg_index where indrelid = own.oid
+        union all select 'replica identity ' || relreplident::text) as facts (fact)
+      where relnamespace::regnamespace::text = {schema} and relkind = 'r'
+        and relname <> 'acted_once' and not starts_with(relname::text, 'st_')
+      order by 1
+      """))
+  }
+}
+
+const tables_source: Str = embed "database/tables.sql"
+
+test "the migrations make just the tables that tables.sql has" {
+  with_server(() => {
+    desk.execute("""
+      create function run_in_new_schema(script text) returns void language plpgsql
+        as 'begin create schema described; set local search_path = described; execute script; end'
+      """)
+
+    desk.execute("select run_in_new_schema({tables_source})")
+    migrated = describe("public")
+    expect not migrated.is_empty() and migrated == describe("described")
+  })
+}
+
 const in_force_source: Str = embed "database/in_force.stet"
 
 // The library makes each rule out of triggers that are named st_rule_NAME_1 and so on.

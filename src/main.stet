@@ -1,5 +1,6 @@
-// The dispatch release desk. Any number of copies can share the database. database.stet has the
-// tables, access.stet says who may do what, and rules/ has the decisions, which use no database.
+// The dispatch release desk. Any number of copies can share the database. database/ has the tables
+// and their rules, access.stet says who may do what, and rules/ has the decisions, which use no
+// database.
 //
 // What must never happen, and what stops it. The numbers are those of NOTES.md.
 // 1. Fuel doesn't add up. A `Fuel` can't be made that way, and the database's `fuel_adds_up`
