@@ -1,10 +1,10 @@
 import keys
 import server/db { Schema }
-import server/scenarios { anonymous, kill, start, wait }
+import server/scenarios { anonymous, kill, start }
 import server/test_db
 import ./database
 import ./main
-import ./desk { Person, admin, draft, hire, staggered, with_server, with_token }
+import ./desk { Person, admin, draft, hire, with_server, with_token }
 
 with scenarios
 with Keys, keys.KeyChecks = desk.fake_keys()
@@ -92,20 +92,5 @@ test "an admin or a dispatcher sees every account, and a captain only their own"
     expect dee.client.get("/accounts").int_at("items.size") == 3
     expect cal.client.get("/accounts").json_at("items")
       == `[{"id":3,"name":"cal","role":"captain"}]`
-  })
-}
-
-test "a thief who has begun a request can't take the account back once its token is replaced" {
-  with_server(() => {
-    ada = hire("ada", "admin")
-    path = "/accounts/{ada.id}/token"
-    staggered(
-      () => expect ada.client.with_slow_body(1s).post(path, "    ").status() == 401,
-      () => {
-        token = admin().post(path, "").text_at("token")
-        wait(1m)  // The thief has been answered by then.
-        expect with_token("ada", token).get("/accounts").status() == 200
-      },
-    )
   })
 }

@@ -3,9 +3,8 @@
 import json
 import keys { FakeKeys }
 import sql
-import tasks
 import server/db { Db, Schema }
-import server/scenarios { Reply, TestClient, as_user, wait }
+import server/scenarios { Reply, TestClient, as_user }
 import server/test_db
 import ./database
 import ./main
@@ -182,37 +181,6 @@ pub fn Person.history(self, flight: Int) -> Text {
 
 pub fn Person.page_and_history(self, flight: Int) -> (Text, Text) {
   (@page(flight).body, @history(flight))
-}
-
-// Starts each caller half a second after the one before, and waits for them all. So if the first
-// calls `hold`, the others all start while it has its lock.
-pub fn staggered(
-  first: concurrent fn(),
-  second: concurrent fn(),
-  third: concurrent fn() = nobody,
-  fourth: concurrent fn() = nobody,
-) {
-  tasks.each_index(4, place => {
-    wait(500ms * place)
-    match place {
-      0 => first()
-      1 => second()
-      2 => third()
-      else => fourth()
-    }
-  })
-}
-
-pub fn nobody() {}
-
-// Another transaction keeps a lock, for a little less than it may sit idle.
-pub fn hold(locking: sql.Statement) {
-  with db.Pool = db.new_pool(), Db = test_db.of_scene() {
-    db.transaction_no_retry(tx => {
-      _ = tx.execute_and_count(locking)
-      _ = tasks.sleep(2.5s)
-    })
-  }
 }
 
 // ## Setting up a flight

@@ -1,7 +1,6 @@
 import keys
-import tasks
 import server/scenarios { wait }
-import ./desk { draft, flight_at, hire, refusal, rerouted, with_server }
+import ./desk { draft, flight_at, refusal, rerouted, with_server }
 
 with scenarios
 with Keys, keys.KeyChecks = desk.fake_keys()
@@ -46,19 +45,5 @@ test "fuel can't be made to add up with a repeated, negative or fractional compo
       body = rerouted(1).replace(`"taxi":200`, taxi)
       expect dee.post_draft(flight, body).status() == 400
     }
-  })
-}
-
-test "when two dispatchers change one version at once, one is told that it's stale" {
-  with_server(() => {
-    (dee, _, flight) = flight_at(:drafted)
-    (dispatchers, alternates) = ([dee, hire("don", "dispatcher")], ["KSJC", "KSMF"])
-    statuses = tasks.map_index(2, i => {
-      dispatchers[i].post_draft(flight, draft(1).replace("KOAK", alternates[i])).status()
-    })
-
-    expect statuses.sorted() == [201, 409]
-    winner = if statuses[0] == 201 { "KSJC" } else { "KSMF" }
-    expect hire("sue", "supervisor").release(flight, 2).text_at("alternate") == winner
   })
 }

@@ -1,5 +1,4 @@
 import keys
-import tasks
 import server/scenarios { wait }
 import ./desk { all_sign, at, flight_at, hire, in_days, refusal, with_key, with_server }
 
@@ -60,23 +59,5 @@ test "no version is made if nothing changes, or if there's no release yet" {
     expect dee.move(dee.add_flight(cal), "14:00").int_at("version") == 0
     expect refusal(dee.assign(flight, dee)) == "400 not_a_captain"
     expect refusal(cal.move(flight, "14:00")) == "403 wrong_role"
-  })
-}
-
-test "a captain who signs as they're being replaced doesn't release the flight" {
-  set_time_limit(120s)
-  signer = each(0, 1)
-  with_server(() => {
-    (dee, cal, flight) = flight_at(:half_signed)
-    kim = hire("kim", "captain")
-    statuses = simulate(only: [], () => tasks.map_index(2, i => {
-      if i == signer { cal.sign(flight, 1).status() } else { dee.assign(flight, kim).status() }
-    }))
-
-    expect statuses[1 - signer] == 200 and statuses[signer] is 201 | 404
-    expect kim.release(flight, 1).int_at("signatures.size")
-      == if statuses[signer] == 201 { 2 } else { 1 }
-    expect kim.release(flight, 1).text_at("status") == "superseded"
-    expect kim.release(flight, 2).int_at("signatures.size") == 0
   })
 }

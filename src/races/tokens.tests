@@ -1,8 +1,9 @@
 // Each kind of write, as the token that it was sent with is replaced.
 import keys
-import server/scenarios
-import ./desk { Person, hire, hold, staggered, with_server }
-import ./writes { Write, crew_rows }
+import server/scenarios { wait }
+import ../desk { Person, admin, hire, with_server, with_token }
+import ./racing { hold, staggered }
+import ../writes { Write, crew_rows }
 
 with scenarios
 with Keys, keys.KeyChecks = desk.fake_keys()
@@ -39,6 +40,21 @@ test "a replacement waits for a write that's being saved, and a later write can'
         expect crew_rows() != before
       },
       () => expect write.send(writer.client).status() == 401,
+    )
+  })
+}
+
+test "a thief who has begun a request can't take the account back once its token is replaced" {
+  with_server(() => {
+    ada = hire("ada", "admin")
+    path = "/accounts/{ada.id}/token"
+    staggered(
+      () => expect ada.client.with_slow_body(1s).post(path, "    ").status() == 401,
+      () => {
+        token = admin().post(path, "").text_at("token")
+        wait(1m)  // The thief has been answered by then.
+        expect with_token("ada", token).get("/accounts").status() == 200
+      },
     )
   })
 }
