@@ -1,24 +1,13 @@
 // The database refuses these writes by itself, so a mistake in a route couldn't save them.
 import keys
-import sql
 import server/db { Db, Tx }
 import server/scenarios { wait }
 import server/test_db
-import ./desk { admin, draft, flight_at, hire, refusal, with_key, with_server, with_token }
-import ./main
+import ./desk { admin, draft, flight_at, hire, try_sql, with_key, with_server, with_token }
 import ./writes { Write }
 
 with scenarios
 with Keys, keys.KeyChecks = desk.fake_keys()
-
-// Returns why the database refused the statement, or "saved".
-fn try_sql(statement: sql.Statement) -> Text {
-  with db.Pool = db.new_pool(), Db = test_db.of_scene() {
-    db.transaction(tx => tx.execute(statement)) catch e { return e.operator_message() }
-  }
-
-  "saved"
-}
 
 // Each column, constraint, index and replica identity of the tables in a schema, except for the
 // library's tables.
@@ -329,67 +318,5 @@ test "every write works with every table published" {
       """)
 
     expect write.send(with_key(write.set_up(), "once").client).status() == write.success()
-  })
-}
-
-// How many of the migrations the first release had.
-const first_release_steps = 21
-
-test "weather that was entered before airports had locks can be signed on, and withdrawn" {
-  reports: Sql = """
-    insert into weather_report (airport, report, expires_at, entered_by, entered_at)
-    select airport, 'CAVOK', now() + '1 day', 1, now()
-    from unnest(array['KSEA', 'KSFO', 'KOAK', 'KOAK']) as airport
-    """
-
-  test_db.run(main.main, Migrations.steps[..first_release_steps], inserts: [reports], () => {
-    expect test_db.rows("select code from airport").size == 3
-    (dee, cal, flight) = flight_at(:drafted)
-    expect cal.sign(flight, 1).status() == 201
-    expect dee.enter_weather("KOAK", "08:00").status() == 201
-    expect refusal(dee.sign(flight, 1)) == "409 weather_expired"
-  })
-}
-
-test "a flight from before there were states is scheduled, even if its time is long past" {
-  rows: Sql = "insert into flight values (1, 'ST1', 1, now() - interval '30 days', 0)"
-  test_db.run(main.main, Migrations.steps[..first_release_steps], inserts: [rows], () => {
-    expect hire("sue", "supervisor").client.get("/flights/1").text_at("flight.state") == "scheduled"
-  })
-}
-
-test "a version from the first release can still be read, and can't be given more fuel" {
-  rows: Sql = """
-    with scheduled as (insert into flight values (1, 'ST1', 1, now(), 1)),
-    drafted as (
-      insert into release values (9, 1, 1, 1, now(), 'KSEA', array['OED'], 'KSFO', 'KOAK', 70, 1, now()))
-    insert into fuel_component values (9, 'trip', 70)
-    """
-
-  test_db.run(main.main, Migrations.steps[..first_release_steps], inserts: [rows], () => {
-    expect try_sql("insert into fuel_component values (9, 'late', 0)")
-      .contains("fuel_comes_with_its_release")
-    expect hire("sue", "supervisor").release(1, 1).json_at("fuel.components") == `{"trip":70}`
-  })
-}
-
-test "a signature from the first release still stands, and can be withdrawn" {
-  rows: Sql = """
-    with hired as (insert into account values (8, 'dee', 'dispatcher'), (9, 'cal', 'captain')),
-    reported as (insert into weather_report values (1, 'KSEA', 'CAVOK', now() + '1 day', 8, now())),
-    scheduled as (insert into flight values (1, 'ST1', 9, now() + '1 day', 1)),
-    drafted as (
-      insert into release
-      values (9, 1, 1, 9, now() + '1 day', 'KSEA', array['OED'], 'KSEA', 'KSEA', 70, 8, now())),
-    fueled as (insert into fuel_component values (9, 'trip', 70))
-    insert into signature values (9, 'dispatcher', 8, now()), (9, 'captain', 9, now())
-    """
-
-  test_db.run(main.main, Migrations.steps[..first_release_steps], inserts: [rows], () => {
-    sue = hire("sue", "supervisor")
-    shown = sue.release(1, 1)
-    expect shown.text_at("status") == "released" and shown.json_at("withdrawals") == "[]"
-    expect withdraw_directly("captain") == "saved"
-    expect sue.release(1, 1).int_at("withdrawals.0.signer_id") == 9
   })
 }

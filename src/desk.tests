@@ -41,11 +41,16 @@ pub fn stop_clock(time_of_day: Str, plus: Duration = 0s) {
   execute("update clock set stopped_at = {at(time_of_day)}::text::timestamptz + {plus}")
 }
 
-pub fn execute(statement: sql.Statement) {
+// Returns why the database refused the statement, or "saved".
+pub fn try_sql(statement: sql.Statement) -> Text {
   with db.Pool = db.new_pool(), Db = test_db.of_scene() {
-    db.transaction(tx => tx.execute(statement)) catch e { panic("{e.operator_message()}") }
+    db.transaction(tx => tx.execute(statement)) catch e { return e.operator_message() }
   }
+
+  "saved"
 }
+
+pub fn execute(statement: sql.Statement) { expect try_sql(statement) == "saved" }
 
 pub fn with_token(name: Str, token: Str) -> TestClient {
   as_user(name).with_header("authorization", "Bearer {token}")

@@ -1,18 +1,88 @@
-// A database from the last release whose idempotency keys expired.
+// The server starts on a database that an older build left, and migrates it.
 import keys
 import sql
 import server/scenarios { wait }
 import server/test_db
 import ./database
-import ./desk { Person, refusal, with_key, with_token }
+import ./desk { Person, flight_at, hire, refusal, try_sql, with_key, with_token }
 import ./main
 import ./writes { crew_rows }
 
 with scenarios
 with Keys, keys.KeyChecks = desk.fake_keys()
 
-// How many of the migrations that release had.
-const its_steps = 40
+// An older build, and how many of the migrations it had.
+table Build     | steps: Size {
+  first         | 21
+  expiring_keys | 40
+}
+
+fn with_upgrade_from(build: Build, rows: [Sql], scene: fn()) {
+  test_db.run(main.main, database.Migrations.steps[..build.steps], inserts: rows, scene)
+}
+
+// ## From the first build
+
+test "weather that was entered before airports had locks can be signed on, and withdrawn" {
+  reports: Sql = """
+    insert into weather_report (airport, report, expires_at, entered_by, entered_at)
+    select airport, 'CAVOK', now() + '1 day', 1, now()
+    from unnest(array['KSEA', 'KSFO', 'KOAK', 'KOAK']) as airport
+    """
+
+  with_upgrade_from(:first, [reports], () => {
+    expect test_db.rows("select code from airport").size == 3
+    (dee, cal, flight) = flight_at(:drafted)
+    expect cal.sign(flight, 1).status() == 201
+    expect dee.enter_weather("KOAK", "08:00").status() == 201
+    expect refusal(dee.sign(flight, 1)) == "409 weather_expired"
+  })
+}
+
+test "a flight from before there were states is scheduled, even if its time is long past" {
+  rows: Sql = "insert into flight values (1, 'ST1', 1, now() - interval '30 days', 0)"
+  with_upgrade_from(:first, [rows], () => {
+    expect hire("sue", "supervisor").client.get("/flights/1").text_at("flight.state") == "scheduled"
+  })
+}
+
+test "a version from the first build can still be read, and can't be given more fuel" {
+  rows: Sql = """
+    with scheduled as (insert into flight values (1, 'ST1', 1, now(), 1)),
+    drafted as (
+      insert into release values (9, 1, 1, 1, now(), 'KSEA', array['OED'], 'KSFO', 'KOAK', 70, 1, now()))
+    insert into fuel_component values (9, 'trip', 70)
+    """
+
+  with_upgrade_from(:first, [rows], () => {
+    expect try_sql("insert into fuel_component values (9, 'late', 0)")
+      .contains("fuel_comes_with_its_release")
+    expect hire("sue", "supervisor").release(1, 1).json_at("fuel.components") == `{"trip":70}`
+  })
+}
+
+test "a signature from the first build still stands, and can be withdrawn" {
+  rows: Sql = """
+    with hired as (insert into account values (8, 'dee', 'dispatcher'), (9, 'cal', 'captain')),
+    reported as (insert into weather_report values (1, 'KSEA', 'CAVOK', now() + '1 day', 8, now())),
+    scheduled as (insert into flight values (1, 'ST1', 9, now() + '1 day', 1)),
+    drafted as (
+      insert into release
+      values (9, 1, 1, 9, now() + '1 day', 'KSEA', array['OED'], 'KSEA', 'KSEA', 70, 8, now())),
+    fueled as (insert into fuel_component values (9, 'trip', 70))
+    insert into signature values (9, 'dispatcher', 8, now()), (9, 'captain', 9, now())
+    """
+
+  with_upgrade_from(:first, [rows], () => {
+    sue = hire("sue", "supervisor")
+    shown = sue.release(1, 1)
+    expect shown.text_at("status") == "released" and shown.json_at("withdrawals") == "[]"
+    expect try_sql("update signature set withdrawn_at = now() where seat = 'captain'") == "saved"
+    expect sue.release(1, 1).int_at("withdrawals.0.signer_id") == 9
+  })
+}
+
+// ## From the last build whose idempotency keys expired
 
 // Both have signed a flight, and the captain has then withdrawn.
 const its_record: Sql = """
@@ -32,7 +102,7 @@ const its_record: Sql = """
   insert into signature values (1, 'dispatcher', 2, now(), null), (1, 'captain', 3, now(), now())
   """
 
-// These are the rows that its build saved for KSEA's report, and for the captain's signing and
+// These are the rows that it saved for KSEA's report, and for the captain's signing and
 // withdrawal. By the table's default, they last for a day.
 const its_keys: Sql = """
   insert into acted_once (who, rank, key, sum, status, response)
@@ -58,17 +128,17 @@ const its_keys: Sql = """
   ) as saved (who, rank, key, sum, response)
   """
 
-fn with_upgraded_server(inserts: [Sql], scene: fn(Person, Person)) {
-  test_db.run(main.main, database.Migrations.steps[..its_steps], inserts: inserts, () => {
-    dee = Person { id: 2, client: with_token("dee", "the-token-that-dee-was-given") }
-    cal = Person { id: 3, client: with_token("cal", "the-token-that-cal-was-given") }
-    scene(dee, cal)
-  })
+// The dispatcher and the captain of `its_record`.
+fn its_crew() -> (Person, Person) {
+  dee = Person { id: 2, client: with_token("dee", "the-token-that-dee-was-given") }
+  cal = Person { id: 3, client: with_token("cal", "the-token-that-cal-was-given") }
+  (dee, cal)
 }
 
 test "a key from before the upgrade gets its first reply, however late" {
   late = each(0s, 25h, 24h * 400)
-  with_upgraded_server([its_record, its_keys], (dee, cal) => {
+  with_upgrade_from(:expiring_keys, [its_record, its_keys], () => {
+    (dee, cal) = its_crew()
     wait(late)
     before = crew_rows()
 
@@ -80,7 +150,7 @@ test "a key from before the upgrade gets its first reply, however late" {
     signed = with_key(cal, "sign").sign(1, 1)
     expect signed.status() == 201 and signed.text_at("signed_at") == "2027-01-07T09:02:10.058614Z"
 
-    // That release ignored the option, and saved the withdrawal.
+    // That build ignored the option, and saved the withdrawal.
     withdrawn =
       with_key(cal, "withdraw").client.post("/flights/1/releases/1/withdrawals?why=fog", "")
     expect withdrawn.status() == 201
@@ -93,7 +163,8 @@ test "a key from before the upgrade gets its first reply, however late" {
 
 test "a signature from before the upgrade can be taken back once the tables are published" {
   signed_again: Sql = "insert into signature values (1, 'captain', 3, now())"
-  with_upgraded_server([its_record, signed_again], (_, cal) => {
+  with_upgrade_from(:expiring_keys, [its_record, signed_again], () => {
+    (_, cal) = its_crew()
     desk.execute("""
       create publication audit
       for table account, airport, flight, fuel_component, release, signature, weather_report
