@@ -1,10 +1,6 @@
 import keys
-import server/db { Schema }
 import server/scenarios { anonymous, kill, start }
-import server/test_db
-import ./database
-import ./main
-import ./desk { Person, admin, draft, hire, with_server, with_token }
+import ./desk { admin, hire, with_server, with_token }
 
 with scenarios
 with Keys, keys.KeyChecks = desk.fake_keys()
@@ -21,33 +17,6 @@ test "only an admin adds accounts" {
 
     expect hire("ada", "admin").client.post("/accounts", body).status() == 201
     expect admin().post("/accounts", `{"name":"eve","role":"pilot"}`).status() == 400
-  })
-}
-
-test "a name that's all white space is refused" {
-  with_server(() => {
-    for body in [`{"name":" ","role":"captain"}`, `{"name":"\t\n","role":"captain"}`] {
-      refused = admin().post("/accounts", body)
-      expect refused.status() == 400
-      expect refused.text_at("field") == "name"
-    }
-
-    expect admin().get("/accounts").int_at("items.size") == 1
-    expect admin().post("/accounts", `{"name":"Mary Ann","role":"captain"}`).status() == 201
-  })
-}
-
-test "an account that already has a blank name keeps working" {
-  blank: Sql = "insert into account (name, role) values (' ', 'captain')"
-  test_db.run(main.main, database.Migrations.steps, inserts: [blank], () => {
-    token = admin().post("/accounts/2/token", "").text_at("token")
-    (dee, cal) = (hire("dee", "dispatcher"), Person { id: 2, client: with_token("cal", token) })
-    expect cal.client.get("/accounts").json_at("items") == `[{"id":2,"name":" ","role":"captain"}]`
-
-    flight = dee.add_flight(cal)
-    _ = dee.post_draft(flight, draft(0))
-    dee.enter_all_weather()
-    expect cal.sign(flight, 1).status() == 201
   })
 }
 

@@ -1,12 +1,8 @@
 // Whatever people write in their own words has to say something.
 import json
 import keys
-import sql
-import server/scenarios { Reply }
-import server/test_db
-import ./database
-import ./desk { admin, at, hire, with_server }
-import ./main
+import server/scenarios { Reply, as_user }
+import ./desk { Person, admin, draft, hire, post_account, refuses, with_new_token, with_server }
 import ./rules/words
 
 with scenarios
@@ -51,12 +47,10 @@ fn Unseen.text(self, place: u16) -> Text {
 // Sends `text` in each field that takes free text, and returns each field's name with its reply.
 fn send_everywhere(text: Str) -> List<(Text, Reply)> {
   (dee, cal) = (hire("dee", "dispatcher"), hire("cal", "captain"))
-  account = json.object().put("name", text).put("role", "captain")
-  flight = json.object().put("number", text).put("captain_id", cal.id)
   [
     ("reason", dee.cancel(dee.add_flight(cal), text)),
-    ("name", admin().post("/accounts", account.finish())),
-    ("number", dee.client.post("/flights", flight.put("departs_at", at("12:00")).finish())),
+    ("name", post_account(text, "captain")),
+    ("number", dee.post_flight(cal, "12:00", number: text)),
     ("report", dee.enter_weather("KSEA", "12:00", report: text)),
   ]
 }
@@ -68,30 +62,26 @@ test "no field takes unseen characters alone, and each takes them around a lette
   set_time_limit(120s)
   blank = unseen.map(((range, place)) => range.text(place)).join("")
   with_server(() => {
-    for (field, reply) in send_everywhere(blank) {
-      expect reply.status() == 400
-      expect reply.text_at("field") == field
-    }
+    for (field, reply) in send_everywhere(blank) { expect refuses(reply, field) }
 
     for (_, reply) in send_everywhere("{blank}x{blank}") { expect reply.status() == 201 }
   })
 }
 
 test "no field takes text that shows as blank" {
-  blank = each("\u{200e}", "\u{ad}", "\u{3164}", " \u{fe0f}")
+  blank = each(" ", "\t\n", "\u{200e}", "\u{ad}", "\u{3164}", " \u{fe0f}")
   with_server(() => {
-    for (field, reply) in send_everywhere(blank) {
-      expect reply.status() == 400
-      expect reply.text_at("field") == field
-    }
+    for (field, reply) in send_everywhere(blank) { expect refuses(reply, field) }
+
+    // Those are the first admin, and the two that `send_everywhere` hired.
+    expect admin().get("/accounts").int_at("items.size") == 3
   })
 }
 
 test "a name that shows something is kept as it was sent" {
-  name = each("李", "Ann\u{ad}Marie")
+  name = each("Mary Ann", "李", "Ann\u{ad}Marie")
   with_server(() => {
-    account = json.object().put("name", name).put("role", "captain")
-    expect admin().post("/accounts", account.finish()).status() == 201
+    expect post_account(name, "captain").status() == 201
     expect admin().get("/accounts").text_at("items.1.name") == name
   })
 }
@@ -104,29 +94,37 @@ test "every other character is enough by itself" {
   }
 }
 
-test "blank text that's on record is still shown, and its flight can be changed" {
-  rows: Sql = """
-    with hired as (insert into account (name, role) values (chr(173), 'captain') returning id),
-    known as (insert into airport values ('KSEA')),
-    reported as (insert into weather_report values (1, 'KSEA', chr(173), now(), 1, now()))
-    insert into flight (number, captain_id, departs_at)
-    select chr(173), id, now() from hired, generate_series(1, 2)
-    """
-  canceled: Sql = """
-    update flight
-    set state = 'canceled', cancellation_reason = chr(173), recorded_by = 1, recorded_at = now()
-    where id = 2
-    """
+test "blank text that's on record is still shown, and its account and its flight keep working" {
+  blank = each(" ", "\u{ad}")
+  with_server(() => {
+    desk.execute("""
+      with hired as (insert into account (name, role) values ({blank}, 'captain') returning id),
+      known as (insert into airport values ('KBFI')),
+      reported as (insert into weather_report values (99, 'KBFI', {blank}, now(), 1, now()))
+      insert into flight (number, captain_id, departs_at)
+      select {blank}::text, id, now() from hired, generate_series(1, 2)
+      """)
+    desk.execute("""
+      update flight
+      set state = 'canceled', cancellation_reason = {blank}, recorded_by = 1, recorded_at = now()
+      where id = 2
+      """)
 
-  test_db.run(main.main, database.Migrations.steps, inserts: [rows, canceled], () => {
     dee = hire("dee", "dispatcher")
     for shown in [
       dee.client.get("/accounts").text_at("items.1.name"),
-      dee.client.get("/weather/KSEA").text_at("report"),
+      dee.client.get("/weather/KBFI").text_at("report"),
       dee.move(1, "12:00").text_at("number"),
       dee.page(2).text_at("cancellation.reason"),
     ] {
-      expect shown == "\u{ad}"
+      expect shown == blank
     }
+
+    cal = with_new_token(Person { id: 2, client: as_user("cal") })
+    account = json.object().put("id", 2).put("name", blank).put("role", "captain")
+    expect cal.client.get("/accounts").json_at("items") == "[{account.finish()}]"
+
+    dee.enter_all_weather()
+    expect dee.post_draft(1, draft(0)).status() == 201 and cal.sign(1, 1).status() == 201
   })
 }

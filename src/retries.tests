@@ -33,6 +33,19 @@ test "neither tap of a captain who has since withdrawn signs again, however late
   })
 }
 
+test "a retried withdrawal gets its first reply, and leaves a later signature standing" {
+  with_server(() => {
+    (_, cal, flight) = flight_at(:released)
+    k1 = with_key(cal, "k1")
+    withdrawn = k1.withdraw(flight, 1)
+    expect withdrawn.status() == 201 and cal.sign(flight, 1).status() == 201
+
+    expect is_same(k1.withdraw(flight, 1), withdrawn)
+    expect cal.page(flight).json_at("is_released") == "true"
+    expect cal.release(flight, 1).json_at("withdrawals") == "[{withdrawn.body}]"
+  })
+}
+
 test "a withdrawal and a departure that came too early stay refused, and use up their keys" {
   with_server(() => {
     (dee, cal, flight) = flight_at(:half_signed, in_days(4))

@@ -2,8 +2,8 @@ import json
 import keys
 import server/scenarios
 import ./desk {
-  Person, all_sign, at, flight_at, flight_ids, hire, in_days, refusal, stop_clock, with_key,
-  with_new_token, with_own_clock, with_server,
+  Person, all_sign, at, flight_at, flight_ids, hire, in_days, refusal, stop_clock, with_new_token,
+  with_own_clock, with_server,
 }
 
 with scenarios
@@ -118,37 +118,6 @@ test "a signature can be taken back from a late flight, but not given again" {
   })
 }
 
-test "a retried withdrawal gets its first reply, and leaves a later signature standing" {
-  with_own_clock(() => {
-    (_, cal, flight) = flight_at(:released, signed_at: ["10:00", "10:30"])
-    (retrier, first) = (with_key(cal, "storm"), withdrawn("captain", cal, "10:30", "11:00"))
-    stop_clock("11:00")
-    expect retrier.withdraw(flight, 1).body == first
-    stop_clock("11:10")
-    expect cal.sign(flight, 1).status() == 201
-
-    repeat = retrier.withdraw(flight, 1)
-    expect repeat.status() == 201 and repeat.body == first
-    expect cal.page(flight).json_at("is_released") == "true"
-
-    stop_clock("11:20")
-    expect cal.withdraw(flight, 1).status() == 201
-    expect cal.release(flight, 1).json_at("withdrawals")
-      == "[{first},{withdrawn("captain", cal, "11:10", "11:20")}]"
-  })
-}
-
-test "a retried signature doesn't undo its withdrawal" {
-  with_own_clock(() => {
-    (dee, cal, flight) = flight_at(:ready_to_sign)
-    retrier = with_key(cal, "sign")
-    signed = retrier.sign(flight, 1)
-    expect cal.withdraw(flight, 1).status() == 201
-    expect retrier.sign(flight, 1).body == signed.body
-    expect cal.release(flight, 1).json_at("signatures") == "[]"
-  })
-}
-
 test "withdrawals are listed as they were made, including two that are just alike" {
   with_own_clock(() => {
     (dee, cal, flight) = flight_at(:released, signed_at: ["10:00", "10:30"])
@@ -160,7 +129,11 @@ test "withdrawals are listed as they were made, including two that are just alik
     }
 
     stop_clock("11:10")
+    expect cal.sign(flight, 1).status() == 201
     made.push(dee.withdraw(flight, 1).body)
+    stop_clock("11:20")
+    expect cal.withdraw(flight, 1).status() == 201
+    made.push(withdrawn("captain", cal, "11:10", "11:20"))
     expect cal.release(flight, 1).json_at("withdrawals") == "[{made.join(",")}]"
   })
 }
