@@ -39,7 +39,7 @@ fn replace_token(admin: Admin, edit tx: Tx, id: Int) -> http.Response {
   http.json_with_token(201, "token", token)
 }
 
-// This isn't a `Name`, since an account from an earlier release may have a blank one.
+// This isn't a `Name`, since an account from an older build may have a blank one.
 data Account is Json, Row { id: Int, name: Text, role: Role }
 
 fn list_accounts(caller: SignedIn<Login>, edit tx: Tx, paging: owned.Wanted<100>) -> Page<Account> {

@@ -111,7 +111,7 @@ fn expect_released(page: Reply, warned_of: [Str]) {
   expect page.json_at("warnings") == "[{warnings.join(",")}]"
 }
 
-test "a released flight warns of withdrawn weather until there's more, and its release stands" {
+test "a released flight warns of expired weather until there's more, and its release stands" {
   with_server(() => {
     (dee, cal, flight) = flight_at(:released, "10:00")
     sue = hire("sue", "supervisor")

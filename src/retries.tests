@@ -83,17 +83,16 @@ test "a signing stays refused once there's fresh weather, or the version that it
   })
 }
 
-test "a report that's retried a day later doesn't bring back weather that was withdrawn" {
+test "a report that's retried a day later doesn't take the place of a later, expired one" {
   with_server(() => {
     (dee, cal, flight) = flight_at(:half_signed, in_days(4))
     k1 = with_key(dee, "k1")
-    (entered, withdrawn) =
-      (k1.enter_weather("KOAK", in_days(2)), dee.enter_weather("KOAK", "09:00"))
+    (entered, expired) = (k1.enter_weather("KOAK", in_days(2)), dee.enter_weather("KOAK", "09:00"))
     expect entered.status() == 201
 
     wait(25h)
     expect is_same(k1.enter_weather("KOAK", in_days(2)), entered)
-    expect cal.client.get("/weather/KOAK").body == withdrawn.body
+    expect cal.client.get("/weather/KOAK").body == expired.body
     expect refusal(cal.sign(flight, 1)) == "409 weather_expired"
   })
 }

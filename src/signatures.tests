@@ -54,7 +54,7 @@ test "nobody can sign while one airport's weather is missing or expired" {
   })
 }
 
-test "a report that has expired withdraws a longer one that was entered before it" {
+test "a report that has expired replaces a longer one that was entered before it" {
   with_server(() => {
     (dee, cal, flight) = flight_at(:ready_to_sign)
     _ = dee.enter_weather("KOAK", "08:00")

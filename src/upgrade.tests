@@ -23,7 +23,7 @@ fn with_upgrade_from(build: Build, rows: [Sql], scene: fn()) {
 
 // ## From the first build
 
-test "weather that was entered before airports had locks can be signed on, and withdrawn" {
+test "weather that was entered before airports had locks can be signed on, and replaced" {
   reports: Sql = """
     insert into weather_report (airport, report, expires_at, entered_by, entered_at)
     select airport, 'CAVOK', now() + '1 day', 1, now()

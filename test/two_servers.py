@@ -129,7 +129,7 @@ def races(desk):
     assert len(all_pages(desk.supervisor, "/unreleased-flights")) == 120
 
 
-def withdraw_weather_while_signing(turn):
+def report_expiry_while_signing(turn):
     """Both sign, one on each server, while a report that has expired is entered for the alternate."""
     desk = Desk()
     alternate = f"W{turn:03}"
@@ -141,9 +141,9 @@ def withdraw_weather_while_signing(turn):
             for server, token in enumerate([desk.dispatcher, desk.captain])
         ]
         time.sleep(turn % 10 / 2000)
-        withdrawal = pool.submit(desk.enter_weather, alternate, "withdrawn", LONG_AGO)
+        report = pool.submit(desk.enter_weather, alternate, "expired", LONG_AGO)
 
-    withdrawn_at = datetime.fromisoformat(withdrawal.result()["entered_at"])
+    reported_at = datetime.fromisoformat(report.result()["entered_at"])
     replies = [signing.result() for signing in signings]
     for status, reply in replies:
         assert status == 201 or (status, reply.get("code")) == (409, "weather_expired"), reply
@@ -152,13 +152,13 @@ def withdraw_weather_while_signing(turn):
     accepted = sorted(reply["seat"] for status, reply in replies if status == 201)
     assert sorted(signature["seat"] for signature in saved) == accepted, saved
     for signature in saved:
-        assert datetime.fromisoformat(signature["signed_at"]) < withdrawn_at, (saved, withdrawn_at)
+        assert datetime.fromisoformat(signature["signed_at"]) < reported_at, (saved, reported_at)
     return len(accepted)
 
 
-def weather_withdrawals():
+def expired_reports():
     with ThreadPoolExecutor(4) as pool:
-        counts = list(pool.map(withdraw_weather_while_signing, range(300)))
+        counts = list(pool.map(report_expiry_while_signing, range(300)))
     print("expired reports that 0, 1 and 2 signed before:", [counts.count(n) for n in range(3)])
 
 
@@ -197,7 +197,7 @@ def largest_warnings(desk, unsigned):
             ok(token, "POST", f"{flight}/releases/1/signatures")
     airports = ["KSEA", "KSFO", "KOAK"]
     for airport in airports:
-        desk.enter_weather(airport, "withdrawn", LONG_AGO)
+        desk.enter_weather(airport, "expired", LONG_AGO)
 
     started = time.monotonic()
     listed = all_pages(desk.supervisor, "/unreleased-flights?with_warnings=true")
@@ -309,7 +309,7 @@ def take_back_in_a_race(turn):
     return " ".join(codes)
 
 
-def signature_withdrawals():
+def withdrawals():
     with ThreadPoolExecutor(4) as pool:
         counts = Counter(pool.map(take_back_in_a_race, range(105)))
     print("withdrawal, signature and departure in a race:", dict(counts))
@@ -391,11 +391,11 @@ def main():
         for airport in ["KSEA", "KSFO", "KOAK", "KSJC"]:
             desk.enter_weather(airport, "CAVOK")
         races(desk)
-        weather_withdrawals()
+        expired_reports()
         largest_warnings(desk, unsigned=largest_inputs(desk))
         largest_endings(desk)
         departures()
-        signature_withdrawals()
+        withdrawals()
         many_withdrawals(desk)
         retries()
         largest_retries(desk)

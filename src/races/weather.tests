@@ -21,7 +21,7 @@ test "weather that expires while a signer waits for the flight counts as expired
   })
 }
 
-test "weather that's withdrawn while a signer waits for the flight counts as withdrawn" {
+test "an expired report that's entered while a signer waits for the flight stops them" {
   airport = each("KSEA", "KSFO", "KOAK")
   with_server(() => {
     (dee, cal, flight) = flight_at(:ready_to_sign)
@@ -45,7 +45,7 @@ test "a signer waits for a report that's being saved, and goes by it" {
   })
 }
 
-test "withdrawing weather isn't answered until a signature that's being saved is on record" {
+test "an expired report isn't answered until a signature that's being saved is on record" {
   with_server(() => {
     (dee, cal, flight) = flight_at(:ready_to_sign)
     staggered(
@@ -59,7 +59,7 @@ test "withdrawing weather isn't answered until a signature that's being saved is
   })
 }
 
-test "when both sign as the weather is withdrawn, no signature is later than the withdrawal" {
+test "when both sign as an expired report is entered, no signature is later than the report" {
   set_time_limit(120s)
   reporter = each(0..3)
   with_server(() => {
@@ -70,10 +70,10 @@ test "when both sign as the weather is withdrawn, no signature is later than the
       (if (i + 1) % 3 == reporter { dee } else { cal }).sign(flight, 1)
     }))
 
-    withdrawn_at = time_at(replies[reporter], "entered_at")
+    reported_at = time_at(replies[reporter], "entered_at")
     for i, reply in replies {
       if i == reporter or outcome(reply) == "409 weather_expired" { continue }
-      expect reply.status() == 201 and time_at(reply, "signed_at") < withdrawn_at
+      expect reply.status() == 201 and time_at(reply, "signed_at") < reported_at
     }
 
     accepted = replies.count(reply => reply.status() == 201) - 1
