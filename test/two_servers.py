@@ -1,62 +1,14 @@
 #!/usr/bin/env python3
 """Runs two copies of the built server on one database, races them, and sends the largest inputs."""
 
-import json
-import os
-import subprocess
 import time
-import urllib.error
-import urllib.request
 from collections import Counter
 from concurrent.futures import ThreadPoolExecutor
 from datetime import datetime
 
-ADMIN = "the-admin-token-for-this-script"
-PORTS = [int(os.environ["PORT"]), int(os.environ["PORT"]) + 1]
-DEPARTURE = "2999-01-01T12:00:00Z"
+from harness import ADMIN, FUTURE, all_pages, call, ok, serving
+
 LONG_AGO = "2000-01-01T00:00:00Z"
-opener = urllib.request.build_opener(urllib.request.ProxyHandler({}))
-
-
-def call(token, method, path, body=None, server=0, key=None):
-    request = urllib.request.Request(
-        f"http://127.0.0.1:{PORTS[server]}{path}",
-        data=None if body is None else json.dumps(body).encode(),
-        method=method,
-        headers={"authorization": f"Bearer {token}", "content-type": "application/json"},
-    )
-    if key is not None:
-        request.add_header("idempotency-key", key)
-    try:
-        with opener.open(request, timeout=60) as reply:
-            return reply.status, json.load(reply)
-    except urllib.error.HTTPError as reply:
-        return reply.code, json.load(reply)
-
-
-def ok(token, method, path, body=None):
-    status, reply = call(token, method, path, body)
-    assert status == (201 if method == "POST" else 200), (method, path, status, reply)
-    return reply
-
-
-def all_pages(token, path):
-    page = ok(token, "GET", path)
-    items = page["items"]
-    while page.get("next"):
-        page = ok(token, "GET", f"{path}{'&' if '?' in path else '?'}after={page['next']}")
-        items += page["items"]
-    return items
-
-
-def wait_until_up(port):
-    for _ in range(600):
-        try:
-            opener.open(f"http://127.0.0.1:{port}/healthz", timeout=5).close()
-            return
-        except OSError:
-            time.sleep(0.1)
-    raise AssertionError("the server didn't start")
 
 
 def draft(based_on, alternate="KOAK"):
@@ -81,12 +33,12 @@ class Desk:
     def hire(self, role):
         return ok(ADMIN, "POST", "/accounts", {"name": "\U0001F6EB" * 100, "role": role})
 
-    def enter_weather(self, airport, report, expires_at=DEPARTURE):
+    def enter_weather(self, airport, report, expires_at=FUTURE):
         body = {"airport": airport, "report": report, "expires_at": expires_at}
         return ok(self.planner, "POST", "/weather", body)
 
     def drafted_flight(self, first_draft):
-        body = {"number": "\U0001F6EB" * 40, "captain_id": self.captain_id, "departs_at": DEPARTURE}
+        body = {"number": "\U0001F6EB" * 40, "captain_id": self.captain_id, "departs_at": FUTURE}
         flight = f"/flights/{ok(self.dispatcher, 'POST', '/flights', body)['id']}"
         ok(self.dispatcher, "POST", f"{flight}/releases", first_draft)
         return flight
@@ -369,7 +321,7 @@ def largest_retries(desk):
 
     for airport in ["KSEA", "KSFO", "KOAK"]:
         desk.enter_weather(airport, "\x01" * 10_000)
-    twice("/weather", {"airport": "KSEA", "report": "\x01" * 10_000, "expires_at": DEPARTURE})
+    twice("/weather", {"airport": "KSEA", "report": "\x01" * 10_000, "expires_at": FUTURE})
     flight = desk.drafted_flight(draft(0))
     twice(f"{flight}/releases", largest_draft(1))
     ok(desk.captain, "POST", f"{flight}/releases/2/signatures")
@@ -381,12 +333,7 @@ def largest_retries(desk):
 
 
 def main():
-    servers = []
-    try:
-        for port in PORTS:
-            settings = {**os.environ, "PORT": str(port), "ADMIN_TOKEN": ADMIN}
-            servers.append(subprocess.Popen([os.environ["PROGRAM"]], env=settings))
-            wait_until_up(port)
+    with serving(copies=2):
         desk = Desk()
         for airport in ["KSEA", "KSFO", "KOAK", "KSJC"]:
             desk.enter_weather(airport, "CAVOK")
@@ -399,11 +346,6 @@ def main():
         many_withdrawals(desk)
         retries()
         largest_retries(desk)
-    finally:
-        for server in servers:
-            server.terminate()
-        for server in servers:
-            server.wait(60)
 
 
 main()

@@ -1,17 +1,12 @@
 #!/usr/bin/env python3
 """Runs the built server on a million reports, with airports whose last one is new, old or missing."""
 
-import json
 import os
 import subprocess
 import time
-import urllib.error
-import urllib.request
 from contextlib import contextmanager
 
-ADMIN = "the-admin-token-for-this-script"
-FUTURE = "2999-01-01T12:00:00Z"
-opener = urllib.request.build_opener(urllib.request.ProxyHandler({}))
+from harness import ADMIN, FUTURE, expect, ok, serving
 
 # OLD1 and OLD2 have only the oldest reports, which have expired, and 150 flights were released on
 # them. LONG's only report is as old, but still good. Thirty other airports share the rest.
@@ -52,36 +47,10 @@ def sql(statements):
     return subprocess.run(psql, input=statements, text=True, stdout=subprocess.PIPE, check=True).stdout
 
 
-def call(token, path, expected, body=None):
-    """It's a POST if it has a body."""
-    request = urllib.request.Request(
-        os.environ["URL"] + path,
-        data=None if body is None else json.dumps(body).encode(),
-        headers={"authorization": f"Bearer {token}", "content-type": "application/json"},
-    )
-    try:
-        reply = opener.open(request, timeout=60)
-    except urllib.error.HTTPError as refusal:
-        reply = refusal
-    with reply:
-        shown = json.load(reply)
-    assert reply.status == expected, (path, reply.status, shown)
-    return shown
-
-
-def wait_until_up():
-    for _ in range(600):
-        try:
-            return opener.open(os.environ["URL"] + "/healthz", timeout=5).close()
-        except OSError:
-            time.sleep(0.1)
-    raise AssertionError("the server didn't start")
-
-
 def drafted_flight(dispatcher, origin, destination):
     body = {"number": "ST1", "captain_id": 3, "departs_at": FUTURE}
-    flight = f"/flights/{call(dispatcher, '/flights', 201, body)['id']}"
-    call(dispatcher, f"{flight}/releases", 201, {
+    flight = f"/flights/{ok(dispatcher, 'POST', '/flights', body)['id']}"
+    ok(dispatcher, "POST", f"{flight}/releases", {
         "based_on": 0,
         "route": {"origin": origin, "via": [], "destination": destination},
         "alternate": origin,
@@ -95,7 +64,7 @@ def quick_page(supervisor, path):
     times = []
     for _ in range(3):
         started = time.monotonic()
-        page = call(supervisor, path, 200)
+        page = ok(supervisor, "GET", path)
         times.append(time.monotonic() - started)
     print(f"{path} took {min(times):.3f} s")
     assert min(times) < 0.5, times
@@ -106,20 +75,20 @@ def other_lookups(dispatcher, captain):
     """Postgres may plan a statement anew once it has been sent five times, so each is sent more."""
     for _ in range(8):
         for airport, status in [("B001", 200), ("OLD1", 200), ("LONG", 200), ("NONE", 404)]:
-            call(captain, f"/weather/{airport}", status)
+            expect(status, captain, "GET", f"/weather/{airport}")
 
     for n in range(1, 9):
         for airport, code in [("OLD1", "weather_expired"), ("NONE", "weather_missing")]:
             flight = drafted_flight(dispatcher, "B001", airport)
-            assert call(captain, flight, 200)["blockers"][0] == {"reason": code, "airport": airport}
-            assert call(captain, f"{flight}/releases/1/signatures", 409, {})["code"] == code
-            call(dispatcher, f"{flight}/cancellation", 201, {"reason": "No weather"})
+            assert ok(captain, "GET", flight)["blockers"][0] == {"reason": code, "airport": airport}
+            assert expect(409, captain, "POST", f"{flight}/releases/1/signatures")["code"] == code
+            ok(dispatcher, "POST", f"{flight}/cancellation", {"reason": "No weather"})
 
         flight = drafted_flight(dispatcher, "B001", "LONG")
         for signer in [dispatcher, captain]:
-            call(signer, f"{flight}/releases/1/signatures", 201, {})
+            ok(signer, "POST", f"{flight}/releases/1/signatures")
         for leaving, airports in [(flight, ["B001", "LONG"]), (f"/flights/{n}", ["B000", "OLD1", "OLD2"])]:
-            weather = call(captain, f"{leaving}/releases/1/departure", 201, {})["weather"]
+            weather = ok(captain, "POST", f"{leaving}/releases/1/departure")["weather"]
             assert [report["airport"] for report in weather] == airports, weather
 
 
@@ -133,17 +102,6 @@ def lists(dispatcher, supervisor):
     upcoming = quick_page(supervisor, "/unreleased-flights")
     reasons = [[blocker["reason"] for blocker in item["blockers"]] for item in upcoming]
     assert reasons == [["weather_missing"] * 2 + ["unsigned"] * 2] * 10, reasons
-
-
-@contextmanager
-def serving():
-    server = subprocess.Popen([os.environ["PROGRAM"]], env={**os.environ, "ADMIN_TOKEN": ADMIN})
-    try:
-        wait_until_up()
-        yield
-    finally:
-        server.terminate()
-        server.wait(60)
 
 
 def reports_read():
@@ -174,7 +132,7 @@ def reading_few_reports():
 def main():
     with serving():
         dispatcher, captain, supervisor = (
-            call(ADMIN, "/accounts", 201, {"name": role, "role": role})["token"]
+            ok(ADMIN, "POST", "/accounts", {"name": role, "role": role})["token"]
             for role in ["dispatcher", "captain", "supervisor"]
         )
     sql(RECORD)
