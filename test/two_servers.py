@@ -5,55 +5,28 @@ import time
 from collections import Counter
 from concurrent.futures import ThreadPoolExecutor
 from datetime import datetime
+from functools import partial
 
-from harness import ADMIN, FUTURE, all_pages, call, ok, serving
-
-LONG_AGO = "2000-01-01T00:00:00Z"
-
-
-def draft(based_on, alternate="KOAK"):
-    return {
-        "based_on": based_on,
-        "route": {"origin": "KSEA", "via": ["OED"], "destination": "KSFO"},
-        "alternate": alternate,
-        "fuel": {"total_kg": 6500, "components": {"taxi": 200, "trip": 5000, "reserve": 1300}},
-    }
+from harness import FUTURE, all_pages, call, ok, serving
+from regions import LONG_AGO, Desk, Region, new_airport
 
 
-class Desk:
-    """One person's writes take turns, so each race has a desk of its own, with two dispatchers."""
-
-    def __init__(self):
-        self.planner = self.hire("dispatcher")["token"]
-        self.dispatcher = self.hire("dispatcher")["token"]
-        self.supervisor = self.hire("supervisor")["token"]
-        captain = self.hire("captain")
-        self.captain, self.captain_id = captain["token"], captain["id"]
-
-    def hire(self, role):
-        return ok(ADMIN, "POST", "/accounts", {"name": "\U0001F6EB" * 100, "role": role})
-
-    def enter_weather(self, airport, report, expires_at=FUTURE):
-        body = {"airport": airport, "report": report, "expires_at": expires_at}
-        return ok(self.planner, "POST", "/weather", body)
-
-    def drafted_flight(self, first_draft):
-        body = {"number": "\U0001F6EB" * 40, "captain_id": self.captain_id, "departs_at": FUTURE}
-        flight = f"/flights/{ok(self.dispatcher, 'POST', '/flights', body)['id']}"
-        ok(self.dispatcher, "POST", f"{flight}/releases", first_draft)
-        return flight
+def in_parallel(race, region, turns, workers=4):
+    """Runs the race that many times, and counts each way that it ended."""
+    with ThreadPoolExecutor(workers) as pool:
+        return dict(Counter(pool.map(partial(race, region), range(turns))))
 
 
-def race_on_one_flight(turn):
+def change_while_signing(region, turn):
     """Both sign version 1 on one server, while the other changes the alternate and the weather."""
-    desk, reporter = Desk(), Desk()
-    flight = desk.drafted_flight(draft(0))
+    desk, reporter = Desk(region), Desk(region)
+    flight = desk.drafted_flight(region.draft(0))
     here, there = turn % 2, 1 - turn % 2
     with ThreadPoolExecutor(4) as pool:
         change = pool.submit(
-            call, desk.planner, "POST", f"{flight}/releases", draft(1, "KSJC"), there
+            call, desk.planner, "POST", f"{flight}/releases", region.draft(1, new_airport()), there
         )
-        weather = pool.submit(reporter.enter_weather, "KSEA", f"report {turn}")
+        weather = pool.submit(reporter.enter_weather, region.origin, f"report {turn}")
         signings = [
             pool.submit(call, token, "POST", f"{flight}/releases/1/signatures", None, here)
             for token in [desk.dispatcher, desk.captain]
@@ -67,26 +40,25 @@ def race_on_one_flight(turn):
 
     new, old = all_pages(desk.captain, f"{flight}/releases")
     assert (new["status"], new["signatures"]) == ("awaiting_signatures", []), new
-    assert (old["status"], old["alternate"]) == ("superseded", "KOAK"), old
+    assert (old["status"], old["alternate"]) == ("superseded", region.alternate), old
     accepted = sorted(reply["seat"] for status, reply in replies if status == 201)
     assert sorted(signature["seat"] for signature in old["signatures"]) == accepted, old
     assert all(signature["is_void"] for signature in old["signatures"]), old
     return len(accepted)
 
 
-def races(desk):
-    with ThreadPoolExecutor(8) as pool:
-        counts = list(pool.map(race_on_one_flight, range(120)))
-    print("races in which 0, 1 and 2 signed first:", [counts.count(n) for n in range(3)])
-    assert len(all_pages(desk.supervisor, "/unreleased-flights")) == 120
+def changes(region):
+    counts = in_parallel(change_while_signing, region, turns=120, workers=8)
+    print("changes that 0, 1 and 2 signed before:", counts)
+    assert len(Desk(region).listed("/unreleased-flights")) == 120
 
 
-def report_expiry_while_signing(turn):
+def report_expiry_while_signing(region, turn):
     """Both sign, one on each server, while a report that has expired is entered for the alternate."""
-    desk = Desk()
-    alternate = f"W{turn:03}"
+    desk = Desk(region)
+    alternate = new_airport()
     desk.enter_weather(alternate, "CAVOK")
-    flight = desk.drafted_flight(draft(0, alternate))
+    flight = desk.drafted_flight(region.draft(0, alternate))
     with ThreadPoolExecutor(3) as pool:
         signings = [
             pool.submit(call, token, "POST", f"{flight}/releases/1/signatures", None, server)
@@ -108,72 +80,76 @@ def report_expiry_while_signing(turn):
     return len(accepted)
 
 
-def expired_reports():
-    with ThreadPoolExecutor(4) as pool:
-        counts = list(pool.map(report_expiry_while_signing, range(300)))
-    print("expired reports that 0, 1 and 2 signed before:", [counts.count(n) for n in range(3)])
+def expired_reports(region):
+    counts = in_parallel(report_expiry_while_signing, region, turns=300)
+    print("expired reports that 0, 1 and 2 signed before:", counts)
 
 
-def largest_draft(based_on):
-    body = draft(based_on)
+def largest_draft(region, based_on):
+    body = region.draft(based_on)
     body["route"]["via"] = [f"{based_on:020}{n:020}" for n in range(500)]
     body["fuel"] = {"total_kg": 1_000_000, "components": {f"{n:040}": 20_000 for n in range(50)}}
     return body
 
 
-def largest_inputs(desk):
-    desk.enter_weather("KSFO", '"' * 10_000)
-    assert len(ok(desk.captain, "GET", "/weather/KSFO")["report"]) == 10_000
+def longest_report(region):
+    desk = Desk(region)
+    desk.enter_weather(region.destination, '"' * 10_000)
+    assert len(ok(desk.captain, "GET", f"/weather/{region.destination}")["report"]) == 10_000
 
-    # Each list gets at least one full page of the largest releases.
-    before = len(all_pages(desk.supervisor, "/unreleased-flights"))
-    flights = [desk.drafted_flight(largest_draft(0)) for _ in range(200)]
+
+def largest_history(region):
+    """A flight has more than a page of the largest versions."""
+    desk = Desk(region)
+    flight = desk.drafted_flight(largest_draft(region, 0))
     for version in range(1, 101):
-        ok(desk.dispatcher, "POST", f"{flights[0]}/releases", largest_draft(version))
-    for token in [desk.dispatcher, desk.captain]:
-        ok(token, "POST", f"{flights[0]}/releases/101/signatures")
+        ok(desk.dispatcher, "POST", f"{flight}/releases", largest_draft(region, version))
+    desk.cosign(flight, 101)
 
     started = time.monotonic()
-    history = all_pages(desk.captain, f"{flights[0]}/releases")
+    history = all_pages(desk.captain, f"{flight}/releases")
+    print(f"reading the largest history took {time.monotonic() - started:.2f} s")
     assert [item["version"] for item in history] == list(range(101, 0, -1))
-    assert history[0]["route"] == largest_draft(100)["route"]
-    assert len(all_pages(desk.supervisor, "/unreleased-flights")) == before + 199
-    print(f"reading the largest lists took {time.monotonic() - started:.2f} s")
-    return flights[1:]
+    assert history[0]["route"] == largest_draft(region, 100)["route"]
+    assert desk.listed("/unreleased-flights") == []
 
 
-def largest_warnings(desk, unsigned):
-    """More than a page of the largest releases get a warning for each of their airports."""
-    for flight in unsigned:
-        for token in [desk.dispatcher, desk.captain]:
-            ok(token, "POST", f"{flight}/releases/1/signatures")
-    airports = ["KSEA", "KSFO", "KOAK"]
-    for airport in airports:
+def largest_lists(region):
+    """More than a page of the largest releases are unsigned, and then have three warnings each."""
+    desk = Desk(region)
+    never_signed = [desk.drafted_flight(region.draft(0)) for _ in range(50)]
+    flights = [desk.drafted_flight(largest_draft(region, 0)) for _ in range(200)]
+
+    started = time.monotonic()
+    assert len(desk.listed("/unreleased-flights")) == len(never_signed + flights)
+    print(f"reading the largest unsigned flights took {time.monotonic() - started:.2f} s")
+
+    for flight in flights:
+        desk.cosign(flight)
+    assert len(desk.listed("/unreleased-flights")) == len(never_signed)
+    for airport in region.airports:
         desk.enter_weather(airport, "expired", LONG_AGO)
 
     started = time.monotonic()
-    listed = all_pages(desk.supervisor, "/unreleased-flights?with_warnings=true")
+    listed = desk.listed("/unreleased-flights", "&with_warnings=true")
     print(f"reading {len(listed)} flights with warnings took {time.monotonic() - started:.2f} s")
-
-    # Every flight leaves from KSEA, so none is left out.
-    assert [item["flight"] for item in listed] == all_pages(desk.supervisor, "/flights")
-    for item in listed[-len(unsigned):]:
+    assert [item["flight"] for item in listed] == desk.listed("/flights")
+    for item in listed[-len(flights):]:
         assert item["is_released"], item
-        assert [warning["airport"] for warning in item["warnings"]] == airports, item
+        assert [warning["airport"] for warning in item["warnings"]] == region.airports, item
 
 
-def depart_in_a_race(turn):
+def depart_in_a_race(region, turn):
     """The captain departs on one server, as the other cancels or reroutes, and weather comes in."""
-    desk, reporter = Desk(), Desk()
-    alternate = f"D{turn:03}"
+    desk, reporter = Desk(region), Desk(region)
+    alternate = new_airport()
     earlier = desk.enter_weather(alternate, "CAVOK")
-    flight = desk.drafted_flight(draft(0, alternate))
-    for token in [desk.dispatcher, desk.captain]:
-        ok(token, "POST", f"{flight}/releases/1/signatures")
+    flight = desk.drafted_flight(region.draft(0, alternate))
+    desk.cosign(flight)
 
     path, body, state, refusal = [
         ("cancellation", {"reason": "No crew"}, "canceled", "canceled"),
-        ("releases", draft(1), "scheduled", "superseded"),
+        ("releases", region.draft(1), "scheduled", "superseded"),
     ][turn % 2]
     with ThreadPoolExecutor(3) as pool:
         weather = pool.submit(reporter.enter_weather, alternate, "FOG")
@@ -198,17 +174,16 @@ def depart_in_a_race(turn):
     return "new weather" if is_in_time else "old weather"
 
 
-def departures():
-    with ThreadPoolExecutor(4) as pool:
-        print("departures in a race:", dict(Counter(pool.map(depart_in_a_race, range(200)))))
+def departures(region):
+    print("departures in a race:", in_parallel(depart_in_a_race, region, turns=200))
 
 
-def largest_endings(desk):
+def largest_endings(region):
     """The largest release leaves on the longest reports, and another gets the longest reason."""
-    reports = [desk.enter_weather(airport, "\x01" * 10_000) for airport in ["KSEA", "KSFO", "KOAK"]]
-    departed, canceled = (desk.drafted_flight(largest_draft(0)) for _ in range(2))
-    for token in [desk.dispatcher, desk.captain]:
-        signed_at = ok(token, "POST", f"{departed}/releases/1/signatures")["signed_at"]
+    desk = Desk(region)
+    reports = [desk.enter_weather(airport, "\x01" * 10_000) for airport in region.airports]
+    departed, canceled = (desk.drafted_flight(largest_draft(region, 0)) for _ in range(2))
+    signed_at = desk.cosign(departed)[-1]["signed_at"]
 
     departure = ok(desk.captain, "POST", f"{departed}/releases/1/departure", {"departed_at": signed_at})
     assert (departure["departed_at"], departure["weather"]) == (signed_at, reports)
@@ -219,12 +194,12 @@ def largest_endings(desk):
     assert ok(desk.captain, "GET", canceled)["cancellation"]["reason"] == reason
 
 
-def take_back_in_a_race(turn):
+def take_back_in_a_race(region, turn):
     """The dispatcher withdraws on one server, as the other takes a departure and a new signature."""
-    desk = Desk()
-    flight = desk.drafted_flight(draft(0))
+    desk = Desk(region)
+    flight = desk.drafted_flight(region.draft(0))
     version = f"{flight}/releases/1"
-    given = [ok(token, "POST", f"{version}/signatures") for token in [desk.dispatcher, desk.captain]]
+    given = desk.cosign(flight)
 
     def send(token, path, server, delay):
         time.sleep(delay / 1000)
@@ -261,15 +236,15 @@ def take_back_in_a_race(turn):
     return " ".join(codes)
 
 
-def withdrawals():
-    with ThreadPoolExecutor(4) as pool:
-        counts = Counter(pool.map(take_back_in_a_race, range(105)))
-    print("withdrawal, signature and departure in a race:", dict(counts))
+def withdrawals(region):
+    counts = in_parallel(take_back_in_a_race, region, turns=105)
+    print("withdrawal, signature and departure in a race:", counts)
 
 
-def many_withdrawals(desk):
+def many_withdrawals(region):
     """Nothing limits how often a seat is signed and taken back, even on the largest release."""
-    flight = desk.drafted_flight(largest_draft(0))
+    desk = Desk(region)
+    flight = desk.drafted_flight(largest_draft(region, 0))
     version = f"{flight}/releases/1"
     ok(desk.dispatcher, "POST", f"{version}/signatures")
 
@@ -280,15 +255,15 @@ def many_withdrawals(desk):
     print(f"signing and withdrawing {len(made)} times took {time.monotonic() - started:.2f} s")
 
     assert ok(desk.captain, "GET", version)["withdrawals"] == made
-    listed = all_pages(desk.supervisor, "/unreleased-flights")[-1]
+    [listed] = desk.listed("/unreleased-flights")
     assert listed == ok(desk.captain, "GET", flight), listed
     assert listed["blockers"] == [{"reason": "unsigned", "seat": "captain"}], listed
 
 
-def retry_in_a_race(turn):
+def retry_in_a_race(region, turn):
     """Four copies of a captain's second tap go to both servers, as they take their signature back."""
-    desk = Desk()
-    version = f"{desk.drafted_flight(draft(0))}/releases/1"
+    desk = Desk(region)
+    version = f"{desk.drafted_flight(region.draft(0))}/releases/1"
     ok(desk.captain, "POST", f"{version}/signatures")
 
     def tap(n):
@@ -308,22 +283,23 @@ def retry_in_a_race(turn):
     return status
 
 
-def retries():
-    with ThreadPoolExecutor(4) as pool:
-        print("what a tap and its copies got:", dict(Counter(pool.map(retry_in_a_race, range(100)))))
+def retries(region):
+    print("what a tap and its copies got:", in_parallel(retry_in_a_race, region, turns=100))
 
 
-def largest_retries(desk):
+def largest_retries(region):
     """The largest replies are kept whole, and the longest query is refused."""
+    desk = Desk(region)
+
     def twice(path, body=None):
         first, again = (call(desk.dispatcher, "POST", path, body, n, key=path) for n in range(2))
         assert first[0] == 201 and again == first, (path, first[0], again[0])
 
-    for airport in ["KSEA", "KSFO", "KOAK"]:
+    for airport in region.airports:
         desk.enter_weather(airport, "\x01" * 10_000)
-    twice("/weather", {"airport": "KSEA", "report": "\x01" * 10_000, "expires_at": FUTURE})
-    flight = desk.drafted_flight(draft(0))
-    twice(f"{flight}/releases", largest_draft(1))
+    twice("/weather", {"airport": region.origin, "report": "\x01" * 10_000, "expires_at": FUTURE})
+    flight = desk.drafted_flight(region.draft(0))
+    twice(f"{flight}/releases", largest_draft(region, 1))
     ok(desk.captain, "POST", f"{flight}/releases/2/signatures")
     twice(f"{flight}/releases/2/signatures")
     twice(f"{flight}/releases/2/departure")
@@ -332,20 +308,10 @@ def largest_retries(desk):
     assert (status, reply["field"]) == (400, "a"), reply
 
 
-def main():
-    with serving(copies=2):
-        desk = Desk()
-        for airport in ["KSEA", "KSFO", "KOAK", "KSJC"]:
-            desk.enter_weather(airport, "CAVOK")
-        races(desk)
-        expired_reports()
-        largest_warnings(desk, unsigned=largest_inputs(desk))
-        largest_endings(desk)
-        departures()
-        withdrawals()
-        many_withdrawals(desk)
-        retries()
-        largest_retries(desk)
-
-
-main()
+with serving(copies=2):
+    for step in [
+        changes, expired_reports, departures, withdrawals, retries,
+        longest_report, largest_history, largest_lists, largest_endings, many_withdrawals,
+        largest_retries,
+    ]:
+        step(Region())
