@@ -1,4 +1,4 @@
-// The limits on what a request may hold. test/ sends the largest that fit.
+// The limits on what a request may hold. test/largest_inputs.py sends the largest that fit.
 import json
 import keys
 import server/scenarios

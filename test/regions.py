@@ -23,8 +23,11 @@ class Region:
 
     def __init__(self):
         self.year = next(years)
-        self.airports = [new_airport() for _ in range(3)]
-        self.origin, self.destination, self.alternate = self.airports
+
+        # The alternate's code sorts first, so that a reply in the codes' order would be caught.
+        self.alternate, self.origin, self.destination = (new_airport() for _ in range(3))
+        self.airports = [self.origin, self.destination, self.alternate]
+
         reporter = Desk(self)
         for airport in self.airports:
             reporter.enter_weather(airport, "CAVOK")
