@@ -83,7 +83,6 @@ pub fn at(time: Str) -> Text {
 
 pub fn in_days(days: Int) -> Text { "2027-03-{(1 + days).zero_pad(2)}T09:00:00.000Z" }
 
-// By default the report has its sender's name, so that access.tests can tell whose it is.
 pub fn Person.enter_weather(self, airport: Str, until: Str, report: Str? = none) -> Reply {
   usual = "27008KT 10SM FEW040 by {@client.name}"
   body = json.object().put("airport", airport).put("report", report else usual)
